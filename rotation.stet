@@ -1,0 +1,91 @@
+// Orientations in fixed point, and the small turns that add up to them.
+//
+// An orientation is a quaternion of length 1 with 60 bits after the point. That's fine enough that
+// rounding, at about 10^-18 for each turn, doesn't show even after a year of samples.
+
+pub const fraction_bits = 60
+pub const one = 1 << fraction_bits
+
+// The limit is 2 and not 1, since rounding can take a component just past 1.
+pub type Component = Int where -2 * one <= it <= 2 * one
+
+// The rotation that takes a vector from the sensor's axes to the axes that it had at the start.
+pub data Orientation { w: Component, x: Component, y: Component, z: Component }
+
+pub const unrotated = Orientation { w: one, x: 0, y: 0, z: 0 }
+
+// One axis's share of half of a turn's angle, in radians, with 60 bits after the point.
+pub type HalfAngle = Int where -max_half_angle <= it <= max_half_angle
+
+// This is a turn of 71 degrees on each axis. Much beyond it, the powers of h² grow, and magnify the
+// rounding in the series below.
+pub const max_half_angle = one / 8 * 5
+
+// The coefficients of cos(h) and of sin(h) / h, as series in h².
+const cosine_series = alternating_series(0)
+const sinc_series = alternating_series(1)
+
+// Four terms after the first are exact to the last bit up to this h², a turn of about 7 degrees.
+const small_square = one >> 8
+
+// Returns 1/n!, -1/(n + 2)!, 1/(n + 4)! and so on, for an n of 0 or 1.
+fn alternating_series(n: Int) -> [Int; 10] {
+  var terms = [one; 10]
+  for i in 1..terms.size { terms[i] = -terms[i - 1] / ((2 * i + n - 1) * (2 * i + n)) }
+  terms
+}
+
+// Returns the rotation about the vector (x, y, z) by twice its length.
+pub inline fn Orientation.of_turn(x: HalfAngle, y: HalfAngle, z: HalfAngle) -> Orientation {
+  square = rescale(i128(x) * x + i128(y) * y + i128(z) * z)
+  (w, sinc) = if square <= small_square {
+    (evaluate(cosine_series[..5], square), evaluate(sinc_series[..5], square))
+  } else {
+    (evaluate(cosine_series, square), evaluate(sinc_series, square))
+  }
+
+  Orientation { w, x: multiply(x, sinc), y: multiply(y, sinc), z: multiply(z, sinc) }
+}
+
+// Returns this orientation after a further rotation about the sensor's own axes.
+pub inline fn Orientation.then(self, next: Orientation) -> Orientation {
+  (w, x, y, z) = (i128(@w), i128(@x), i128(@y), i128(@z))
+  Orientation {
+    w: rescale(w * next.w - x * next.x - y * next.y - z * next.z),
+    x: rescale(w * next.x + x * next.w + y * next.z - z * next.y),
+    y: rescale(w * next.y - x * next.z + y * next.w + z * next.x),
+    z: rescale(w * next.z + x * next.y - y * next.x + z * next.w),
+  }
+}
+
+// Whether the straight line between two quaternions is no longer than `chord`. Orientations that
+// are an angle a apart have a chord of 2 sin(a / 4). A quaternion and its negation count as far
+// apart, which suits two that start together and follow each other.
+pub inline fn Orientation.is_within(self, chord: Component, other: Orientation) -> Bool {
+  (w, x, y, z) = (@w - other.w, @x - other.x, @y - other.y, @z - other.z)
+  i128(w) * w + i128(x) * x + i128(y) * y + i128(z) * z <= i128(chord) * chord
+}
+
+// Returns w, x, y and z as floats.
+pub fn Orientation.quaternion(self) -> [F64; 4] {
+  [F64(@w) / F64(one), F64(@x) / F64(one), F64(@y) / F64(one), F64(@z) / F64(one)]
+}
+
+// Returns the angle of the smallest rotation that takes one orientation to the other.
+pub fn Orientation.degrees_from(self, other: Orientation) -> F64 {
+  [w, x, y, z] =
+    Orientation { w: other.w, x: -other.x, y: -other.y, z: -other.z }.then(self).quaternion()
+
+  (2.0 * (x * x + y * y + z * z).sqrt().atan2(w.abs())).to_degrees()
+}
+
+inline fn evaluate(series: [Int], square: Int) -> Int {
+  var sum = 0
+  for term in reverse series { sum = term + multiply(sum, square) }
+  sum
+}
+
+inline fn multiply(a: Int, b: Int) -> Int { rescale(i128(a) * b) }
+
+// Takes a product from 120 bits after the point back to 60.
+inline fn rescale(product: i128) -> Int { Int(product >> fraction_bits) }

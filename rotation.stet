@@ -66,6 +66,11 @@ pub inline fn Orientation.is_within(self, chord: Component, other: Orientation) 
   i128(w) * w + i128(x) * x + i128(y) * y + i128(z) * z <= i128(chord) * chord
 }
 
+// This is `one`, apart from rounding.
+pub fn Orientation.squared_length(self) -> Int {
+  rescale(i128(@w) * @w + i128(@x) * @x + i128(@y) * @y + i128(@z) * @z)
+}
+
 // Returns w, x, y and z as floats.
 pub fn Orientation.quaternion(self) -> [F64; 4] {
   [F64(@w) / F64(one), F64(@x) / F64(one), F64(@y) / F64(one), F64(@z) / F64(one)]

@@ -72,7 +72,7 @@ pub fn Checkpoint.near(orientation: Orientation) -> Checkpoint {
   }
 }
 
-fn scale_and_round(component: Int, scale: Int) -> i32 {
+fn scale_and_round(component: Int, scale: i128) -> i32 {
   shift = rotation.fraction_bits + turn.dropped_bits
   i32((i128(component) * scale + (i128(1) << (shift - 1))) >> shift)
 }

@@ -66,9 +66,9 @@ pub inline fn Orientation.is_within(self, chord: Component, other: Orientation) 
   i128(w) * w + i128(x) * x + i128(y) * y + i128(z) * z <= i128(chord) * chord
 }
 
-// This is `one`, apart from rounding.
-pub fn Orientation.squared_length(self) -> Int {
-  rescale(i128(@w) * @w + i128(@x) * @x + i128(@y) * @y + i128(@z) * @z)
+// This is `one`, apart from rounding. One from a bad packet can be too large for an Int.
+pub fn Orientation.squared_length(self) -> i128 {
+  (i128(@w) * @w + i128(@x) * @x + i128(@y) * @y + i128(@z) * @z) >> fraction_bits
 }
 
 // Returns w, x, y and z as floats.

@@ -1,0 +1,173 @@
+// Checks a packet, and decodes its samples. The layout is described in format.stet.
+
+import crc
+import ./bits
+import ./format { Checkpoint, Contact, SampleCount, SampleNumber }
+import ./rotation { Orientation }
+import ./turn { Change, Coarseness, Turn }
+
+// `orientation` is the previous sample's, followed by `turn`.
+pub data Sample { number: SampleNumber, turn: Turn, orientation: Orientation, contact: Contact? }
+
+// A packet is :malformed if its checksum is right, but no encoder could have written it.
+pub type Damaged = not_a_packet | truncated | bad_checksum | malformed
+
+Damaged is Shown {
+  fn text(self) -> Text {
+    match self {
+      :not_a_packet => "these bytes don't start a packet"
+      :truncated => "the packet is cut short"
+      :bad_checksum => "the packet's checksum is wrong"
+      :malformed => "the packet's contents are impossible"
+    }
+  }
+}
+
+// A packet that has passed every check. It borrows the bytes that it was read from.
+pub type Packet {
+  pub readonly size: Size,
+  pub readonly first_sample: SampleNumber,
+  pub readonly sample_count: SampleCount,
+  start: Orientation,
+  entries: [u8],
+}
+
+// A checkpoint's rounding leaves its squared length within 2^-29 of 1.
+const length_tolerance = rotation.one >> 28
+
+// Reads the packet at the start of `bytes`, which may go on with others. All of it is checked here,
+// so that a caller never gets some of a bad packet's samples.
+pub fn Packet.read(bytes: [u8]) -> Packet fails Damaged {
+  claim if succeeds { format.overhead <= result.size <= bytes.size }
+  claim if succeeds {
+    crc.crc32(0, bytes[..result.size - 4]) == bytes.load_le32(result.size - 4)
+  }
+
+  claim never panics
+  claim never allocates
+  claim terminates
+
+  if (bytes.first() else fail :truncated) != format.version { fail :not_a_packet }
+  size = Int(bytes.le16(format.size_at) else fail :truncated)
+  if size < format.overhead or size > format.max_size { fail :not_a_packet }
+  if size > bytes.size { fail :truncated }
+  end = size - format.checksum_size
+  if crc.crc32(0, bytes[..end]) != bytes.load_le32(end) { fail :bad_checksum }
+
+  first_sample = Int(bytes.load_le64(format.first_sample_at) % (1 << 40))
+  sample_count = Int(bytes.load_le16(format.sample_count_at))
+  if sample_count == 0 or SampleNumber.of(first_sample + sample_count - 1) is none {
+    fail :malformed
+  }
+
+  start = read_checkpoint(bytes[format.checkpoint_at..format.header_size]).orientation()
+  if (start.squared_length() - rotation.one).abs() > length_tolerance { fail :malformed }
+
+  entries = bytes[format.header_size..end]
+  check_entries(entries, sample_count)
+  Packet { size, first_sample, sample_count, start, entries }
+}
+
+fn read_checkpoint(bytes: [u8]) -> Checkpoint {
+  require bytes.size == 16
+
+  Checkpoint {
+    w: i32.wrap(bytes.load_le32(0)),
+    x: i32.wrap(bytes.load_le32(4)),
+    y: i32.wrap(bytes.load_le32(8)),
+    z: i32.wrap(bytes.load_le32(12)),
+  }
+}
+
+fn check_entries(bytes: [u8], sample_count: SampleCount) fails Damaged {
+  var entries = Entries { reader: bits.Reader.new(bytes), sample_count }
+  while not entries.reader.is_at_end() {
+    decreases entries.reader.bits_left()
+
+    if entries.read() is none { fail :malformed }
+  }
+}
+
+// `index` counts samples from the start of the packet.
+type Entry { index: SampleCount, contact: Contact?, turn: Turn }
+
+type Entries {
+  reader: bits.Reader,
+  sample_count: SampleCount,
+  samples_passed: SampleCount = 0,
+  turn: Turn = turn.still,
+  coarseness: Coarseness = 0,
+}
+
+// Returns none if the entry is malformed.
+fn Entries.read(edit self) -> Entry? {
+  index = @samples_passed + (try @reader.read(format.gap_order))
+  if index >= @sample_count { return none }
+  @samples_passed = index + 1
+
+  kind = try @reader.read(format.kind_order)
+  contact: Contact? = match kind / 2 {
+    0 => none
+    1 => :landing
+    2 => :takeoff
+    else => return none
+  }
+
+  if kind % 2 == 0 {
+    @coarseness = try Coarseness.of(@coarseness + (try @read_signed(format.coarseness_order)))
+    x = try @read_signed(format.steps_order)
+    y = try @read_signed(format.steps_order)
+    z = try @read_signed(format.steps_order)
+    @turn = try @turn.changed(Change { coarseness: @coarseness, x, y, z })
+  }
+
+  Entry { index, contact, turn: @turn }
+}
+
+fn Entries.read_signed(edit self, order: bits.Order) -> i32? {
+  bits.unzigzag(try @reader.read(order))
+}
+
+// For entries that have been checked. Returns none at their end.
+fn Entries.read_checked(edit self) -> Entry? {
+  if @reader.is_at_end() { return none }
+  @read() else panic("Packet.read let a malformed entry through")
+}
+
+// The samples of one packet, which are decoded one at a time as a `for` asks for them.
+pub type Samples {
+  first_sample: SampleNumber,
+  index: SampleCount = 0,
+  entries: Entries,
+  upcoming: Entry?,
+  turn: Turn = turn.still,
+  step: Orientation = rotation.unrotated,
+  orientation: Orientation,
+}
+
+pub fn Packet.samples(self) -> Samples {
+  claim never allocates
+
+  var entries = Entries { reader: bits.Reader.new(@entries), sample_count: @sample_count }
+  upcoming = entries.read_checked()
+  Samples { first_sample: @first_sample, entries, upcoming, orientation: @start }
+}
+
+pub Samples is Iterator {
+  fn next(edit self) -> Sample? {
+    claim never allocates
+
+    if @index == @entries.sample_count { return none }
+
+    var contact: Contact? = none
+    if @upcoming is some(entry) and entry.index == @index {
+      (contact, @turn, @step) = (entry.contact, entry.turn, entry.turn.rotation())
+      @upcoming = @entries.read_checked()
+    }
+
+    @orientation = @orientation.then(@step)
+    number = @first_sample + @index
+    @index += 1
+    Sample { number, turn: @turn, orientation: @orientation, contact }
+  }
+}

@@ -1,0 +1,164 @@
+// Chooses the next change of turn.
+//
+// A turn costs nothing for as long as it's repeated, so the best one keeps within the limit for the
+// most samples. The turns that are right for the kth sample from now fill a ball: its center is the
+// whole rotation from the decoded orientation to that sample's original, divided by k, and its
+// radius is the limit divided by k. Steering narrows in on where these balls overlap, and takes the
+// coarsest change that lands there. Since it starts from the decoded orientation, each change also
+// corrects the error that the earlier ones left, on all three axes together.
+//
+// The search only proposes. Each proposal is tried with the decoder's own arithmetic.
+
+import arrays
+import ./lookahead { Lookahead, Target }
+import ./rotation { Orientation }
+import ./turn { Change, Coarseness, Turn }
+
+// The search works in a turn's units.
+const bits = turn.fraction_bits
+const one = 1 << bits
+
+// The search stops before the overlap is narrower than this share of the last ball. Going on would
+// gain a few samples, but need a finer change, which has a longer code.
+const narrowest_share = 8
+
+// Returns a change to `current` that takes the decoded orientation to within the limit of the
+// oldest sample, and that is likely to keep it there for many more.
+pub fn choose_change(decoded: Orientation, current: Turn, ahead: Lookahead) -> Change {
+  require ahead.size > 0
+
+  claim meets_limit(decoded, current, result, ahead.get(0))
+
+  next = ahead.get(0)
+  first = ball_for(decoded, next, 1) else panic("the settings allow no turn this large")
+  coarsest_change(decoded, current, next, narrow(first, decoded, ahead))
+    else exact_change(decoded, current, next, first)
+}
+
+pub fn meets_limit(decoded: Orientation, current: Turn, change: Change, target: Target) -> Bool {
+  current.changed(change) is some(next)
+    and decoded.then(next.rotation()).is_within(target.chord, target.original)
+}
+
+// Tries finer and finer steps, which have longer and longer codes.
+fn coarsest_change(decoded: Orientation, current: Turn, next: Target, aim: Ball) -> Change? {
+  claim if result is some(change) { meets_limit(decoded, current, change, next) }
+
+  for coarseness in reverse 0..=min(aim.radius.bit_width() + 1, turn.max_coarseness) {
+    change = round_change(current, aim, coarseness)
+    if current.changed(change) is some(candidate)
+        and aim.has(candidate)
+        and meets_limit(decoded, current, change, next) {
+      return change
+    }
+  }
+
+  none
+}
+
+// The longest code, for when the search's own rounding has led it astray. It goes straight to the
+// next sample, and misses by less than a hundredth of the smallest limit that the settings allow.
+fn exact_change(decoded: Orientation, current: Turn, next: Target, first: Ball) -> Change {
+  claim meets_limit(decoded, current, result, next)
+
+  change = round_change(current, first, 0)
+  if not meets_limit(decoded, current, change, next) { panic("the finest code missed the limit") }
+  change
+}
+
+fn round_change(current: Turn, aim: Ball, coarseness: Coarseness) -> Change {
+  half = (1 << coarseness) / 2
+  Change {
+    coarseness,
+    x: i32((aim.x - current.x + half) >> coarseness),
+    y: i32((aim.y - current.y + half) >> coarseness),
+    z: i32((aim.z - current.z + half) >> coarseness),
+  }
+}
+
+data Ball { x: Int, y: Int, z: Int, radius: Int }
+
+// Returns a ball of turns that are right for as many of the coming samples as it can.
+fn narrow(first: Ball, decoded: Orientation, ahead: Lookahead) -> Ball {
+  var aim = first
+  for index in 1..ahead.size {
+    ball = ball_for(decoded, ahead.get(index), index + 1) else break
+    overlap = aim.overlap(ball)
+    if overlap.radius * narrowest_share <= min(ball.radius, aim.radius) { break }
+    aim = overlap
+  }
+
+  aim
+}
+
+inline fn Ball.has(self, point: Turn) -> Bool {
+  (x, y, z) = (point.x - @x, point.y - @y, point.z - @z)
+  x * x + y * y + z * z <= @radius * @radius
+}
+
+// Returns the largest ball that's inside both. If they don't meet, its radius isn't positive.
+inline fn Ball.overlap(self, other: Ball) -> Ball {
+  (x, y, z) = (other.x - @x, other.y - @y, other.z - @z)
+  squared_distance = x * x + y * y + z * z
+  spare = @radius - other.radius
+  if squared_distance <= spare * spare {
+    return if spare >= 0 { other } else { self }
+  }
+
+  distance = squared_distance.isqrt()
+  share = ((distance + spare) << bits) / (2 * distance)
+  Ball {
+    x: @x + multiply(x, share),
+    y: @y + multiply(y, share),
+    z: @z + multiply(z, share),
+    radius: (@radius + other.radius - distance) / 2,
+  }
+}
+
+// The coefficients of h / sin(h), as a series in 1 - cos(h). The nth is n! / (1 × 3 × … × (2n +
+// 1)).
+const angle_series = angle_coefficients()
+
+// The series is good to a few units down to this cos(h), which is a rotation of 90 degrees.
+const least_cosine = one / 10 * 7
+
+fn angle_coefficients() -> [Int; 10] {
+  var terms = [one; 10]
+  for n in 1..terms.size { terms[n] = terms[n - 1] * n / (2 * n + 1) }
+  terms
+}
+
+const reciprocals: [Int; lookahead.capacity] = arrays.filled_by(i => one / (i + 1))
+
+// Returns the turns that come within a target's limit if they're made `samples` times over, or none
+// if the target is too far around for the series.
+inline fn ball_for(from: Orientation, target: Target, samples: Int) -> Ball? {
+  (aw, ax, ay, az) = coarse(from)
+  (bw, bx, by, bz) = coarse(target.original)
+
+  // These four are the rotation from a to b, about a's axes.
+  w = (aw * bw + ax * bx + ay * by + az * bz) >> bits
+  x = (aw * bx - ax * bw - ay * bz + az * by) >> bits
+  y = (aw * by + ax * bz - ay * bw - az * bx) >> bits
+  z = (aw * bz - ax * by + ay * bx - az * bw) >> bits
+  if w < least_cosine { return none }
+
+  var stretch = 0
+  for term in reverse angle_series { stretch = term + multiply(stretch, one - w) }
+
+  reciprocal = reciprocals[samples - 1]
+  scale = multiply(stretch, reciprocal)
+  Ball {
+    x: multiply(x, scale),
+    y: multiply(y, scale),
+    z: multiply(z, scale),
+    radius: multiply(target.chord >> turn.dropped_bits, reciprocal),
+  }
+}
+
+inline fn coarse(q: Orientation) -> (Int, Int, Int, Int) {
+  shift = turn.dropped_bits
+  (q.w >> shift, q.x >> shift, q.y >> shift, q.z >> shift)
+}
+
+inline fn multiply(a: Int, b: Int) -> Int { (a * b) >> bits }

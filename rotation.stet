@@ -36,7 +36,7 @@ fn alternating_series(n: Int) -> [Int; 10] {
 }
 
 // Returns the rotation about the vector (x, y, z) by twice its length.
-pub inline fn Orientation.of_turn(x: HalfAngle, y: HalfAngle, z: HalfAngle) -> Orientation {
+internal inline fn Orientation.of_turn(x: HalfAngle, y: HalfAngle, z: HalfAngle) -> Orientation {
   square = rescale(i128(x) * x + i128(y) * y + i128(z) * z)
   (w, sinc) = if square <= small_square {
     (evaluate(cosine_series[..5], square), evaluate(sinc_series[..5], square))
@@ -48,7 +48,7 @@ pub inline fn Orientation.of_turn(x: HalfAngle, y: HalfAngle, z: HalfAngle) -> O
 }
 
 // Returns this orientation after a further rotation about the sensor's own axes.
-pub inline fn Orientation.then(self, next: Orientation) -> Orientation {
+internal inline fn Orientation.then(self, next: Orientation) -> Orientation {
   (w, x, y, z) = (i128(@w), i128(@x), i128(@y), i128(@z))
   Orientation {
     w: rescale(w * next.w - x * next.x - y * next.y - z * next.z),
@@ -61,13 +61,13 @@ pub inline fn Orientation.then(self, next: Orientation) -> Orientation {
 // Whether the straight line between two quaternions is no longer than `chord`. Orientations that
 // are an angle a apart have a chord of 2 sin(a / 4). A quaternion and its negation count as far
 // apart, which suits two that start together and follow each other.
-pub inline fn Orientation.is_within(self, chord: Component, other: Orientation) -> Bool {
+internal inline fn Orientation.is_within(self, chord: Component, other: Orientation) -> Bool {
   (w, x, y, z) = (@w - other.w, @x - other.x, @y - other.y, @z - other.z)
   i128(w) * w + i128(x) * x + i128(y) * y + i128(z) * z <= i128(chord) * chord
 }
 
 // This is `one`, apart from rounding. One from a bad packet can be too large for an Int.
-pub fn Orientation.squared_length(self) -> i128 {
+internal fn Orientation.squared_length(self) -> i128 {
   (i128(@w) * @w + i128(@x) * @x + i128(@y) * @y + i128(@z) * @z) >> fraction_bits
 }
 

@@ -24,7 +24,7 @@ pub type Coarseness = Int where 0 <= it <= max_coarseness
 pub data Change { coarseness: Coarseness, x: i32, y: i32, z: i32 }
 
 // Returns none if the change would take the turn out of range.
-pub fn Turn.changed(self, change: Change) -> Turn? {
+internal fn Turn.changed(self, change: Change) -> Turn? {
   step = 1 << change.coarseness
   Turn {
     x: try Axis.of(@x + step * change.x),
@@ -33,7 +33,7 @@ pub fn Turn.changed(self, change: Change) -> Turn? {
   }
 }
 
-pub fn Turn.rotation(self) -> Orientation {
+internal fn Turn.rotation(self) -> Orientation {
   Orientation.of_turn(@x << dropped_bits, @y << dropped_bits, @z << dropped_bits)
 }
 

@@ -1,0 +1,112 @@
+// Turns gyroscope readings into packets. It follows two orientations: the original, which the
+// readings add up to, and the one that the decoder will work out from what has been written.
+
+import ./format { Checkpoint, Contact, Draft, SampleNumber }
+import ./lookahead { Lookahead, Target }
+import ./rotation { Orientation }
+import ./settings { BadSetting, Settings, Tuning }
+import ./steering
+import ./turn { Change, Turn }
+
+// The gyroscope's raw counts about its own three axes.
+pub data Reading { x: i16, y: i16, z: i16 }
+
+pub type Encoder {
+  tuning: Tuning,
+  original: Orientation = rotation.unrotated,
+  ahead: Lookahead = Lookahead.new(),
+  stream: Stream,
+  pub readonly is_finished: Bool = false,
+  has_sent_last: Bool = false,
+}
+
+pub fn Encoder.new(settings: Settings) -> Encoder fails BadSetting {
+  tuning = Tuning.of_settings(settings)
+  Encoder { tuning, stream: Stream.new(tuning, 0, rotation.unrotated) }
+}
+
+// Records the next sample, and passes `send` a packet if one has filled up. The packet's bytes last
+// only for that call.
+//
+// If `send` fails, the sample hasn't been recorded and the packet isn't lost, so the same call can
+// be tried again.
+pub fn Encoder.push<E>(edit self, reading: Reading, contact: Contact?, send: fn([u8]) fails E)
+    fails E {
+  require not @is_finished
+
+  if @ahead.size == lookahead.capacity { @code_oldest(send) }
+
+  scale = @tuning.half_angle_per_count
+  step = Orientation.of_turn(scale * reading.x, scale * reading.y, scale * reading.z)
+  @original = @original.then(step)
+  @ahead.push(Target { original: @original, chord: @tuning.chord, contact })
+}
+
+// Ends the recording, and passes `send` the packets for the samples that were being held back. If
+// `send` fails, calling this again carries on with the same packet.
+pub fn Encoder.finish<E>(edit self, send: fn([u8]) fails E) fails E {
+  @is_finished = true
+  while @ahead.size > 0 { @code_oldest(send) }
+  if not @has_sent_last and @stream.draft.sample_count > 0 { @stream.draft.seal(send) }
+  @has_sent_last = true
+}
+
+inline fn Encoder.code_oldest<E>(edit self, send: fn([u8]) fails E) fails E {
+  require @ahead.size > 0
+
+  while not (@stream.draft.sample_count < @tuning.packet_samples and @stream.add(@ahead)) {
+    @stream.draft.seal(send)
+    next = @stream.draft.first_sample + @stream.draft.sample_count
+    @stream = Stream.new(@tuning, next, @stream.decoded)
+  }
+
+  @ahead.drop_oldest()
+}
+
+// The packet that's being filled, and the state that a decoder will have at the end of it.
+type Stream {
+  draft: Draft,
+  decoded: Orientation,
+  turn: Turn = turn.still,
+  step: Orientation = rotation.unrotated,
+}
+
+// The decoder will start from the rounded orientation in the header, so the encoder does too.
+fn Stream.new(tuning: Tuning, first_sample: SampleNumber, decoded: Orientation) -> Stream {
+  checkpoint = Checkpoint.near(decoded)
+  Stream {
+    draft: Draft.new(tuning.packet_size, first_sample, checkpoint),
+    decoded: checkpoint.orientation(),
+  }
+}
+
+// Codes the oldest sample, or returns false if the packet has no room for it.
+inline fn Stream.add(edit self, ahead: Lookahead) -> Bool {
+  require ahead.size > 0
+
+  claim if result {
+    @decoded.is_within(ahead.get(0).chord, ahead.get(0).original)
+  }
+
+  target = ahead.get(0)
+  repeated = @decoded.then(@step)
+  if not repeated.is_within(target.chord, target.original) { return @add_with_change(ahead) }
+  if not @draft.add(target.contact, none) { return false }
+  @decoded = repeated
+  true
+}
+
+fn Stream.add_with_change(edit self, ahead: Lookahead) -> Bool {
+  require ahead.size > 0
+
+  claim if result {
+    @decoded.is_within(ahead.get(0).chord, ahead.get(0).original)
+  }
+
+  change = steering.choose_change(@decoded, @turn, ahead)
+  if not @draft.add(ahead.get(0).contact, change) { return false }
+  @turn = @turn.changed(change) else panic("steering chose a turn that's out of range")
+  @step = @turn.rotation()
+  @decoded = @decoded.then(@step)
+  true
+}

@@ -1,0 +1,165 @@
+import arrays
+import random
+import ./plain
+
+const usual = Settings {
+  degrees_per_second_per_count: 2000.0 / 32768.0,
+  samples_per_second: 1000.0,
+  limit_degrees: 0.5,
+}
+
+type Input = (Reading, Contact?)
+
+fn encode(settings: Settings, inputs: [Input]) -> List<List<u8>> {
+  var coder = Encoder.new(settings), packets = List<List<u8>>()
+  for (reading, contact) in inputs { coder.push(reading, contact, bytes => packets.push(bytes)) }
+  coder.finish(bytes => packets.push(bytes))
+  packets
+}
+
+// Checks the promises of NOTES.md against the readings as they add up in floating point. Each
+// packet is decoded by itself.
+fn expect_faithful(settings: Settings, inputs: [Input]) {
+  degrees_per_count = settings.degrees_per_second_per_count / settings.samples_per_second
+  var original = plain.unrotated, added_up = plain.unrotated, number = 0
+  for bytes in encode(settings, inputs) {
+    checked = Packet.read(bytes)
+    expect checked.size == bytes.size and bytes.size <= settings.packet_size
+    expect checked.sample_count <= settings.packet_samples
+
+    for sample in checked.samples() {
+      (reading, contact) = inputs[number]
+      expect sample.number == number and sample.contact == contact
+
+      counts = [reading.x, reading.y, reading.z]
+      original = plain.turned(original, arrays.map(counts, n => F64(n) * degrees_per_count))
+      added_up = plain.turned(added_up, sample.turn.degrees())
+      limit = settings.limit_degrees
+      expect plain.degrees_between(sample.orientation.quaternion(), original) <= limit
+      expect plain.degrees_between(added_up, original) <= limit
+      number += 1
+    }
+  }
+
+  expect number == inputs.size
+}
+
+// A reading that's kept up for a while, with a marker or none on its first sample.
+data Stretch { reading: Reading, extra_samples: u8, contact: Contact? }
+
+type Stretches = List<Stretch> where it.size <= 12
+
+fn inputs_of(stretches: [Stretch]) -> List<Input> {
+  var inputs = List<Input>()
+  for stretch in stretches {
+    inputs.push((stretch.reading, stretch.contact))
+    inputs.grow_by(stretch.extra_samples, (stretch.reading, none))
+  }
+
+  inputs
+}
+
+fn shaking(samples: Size) -> List<Input> {
+  var rng = random.new(1), inputs = List<Input>()
+  for _ in 0..samples {
+    [x, y, z] = [i16.wrap(rng.next()), i16.wrap(rng.next()), i16.wrap(rng.next())]
+    inputs.push((Reading { x, y, z }, if rng.chance(0.01) { :landing } else { none }))
+  }
+
+  inputs
+}
+
+table Rate | hertz: F64 {
+  slowest  | 44.45
+  low      | 104.0
+  common   | 1000.0
+  high     | 32_000.0
+}
+
+table Limit | degrees: F64 {
+  finest    | 0.001
+  fine      | 0.05
+  common    | 0.5
+  widest    | 10.0
+}
+
+data Choices {
+  rate: Rate,
+  limit: Limit,
+  packet_size: format.PacketSize,
+  packet_samples: Int where 1 <= it <= 65_535,
+}
+
+fn Choices.settings(self) -> Settings {
+  Settings {
+    ..usual,
+    samples_per_second: @rate.hertz,
+    limit_degrees: @limit.degrees,
+    packet_size: @packet_size,
+    packet_samples: @packet_samples,
+  }
+}
+
+test "any movement decodes to within the limit" (choices: Choices, stretches: Stretches) {
+  expect_faithful(choices.settings(), inputs_of(stretches))
+}
+
+test "the most violent shaking decodes to within the limit" {
+  (rate, limit) = (each(Rate.all), each(Limit.all))
+  choices = Choices { rate, limit, packet_size: 64, packet_samples: 4096 }
+  expect_faithful(choices.settings(), shaking(600))
+}
+
+test "swinging between the ends of the scale decodes to within the limit" {
+  choices = Choices { rate: :slowest, limit: each(Limit.all), packet_size: 64, packet_samples: 99 }
+  period = each(1, 2, 7)
+  inputs: List<Input> = List.filled_by(300, i => {
+    count = if i / period % 2 == 0 { i16.min_value() } else { i16.max_value() }
+    (Reading { x: count, y: count, z: count }, none)
+  })
+
+  expect_faithful(choices.settings(), inputs)
+}
+
+// Rounding each reading by itself would lose all of this turn.
+test "a creep of one count isn't lost" {
+  settings = Settings { ..usual, limit_degrees: 0.05 }
+  expect_faithful(settings, List.filled(20_000, (Reading { x: 1, y: 0, z: -1 }, none)))
+}
+
+test "recordings that end around the edge of the lookahead or of a packet come back whole" {
+  settings = Settings { ..usual, packet_samples: each(1, 128, 256) }
+  expect_faithful(settings, shaking(each(0, 1, 255, 256, 257, 512)))
+}
+
+test "standing still costs only headers" {
+  packets = encode(usual, List.filled(5000, (Reading { x: 0, y: 0, z: 0 }, none)))
+  expect packets.map(bytes => bytes.size) == [30, 30]
+}
+
+data Busy {}
+
+test "a send that fails can be tried again, and nothing is lost or repeated" {
+  inputs = shaking(600)
+  var coder = Encoder.new(usual), packets = List<List<u8>>(), calls = 0, next = 0
+  loop {
+    {
+      if inputs.get(next) is some((reading, contact)) {
+        coder.push(reading, contact, bytes => send_every_third(edit calls, edit packets, bytes))
+        next += 1
+      } else {
+        coder.finish(bytes => send_every_third(edit calls, edit packets, bytes))
+        break
+      }
+    } catch _ {}
+  }
+
+  coder.finish(bytes => packets.push(bytes))
+  expect packets == encode(usual, inputs) and calls == 3 * packets.size
+}
+
+fn send_every_third(edit calls: Int, edit packets: List<List<u8>>, bytes: [u8]) {
+  calls += 1
+  if calls % 3 != 0 { fail Busy {} }
+  packets.push(bytes)
+}

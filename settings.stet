@@ -1,0 +1,81 @@
+// What a caller chooses, and its conversion to fixed point.
+
+import ./format
+import ./rotation { Component }
+
+pub data Settings {
+  // The gyroscope's sensitivity, from its data sheet. At a range of 2000, it's 2000.0 / 32768.0.
+  degrees_per_second_per_count: F64,
+  samples_per_second: F64,
+
+  // How far the decoded orientation may be from the original.
+  limit_degrees: F64,
+
+  // The most bytes, and the most samples, in one packet. The default size fits in one Bluetooth LE
+  // notification. The count limits the wait for a packet, and the loss with one, at a standstill.
+  packet_size: Int = 244,
+  packet_samples: Int = 4096,
+}
+
+pub table BadSetting | problem: Str {
+  sensitivity        | "degrees_per_second_per_count has to be a positive number"
+  sample_rate        | "samples_per_second has to be a positive number"
+  turns_too_large    | "a full-scale reading may turn at most 45 degrees in one sample"
+  limit              | "limit_degrees has to be from 0.001 to 10"
+  packet_size        | "packet_size has to be from 64 to 4096"
+  packet_samples     | "packet_samples has to be from 1 to 65535"
+}
+
+BadSetting is Shown {
+  fn text(self) -> Text { @problem }
+}
+
+// Up to these two, the way from the decoded orientation to the next original is always less than
+// the 90 degrees that steering can measure: 45 on each of three axes make 78, and the error
+// adds 10.
+const max_turn_degrees = 45.0
+const max_limit_degrees = 10.0
+
+// This keeps a limit ten thousand times as large as the rounding in a turn or a checkpoint.
+const min_limit_degrees = 0.001
+
+// A little of each limit is held back, so that it still holds for someone who adds up the readings
+// in floating point, and so rounds differently.
+const usable_share = 0.999
+
+// Half the angle for one count, which leaves a full-scale reading within a HalfAngle's range.
+pub type CountScale = Int where 0 <= it <= rotation.max_half_angle / 32768
+
+// Settings that have been checked, in the units that the encoder works in.
+pub data Tuning {
+  half_angle_per_count: CountScale,
+  chord: Component,
+  packet_size: format.PacketSize,
+  packet_samples: format.SampleCount,
+}
+
+pub fn Tuning.of_settings(settings: Settings) -> Tuning fails BadSetting {
+  if not is_positive(settings.degrees_per_second_per_count) { fail :sensitivity }
+  if not is_positive(settings.samples_per_second) { fail :sample_rate }
+  degrees_per_count = settings.degrees_per_second_per_count / settings.samples_per_second
+  if degrees_per_count * 32768.0 > max_turn_degrees { fail :turns_too_large }
+  if not (min_limit_degrees <= settings.limit_degrees <= max_limit_degrees) { fail :limit }
+  if not (1 <= settings.packet_samples <= format.max_samples) { fail :packet_samples }
+
+  Tuning {
+    half_angle_per_count: to_fixed_point(degrees_per_count.to_radians() / 2.0),
+    chord: chord_for(settings.limit_degrees),
+    packet_size: format.PacketSize.of(settings.packet_size) else fail :packet_size,
+    packet_samples: settings.packet_samples,
+  }
+}
+
+fn is_positive(number: F64) -> Bool { number.is_finite() and number > 0.0 }
+
+fn chord_for(limit_degrees: F64) -> Component {
+  to_fixed_point(2.0 * ((usable_share * limit_degrees).to_radians() / 4.0).sin())
+}
+
+fn to_fixed_point(number: F64) -> Int {
+  (number * F64(rotation.one)).round().to_int() else panic("the setting's range wasn't checked")
+}

@@ -1,0 +1,37 @@
+const usual = Settings {
+  degrees_per_second_per_count: 2000.0 / 32768.0,
+  samples_per_second: 1000.0,
+  limit_degrees: 0.5,
+}
+
+test "each bad setting is named" {
+  bad = each(0.0, -1.0, F64.infinity(), 0.0 / 0.0)
+  expect Tuning.of_settings(Settings {
+    ..usual,
+    degrees_per_second_per_count: bad,
+  }) fails :sensitivity
+
+  expect Tuning.of_settings(Settings { ..usual, samples_per_second: bad }) fails :sample_rate
+  expect Tuning.of_settings(Settings { ..usual, limit_degrees: bad }) fails :limit
+}
+
+test "a setting just past its range is refused" {
+  expect Tuning.of_settings(Settings { ..usual, samples_per_second: 44.4 }) fails :turns_too_large
+  expect Tuning.of_settings(Settings { ..usual, limit_degrees: each(0.00099, 10.01) }) fails :limit
+  expect Tuning.of_settings(Settings { ..usual, packet_size: each(63, 4097) }) fails :packet_size
+  expect Tuning.of_settings(Settings {
+    ..usual,
+    packet_samples: each(0, 65_536),
+  }) fails :packet_samples
+}
+
+test "a setting at the end of its range is accepted" {
+  expect Tuning.of_settings(Settings { ..usual, samples_per_second: 44.45 }) succeeds
+  expect Tuning.of_settings(Settings { ..usual, limit_degrees: each(0.001, 10.0) }) succeeds
+  expect Tuning.of_settings(Settings { ..usual, packet_size: each(64, 4096) }) succeeds
+  expect Tuning.of_settings(Settings { ..usual, packet_samples: each(1, 65_535) }) succeeds
+}
+
+test "no settings cause a panic" (settings: Settings) {
+  _ = Tuning.of_settings(settings) catch _ {}
+}

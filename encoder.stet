@@ -15,6 +15,7 @@ pub type Encoder {
   tuning: Tuning,
   original: Orientation = rotation.unrotated,
   ahead: Lookahead = Lookahead.new(),
+  tight_samples_left: Int = 0,
   stream: Stream,
   pub readonly is_finished: Bool = false,
   has_sent_last: Bool = false,
@@ -34,12 +35,34 @@ pub fn Encoder.push<E>(edit self, reading: Reading, contact: Contact?, send: fn(
     fails E {
   require not @is_finished
 
+  // The marker is queued with its own sample, which gets the contact limit, as do those before it.
+  claim if succeeds {
+    @ahead.size > 0 and @ahead.get(@ahead.size - 1).contact == contact
+  }
+
+  claim if succeeds and contact is not none {
+    every index in max(@ahead.size - 1 - @tuning.samples_before_contact, 0)..@ahead.size {
+      @ahead.get(index).chord == @tuning.contact_chord
+    }
+  }
+
   if @ahead.size == lookahead.capacity { @code_oldest(send) }
 
   scale = @tuning.half_angle_per_count
   step = Orientation.of_turn(scale * reading.x, scale * reading.y, scale * reading.z)
   @original = @original.then(step)
-  @ahead.push(Target { original: @original, chord: @tuning.chord, contact })
+
+  var chord = @tuning.contact_chord
+  if contact is not none {
+    @ahead.limit_newest(@tuning.samples_before_contact, chord)
+    @tight_samples_left = @tuning.samples_after_contact
+  } else if @tight_samples_left > 0 {
+    @tight_samples_left -= 1
+  } else {
+    chord = @tuning.chord
+  }
+
+  @ahead.push(Target { original: @original, chord, contact })
 }
 
 // Ends the recording, and passes `send` the packets for the samples that were being held back. If
@@ -63,7 +86,7 @@ inline fn Encoder.code_oldest<E>(edit self, send: fn([u8]) fails E) fails E {
   @ahead.drop_oldest()
 }
 
-// The packet that's being filled, and the state that a decoder will have at the end of it.
+// The packet that's being filled, and what the turns that have been written add up to.
 type Stream {
   draft: Draft,
   decoded: Orientation,
@@ -71,13 +94,10 @@ type Stream {
   step: Orientation = rotation.unrotated,
 }
 
-// The decoder will start from the rounded orientation in the header, so the encoder does too.
+// `decoded` carries on as the sum of every turn so far, and only the header is rounded. Starting
+// again from the header would leave its rounding uncorrected for anyone who adds up the turns.
 fn Stream.new(tuning: Tuning, first_sample: SampleNumber, decoded: Orientation) -> Stream {
-  checkpoint = Checkpoint.near(decoded)
-  Stream {
-    draft: Draft.new(tuning.packet_size, first_sample, checkpoint),
-    decoded: checkpoint.orientation(),
-  }
+  Stream { draft: Draft.new(tuning.packet_size, first_sample, Checkpoint.near(decoded)), decoded }
 }
 
 // Codes the oldest sample, or returns false if the packet has no room for it.

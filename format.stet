@@ -60,8 +60,8 @@ pub type Contact = landing | takeoff
 // An orientation, as a header holds it.
 pub data Checkpoint { w: i32, x: i32, y: i32, z: i32 }
 
-// Rounding to a checkpoint changes a quaternion's length a little. So that this can't build up from
-// one packet to the next, the length is first brought back to 1, by a step of Newton's method.
+// After weeks of samples, a quaternion's length can be further from 1 than a reader accepts. So
+// it's first brought back, by a step of Newton's method.
 pub fn Checkpoint.near(orientation: Orientation) -> Checkpoint {
   scale = (3 * rotation.one - orientation.squared_length()) / 2
   Checkpoint {

@@ -6,6 +6,7 @@ const usual = Settings {
   degrees_per_second_per_count: 2000.0 / 32768.0,
   samples_per_second: 1000.0,
   limit_degrees: 0.5,
+  contact_limit_degrees: 0.05,
 }
 
 type Input = (Reading, Contact?)
@@ -17,10 +18,29 @@ fn encode(settings: Settings, inputs: [Input]) -> List<List<u8>> {
   packets
 }
 
+fn degrees_of(settings: Settings, reading: Reading) -> [F64; 3] {
+  degrees_per_count = settings.degrees_per_second_per_count / settings.samples_per_second
+  arrays.map([reading.x, reading.y, reading.z], count => F64(count) * degrees_per_count)
+}
+
+fn limits_of(settings: Settings, inputs: [Input]) -> List<F64> {
+  var limits = List.filled(inputs.size, settings.limit_degrees)
+  for marked, (_, contact) in inputs {
+    if contact is none { continue }
+    for number, _ in inputs {
+      if -settings.samples_before_contact <= number - marked <= settings.samples_after_contact {
+        limits[number] = settings.contact_limit_degrees
+      }
+    }
+  }
+
+  limits
+}
+
 // Checks the promises of NOTES.md against the readings as they add up in floating point. Each
 // packet is decoded by itself.
 fn expect_faithful(settings: Settings, inputs: [Input]) {
-  degrees_per_count = settings.degrees_per_second_per_count / settings.samples_per_second
+  limits = limits_of(settings, inputs)
   var original = plain.unrotated, added_up = plain.unrotated, number = 0
   for bytes in encode(settings, inputs) {
     checked = Packet.read(bytes)
@@ -31,12 +51,12 @@ fn expect_faithful(settings: Settings, inputs: [Input]) {
       (reading, contact) = inputs[number]
       expect sample.number == number and sample.contact == contact
 
-      counts = [reading.x, reading.y, reading.z]
-      original = plain.turned(original, arrays.map(counts, n => F64(n) * degrees_per_count))
+      original = plain.turned(original, degrees_of(settings, reading))
       added_up = plain.turned(added_up, sample.turn.degrees())
-      limit = settings.limit_degrees
+      limit = limits[number]
       expect plain.degrees_between(sample.orientation.quaternion(), original) <= limit
       expect plain.degrees_between(added_up, original) <= limit
+      expect plain.degrees_between(added_up, sample.orientation.quaternion()) < 1.2e-7
       number += 1
     }
   }
@@ -86,6 +106,9 @@ table Limit | degrees: F64 {
 data Choices {
   rate: Rate,
   limit: Limit,
+  contact_limit: Limit = :finest,
+  before: u8 = 20,
+  after: u8 = 40,
   packet_size: format.PacketSize,
   packet_samples: Int where 1 <= it <= 65_535,
 }
@@ -95,6 +118,9 @@ fn Choices.settings(self) -> Settings {
     ..usual,
     samples_per_second: @rate.hertz,
     limit_degrees: @limit.degrees,
+    contact_limit_degrees: min(@contact_limit.degrees, @limit.degrees),
+    samples_before_contact: @before,
+    samples_after_contact: @after,
     packet_size: @packet_size,
     packet_samples: @packet_samples,
   }
@@ -127,9 +153,69 @@ test "a creep of one count isn't lost" {
   expect_faithful(settings, List.filled(20_000, (Reading { x: 1, y: 0, z: -1 }, none)))
 }
 
+// The encoder once started each packet from its rounded header. In a slow turn the rounding always
+// went the same way, and the sum of the turns left the limit.
+test "the rounding in headers doesn't build up" {
+  settings = Settings {
+    ..usual,
+    samples_per_second: 32_000.0,
+    samples_before_contact: 0,
+    samples_after_contact: 136,
+    contact_limit_degrees: 0.001,
+    packet_size: 64,
+    packet_samples: 2,
+  }
+
+  inputs = inputs_of([
+    Stretch { reading: Reading { x: 0, y: 1, z: 1 }, extra_samples: 0, contact: none },
+    Stretch { reading: Reading { x: -7, y: 0, z: 0 }, extra_samples: 144, contact: none },
+    Stretch { reading: Reading { x: -16, y: 0, z: 1 }, extra_samples: 38, contact: :landing },
+    Stretch { reading: Reading { x: 30, y: 64, z: 0 }, extra_samples: 138, contact: :landing },
+    Stretch { reading: Reading { x: 0, y: 0, z: 0 }, extra_samples: 1, contact: none },
+    Stretch { reading: Reading { x: 19, y: 40, z: 128 }, extra_samples: 136, contact: :takeoff },
+  ])
+
+  expect_faithful(settings, inputs)
+}
+
 test "recordings that end around the edge of the lookahead or of a packet come back whole" {
   settings = Settings { ..usual, packet_samples: each(1, 128, 256) }
   expect_faithful(settings, shaking(each(0, 1, 255, 256, 257, 512)))
+}
+
+// In violent shaking, a sample that has the loose limit is nearly always far outside the tight one.
+test "the contact limit holds for just the samples that were asked for" {
+  (before, after) = each((0, 0), (1, 1), (20, 40), (255, 0), (0, 300))
+  settings = Settings {
+    ..usual,
+    contact_limit_degrees: 0.001,
+    samples_before_contact: before,
+    samples_after_contact: after,
+  }
+
+  var marked: List<Input> = shaking(900).map(((reading, _)) => (reading, none))
+  marked[400].1 = :takeoff
+  expect_faithful(settings, marked)
+
+  var original = plain.unrotated, tight = List<Int>()
+  for bytes in encode(settings, marked) {
+    for sample in Packet.read(bytes).samples() {
+      original = plain.turned(original, degrees_of(settings, marked[sample.number].0))
+      if plain.degrees_between(sample.orientation.quaternion(), original) <= 0.001 {
+        tight.push(sample.number)
+      }
+    }
+  }
+
+  expect tight == List.filled_by(before + 1 + after, i => 400 - before + i)
+}
+
+test "every sample can have a marker, and a window can be endless" {
+  inputs: List<Input> = shaking(300).map(((reading, _)) => {
+    (reading, if reading.x > 0 { :landing } else { :takeoff })
+  })
+
+  expect_faithful(Settings { ..usual, samples_after_contact: each(0, Int.max_value()) }, inputs)
 }
 
 test "standing still costs only headers" {

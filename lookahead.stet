@@ -1,5 +1,5 @@
 // The samples that have been recorded but not yet coded. Holding them back lets the encoder see
-// where the foot is going.
+// where the foot is going, and lets a contact marker tighten the limit of those just before it.
 
 import ./format { Contact }
 import ./rotation { Component, Orientation }
@@ -33,6 +33,17 @@ pub inline fn Lookahead.push(edit self, target: Target) {
 
   @ring[(@oldest + @size) % capacity] = target
   @size += 1
+}
+
+// Gives a new limit to the newest `count` samples, or to all of them if there are fewer.
+pub fn Lookahead.limit_newest(edit self, count: Size, chord: Component) {
+  claim @size == old @size
+  claim every index in 0..@size {
+    before = (old self).get(index)
+    @get(index) == if index >= @size - count { Target { ..before, chord } } else { before }
+  }
+
+  for index in max(@size - count, 0)..@size { @ring[(@oldest + index) % capacity].chord = chord }
 }
 
 pub inline fn Lookahead.drop_oldest(edit self) {

@@ -1,6 +1,7 @@
 // What a caller chooses, and its conversion to fixed point.
 
 import ./format
+import ./lookahead
 import ./rotation { Component }
 
 pub data Settings {
@@ -11,19 +12,27 @@ pub data Settings {
   // How far the decoded orientation may be from the original.
   limit_degrees: F64,
 
+  // The tighter limit for a sample that has a contact marker, and for this many on each side of it.
+  contact_limit_degrees: F64,
+  samples_before_contact: Int = 20,
+  samples_after_contact: Int = 40,
+
   // The most bytes, and the most samples, in one packet. The default size fits in one Bluetooth LE
   // notification. The count limits the wait for a packet, and the loss with one, at a standstill.
   packet_size: Int = 244,
   packet_samples: Int = 4096,
 }
 
-pub table BadSetting | problem: Str {
-  sensitivity        | "degrees_per_second_per_count has to be a positive number"
-  sample_rate        | "samples_per_second has to be a positive number"
-  turns_too_large    | "a full-scale reading may turn at most 45 degrees in one sample"
-  limit              | "limit_degrees has to be from 0.001 to 10"
-  packet_size        | "packet_size has to be from 64 to 4096"
-  packet_samples     | "packet_samples has to be from 1 to 65535"
+pub table BadSetting     | problem: Str {
+  sensitivity            | "degrees_per_second_per_count has to be a positive number"
+  sample_rate            | "samples_per_second has to be a positive number"
+  turns_too_large        | "a full-scale reading may turn at most 45 degrees in one sample"
+  limit                  | "limit_degrees has to be from 0.001 to 10"
+  contact_limit          | "contact_limit_degrees has to be from 0.001 to limit_degrees"
+  samples_before_contact | "samples_before_contact has to be from 0 to 255"
+  samples_after_contact  | "samples_after_contact can't be negative"
+  packet_size            | "packet_size has to be from 64 to 4096"
+  packet_samples         | "packet_samples has to be from 1 to 65535"
 }
 
 BadSetting is Shown {
@@ -39,17 +48,24 @@ const max_limit_degrees = 10.0
 // This keeps a limit ten thousand times as large as the rounding in a turn or a checkpoint.
 const min_limit_degrees = 0.001
 
-// A little of each limit is held back, so that it still holds for someone who adds up the readings
-// in floating point, and so rounds differently.
+// A little of each limit is held back. At the smallest limit that's 10^-6 degrees, of which the
+// rounding in a packet's header takes up to a ninth. The rest is for someone who adds up the
+// readings in floating point, and so rounds differently.
 const usable_share = 0.999
 
 // Half the angle for one count, which leaves a full-scale reading within a HalfAngle's range.
 pub type CountScale = Int where 0 <= it <= rotation.max_half_angle / 32768
 
+// A marker can only tighten the limit of the samples that are still being held back.
+pub type SamplesBefore = Int where 0 <= it < lookahead.capacity
+
 // Settings that have been checked, in the units that the encoder works in.
 pub data Tuning {
   half_angle_per_count: CountScale,
   chord: Component,
+  contact_chord: Component,
+  samples_before_contact: SamplesBefore,
+  samples_after_contact: Int,
   packet_size: format.PacketSize,
   packet_samples: format.SampleCount,
 }
@@ -60,11 +76,20 @@ pub fn Tuning.of_settings(settings: Settings) -> Tuning fails BadSetting {
   degrees_per_count = settings.degrees_per_second_per_count / settings.samples_per_second
   if degrees_per_count * 32768.0 > max_turn_degrees { fail :turns_too_large }
   if not (min_limit_degrees <= settings.limit_degrees <= max_limit_degrees) { fail :limit }
+  if not (min_limit_degrees <= settings.contact_limit_degrees <= settings.limit_degrees) {
+    fail :contact_limit
+  }
+
+  before = SamplesBefore.of(settings.samples_before_contact) else fail :samples_before_contact
+  if settings.samples_after_contact < 0 { fail :samples_after_contact }
   if not (1 <= settings.packet_samples <= format.max_samples) { fail :packet_samples }
 
   Tuning {
     half_angle_per_count: to_fixed_point(degrees_per_count.to_radians() / 2.0),
     chord: chord_for(settings.limit_degrees),
+    contact_chord: chord_for(settings.contact_limit_degrees),
+    samples_before_contact: before,
+    samples_after_contact: settings.samples_after_contact,
     packet_size: format.PacketSize.of(settings.packet_size) else fail :packet_size,
     packet_samples: settings.packet_samples,
   }

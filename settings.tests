@@ -2,6 +2,7 @@ const usual = Settings {
   degrees_per_second_per_count: 2000.0 / 32768.0,
   samples_per_second: 1000.0,
   limit_degrees: 0.5,
+  contact_limit_degrees: 0.05,
 }
 
 test "each bad setting is named" {
@@ -13,6 +14,7 @@ test "each bad setting is named" {
 
   expect Tuning.of_settings(Settings { ..usual, samples_per_second: bad }) fails :sample_rate
   expect Tuning.of_settings(Settings { ..usual, limit_degrees: bad }) fails :limit
+  expect Tuning.of_settings(Settings { ..usual, contact_limit_degrees: bad }) fails :contact_limit
 }
 
 test "a setting just past its range is refused" {
@@ -27,9 +29,32 @@ test "a setting just past its range is refused" {
 
 test "a setting at the end of its range is accepted" {
   expect Tuning.of_settings(Settings { ..usual, samples_per_second: 44.45 }) succeeds
-  expect Tuning.of_settings(Settings { ..usual, limit_degrees: each(0.001, 10.0) }) succeeds
+  limit = each(0.001, 10.0)
+  expect Tuning.of_settings(Settings {
+    ..usual,
+    limit_degrees: limit,
+    contact_limit_degrees: limit,
+  }) succeeds
+
   expect Tuning.of_settings(Settings { ..usual, packet_size: each(64, 4096) }) succeeds
   expect Tuning.of_settings(Settings { ..usual, packet_samples: each(1, 65_535) }) succeeds
+}
+
+test "the contact limit can't be the looser one, or start before the lookahead does" {
+  expect Tuning.of_settings(Settings {
+    ..usual,
+    contact_limit_degrees: each(0.00099, 0.51),
+  }) fails :contact_limit
+
+  expect Tuning.of_settings(Settings {
+    ..usual,
+    samples_before_contact: each(-1, 256),
+  }) fails :samples_before_contact
+
+  expect Tuning.of_settings(Settings {
+    ..usual,
+    samples_after_contact: -1,
+  }) fails :samples_after_contact
 }
 
 test "no settings cause a panic" (settings: Settings) {

@@ -30,3 +30,38 @@ pub type Turn = turn.Turn
 pub type Axis = turn.Axis
 pub type Orientation = rotation.Orientation
 pub type Component = rotation.Component
+
+// Each case has the offset of the packet that stopped the decoding.
+pub type BadRecording =
+  | damaged(at: Size, problem: Damaged)
+  | out_of_sequence(at: Size, expected: Int, found: SampleNumber)
+
+BadRecording is Shown {
+  fn text(self) -> Text {
+    match self {
+      :damaged(at, problem) => "at byte {at}, {problem}"
+      :out_of_sequence(at, expected, found) => {
+        "the packet at byte {at} starts with sample {found}, where {expected} was expected"
+      }
+    }
+  }
+}
+
+// Calls `visit` with each sample of a run of packets, which may start anywhere in a recording. It
+// stops at a packet that's damaged, or that doesn't follow on from the one before, so no loss goes
+// unnoticed. To carry on past a loss, use Packet.read and Packet.find.
+pub fn decode<E>(bytes: [u8], visit: fn(Sample) fails E) fails BadRecording | E {
+  var at: Size = 0, next_sample: Int? = none
+  while at < bytes.size {
+    decreases bytes.size - at
+
+    checked = Packet.read(bytes[at..]) catch problem { fail BadRecording.damaged(at, problem) }
+    if next_sample is some(expected) and checked.first_sample != expected {
+      fail BadRecording.out_of_sequence(at, expected, checked.first_sample)
+    }
+
+    for sample in checked.samples() { visit(sample) }
+    next_sample = checked.first_sample + checked.sample_count
+    at += checked.size
+  }
+}

@@ -249,3 +249,50 @@ fn send_every_third(edit calls: Int, edit packets: List<List<u8>>, bytes: [u8]) 
   if calls % 3 != 0 { fail Busy {} }
   packets.push(bytes)
 }
+
+fn decode_all(bytes: [u8]) -> List<Sample> {
+  var samples = List<Sample>()
+  decode(bytes, sample => samples.push(sample))
+  samples
+}
+
+test "decoding can start at any packet, and gives the same samples" {
+  packets = encode(usual, shaking(200))
+  whole = decode_all(packets.join([]))
+  expect whole.size == 200 and decode_all([]).is_empty()
+  for first, bytes in packets {
+    expect decode_all(packets[first..].join([])) == whole[Packet.read(bytes).first_sample..]
+  }
+}
+
+test "a packet that's lost, repeated or damaged is reported" {
+  [a, b, c] = encode(Settings { ..usual, packet_samples: 10 }, shaking(30))[..] else {
+    panic("there should be three packets")
+  }
+
+  expect decode_all(a + c) fails BadRecording.out_of_sequence(a.size, 10, 20)
+  expect decode_all(a + a) fails BadRecording.out_of_sequence(a.size, 10, 0)
+  expect decode_all(a + b[..40]) fails BadRecording.damaged(a.size, :truncated)
+
+  problem = BadRecording.damaged(7, :bad_checksum)
+  expect "{problem}" == "at byte 7, the packet's checksum is wrong"
+}
+
+test "damage costs only the packet that it's in" (place: u16, flip: u8, is_dropped: Bool) {
+  packets = encode(Settings { ..usual, packet_samples: 10 }, shaking(50))
+  var bytes = packets.join([])
+  whole = decode_all(bytes)
+
+  var at = Int(place) % bytes.size, hit = 0
+  if is_dropped { _ = bytes.remove(at) } else { bytes[at] ^= max(flip, 1) }
+  while at >= packets[hit].size { (at, hit) = (at - packets[hit].size, hit + 1) }
+
+  var saved = List<Sample>(), rest = bytes[..]
+  while Packet.find(rest) is some(start) {
+    checked = Packet.read(rest[start..])
+    saved.append(checked.samples().list())
+    rest = rest[start + checked.size..]
+  }
+
+  expect saved == whole.filter(sample => sample.number / 10 != hit)
+}

@@ -68,6 +68,21 @@ pub fn Packet.read(bytes: [u8]) -> Packet fails Damaged {
   Packet { size, first_sample, sample_count, start, entries }
 }
 
+// Returns where the first good packet starts, so that a reader can pick up again after damage.
+pub fn Packet.find(bytes: [u8]) -> Size? {
+  claim never panics
+  claim never allocates
+  claim terminates
+
+  for at, byte in bytes {
+    if byte != format.version { continue }
+    _ = Packet.read(bytes[at..]) catch _ { continue }
+    return at
+  }
+
+  none
+}
+
 fn read_checkpoint(bytes: [u8]) -> Checkpoint {
   require bytes.size == 16
 

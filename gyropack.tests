@@ -1,5 +1,6 @@
 import arrays
 import random
+import ./demo/walk { Walk }
 import ./plain
 
 const usual = Settings {
@@ -216,6 +217,14 @@ test "every sample can have a marker, and a window can be endless" {
   })
 
   expect_faithful(Settings { ..usual, samples_after_contact: each(0, Int.max_value()) }, inputs)
+}
+
+test "racewalking decodes to within the limit, in under 2 bits a sample" {
+  var shoe = Walk.new(each(1, 2))
+  inputs = List.filled_by(10_000, _ => shoe.next())
+  settings = Settings { ..usual, contact_limit_degrees: 0.1 }
+  expect_faithful(settings, inputs)
+  expect 8 * encode(settings, inputs).sum(bytes => bytes.size) < 2 * inputs.size
 }
 
 test "standing still costs only headers" {

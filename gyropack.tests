@@ -219,12 +219,12 @@ test "every sample can have a marker, and a window can be endless" {
   expect_faithful(Settings { ..usual, samples_after_contact: each(0, Int.max_value()) }, inputs)
 }
 
-test "racewalking decodes to within the limit, in under 2 bits a sample" {
+test "racewalking decodes to within the limit, in under 1.5 bits a sample" {
   var shoe = Walk.new(each(1, 2))
   inputs = List.filled_by(10_000, _ => shoe.next())
   settings = Settings { ..usual, contact_limit_degrees: 0.1 }
   expect_faithful(settings, inputs)
-  expect 8 * encode(settings, inputs).sum(bytes => bytes.size) < 2 * inputs.size
+  expect 8 * encode(settings, inputs).sum(bytes => bytes.size) < 3 * inputs.size / 2
 }
 
 test "standing still costs only headers" {

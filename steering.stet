@@ -18,10 +18,6 @@ import ./turn { Change, Coarseness, Turn }
 const bits = turn.fraction_bits
 const one = 1 << bits
 
-// The search stops before the overlap is narrower than this share of the last ball. Going on would
-// gain a few samples, but need a finer change, which has a longer code.
-const narrowest_share = 8
-
 // Returns a change to `current` that takes the decoded orientation to within the limit of the
 // oldest sample, and that is likely to keep it there for many more.
 pub fn choose_change(decoded: Orientation, current: Turn, ahead: Lookahead) -> Change {
@@ -84,7 +80,10 @@ fn narrow(first: Ball, decoded: Orientation, ahead: Lookahead) -> Ball {
   for index in 1..ahead.size {
     ball = ball_for(decoded, ahead.get(index), index + 1) else break
     overlap = aim.overlap(ball)
-    if overlap.radius * narrowest_share <= min(ball.radius, aim.radius) { break }
+
+    // Going on to the last possible sample would need a finer change, and leave the next turn a
+    // worse start. On racewalking, stopping at half a ball took about a quarter fewer bits.
+    if 2 * overlap.radius <= ball.radius { break }
     aim = overlap
   }
 

@@ -39,7 +39,7 @@ fn alternating_series(n: Int) -> [Int; 10] {
 internal inline fn Orientation.of_turn(x: HalfAngle, y: HalfAngle, z: HalfAngle) -> Orientation {
   square = rescale(i128(x) * x + i128(y) * y + i128(z) * z)
   (w, sinc) = if square <= small_square {
-    (evaluate(cosine_series[..5], square), evaluate(sinc_series[..5], square))
+    (evaluate_small(cosine_series, square), evaluate_small(sinc_series, square))
   } else {
     (evaluate(cosine_series, square), evaluate(sinc_series, square))
   }
@@ -87,6 +87,14 @@ pub fn Orientation.degrees_from(self, other: Orientation) -> F64 {
 inline fn evaluate(series: [Int], square: Int) -> Int {
   var sum = 0
   for term in reverse series { sum = term + multiply(sum, square) }
+  sum
+}
+
+// A small square has room for 64 bits after the point, and then a product needs no shift.
+inline fn evaluate_small(series: [Int], square: Int) -> Int {
+  wide_square = square << (64 - fraction_bits)
+  var sum = 0
+  for term in reverse series[..5] { sum = term + Int((i128(sum) * wide_square) >> 64) }
   sum
 }
 

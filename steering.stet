@@ -76,8 +76,8 @@ data Ball { x: Int, y: Int, z: Int, radius: Int }
 
 // Returns a ball of turns that are right for as many of the coming samples as it can.
 fn narrow(first: Ball, decoded: Orientation, ahead: Lookahead) -> Ball {
-  var aim = first
-  for index in 1..ahead.size {
+  var aim = first, index = 1
+  while index < ahead.size {
     ball = ball_for(decoded, ahead.get(index), index + 1) else break
     overlap = aim.overlap(ball)
 
@@ -85,6 +85,9 @@ fn narrow(first: Ball, decoded: Orientation, ahead: Lookahead) -> Ball {
     // worse start. On racewalking, stopping at half a ball took about a quarter fewer bits.
     if 2 * overlap.radius <= ball.radius { break }
     aim = overlap
+
+    // The balls move less and less from one sample to the next, so most far ones can be skipped.
+    index += 1 + index / 8
   }
 
   aim

@@ -35,6 +35,8 @@ pub fn Encoder.push<E>(edit self, reading: Reading, contact: Contact?, send: fn(
     fails E {
   require not @is_finished
 
+  claim if fails { @original == old @original and identical(@ahead, old @ahead) }
+
   // The marker is queued with its own sample, which gets the contact limit, as do those before it.
   claim if succeeds {
     @ahead.size > 0 and @ahead.get(@ahead.size - 1).contact == contact
@@ -69,7 +71,12 @@ pub fn Encoder.push<E>(edit self, reading: Reading, contact: Contact?, send: fn(
 // `send` fails, calling this again carries on with the same packet.
 pub fn Encoder.finish<E>(edit self, send: fn([u8]) fails E) fails E {
   @is_finished = true
-  while @ahead.size > 0 { @code_oldest(send) }
+  while @ahead.size > 0 {
+    decreases @ahead.size
+
+    @code_oldest(send)
+  }
+
   if not @has_sent_last and @stream.draft.sample_count > 0 { @stream.draft.seal(send) }
   @has_sent_last = true
 }
@@ -77,10 +84,17 @@ pub fn Encoder.finish<E>(edit self, send: fn([u8]) fails E) fails E {
 inline fn Encoder.code_oldest<E>(edit self, send: fn([u8]) fails E) fails E {
   require @ahead.size > 0
 
-  while not (@stream.draft.sample_count < @tuning.packet_samples and @stream.add(@ahead)) {
+  // A sample leaves the queue only once the turns that were written have come within its limit.
+  spec oldest = old @ahead.get(0)
+  claim if succeeds { @stream.decoded.is_within(oldest.chord, oldest.original) }
+  claim if succeeds { @ahead.size == old @ahead.size - 1 } else { identical(@ahead, old @ahead) }
+
+  is_full = @stream.draft.sample_count == @tuning.packet_samples
+  if is_full or not @stream.add(@ahead) {
     @stream.draft.seal(send)
     next = @stream.draft.first_sample + @stream.draft.sample_count
     @stream = Stream.new(@tuning, next, @stream.decoded)
+    if not @stream.add(@ahead) { panic("an empty packet has room for any one sample") }
   }
 
   @ahead.drop_oldest()

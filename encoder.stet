@@ -92,8 +92,11 @@ inline fn Encoder.code_oldest<E>(edit self, send: fn([u8]) fails E) fails E {
   is_full = @stream.draft.sample_count == @tuning.packet_samples
   if is_full or not @stream.add(@ahead) {
     @stream.draft.seal(send)
+
+    // Left alone for years, the two lengths could drift far enough apart to use up a small limit.
+    @original = @original.normalized()
     next = @stream.draft.first_sample + @stream.draft.sample_count
-    @stream = Stream.new(@tuning, next, @stream.decoded)
+    @stream = Stream.new(@tuning, next, @stream.decoded.normalized())
     if not @stream.add(@ahead) { panic("an empty packet has room for any one sample") }
   }
 

@@ -60,21 +60,13 @@ pub type Contact = landing | takeoff
 // An orientation, as a header holds it.
 pub data Checkpoint { w: i32, x: i32, y: i32, z: i32 }
 
-// After weeks of samples, a quaternion's length can be further from 1 than a reader accepts. So
-// it's first brought back, by a step of Newton's method.
 pub fn Checkpoint.near(orientation: Orientation) -> Checkpoint {
-  scale = (3 * rotation.one - orientation.squared_length()) / 2
-  Checkpoint {
-    w: scale_and_round(orientation.w, scale),
-    x: scale_and_round(orientation.x, scale),
-    y: scale_and_round(orientation.y, scale),
-    z: scale_and_round(orientation.z, scale),
-  }
+  Orientation { w, x, y, z } = orientation
+  Checkpoint { w: round(w), x: round(x), y: round(y), z: round(z) }
 }
 
-fn scale_and_round(component: Int, scale: i128) -> i32 {
-  shift = rotation.fraction_bits + turn.dropped_bits
-  i32((i128(component) * scale + (i128(1) << (shift - 1))) >> shift)
+fn round(component: rotation.Component) -> i32 {
+  i32((component + (1 << (turn.dropped_bits - 1))) >> turn.dropped_bits)
 }
 
 pub fn Checkpoint.orientation(self) -> Orientation {

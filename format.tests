@@ -40,15 +40,10 @@ test "a packet is full when its count of samples is" {
   expect not draft.add(none, none) and draft.bytes().size == overhead
 }
 
-test "a checkpoint mends a length that has drifted" {
-  drifted = Orientation { ..rotation.unrotated, w: rotation.one + each(-1 << 42, 1 << 42) }
-  expect Checkpoint.near(drifted) == upright
-}
-
 test "one checkpoint after another stays close, and keeps its length" (turn: Turn) {
   var orientation = rotation.unrotated
   for _ in 0..200 {
-    exact = orientation.then(turn.rotation())
+    exact = orientation.then(turn.rotation()).normalized()
     orientation = Checkpoint.near(exact).orientation()
     expect orientation.degrees_from(exact) < 1.1e-7
     expect (orientation.squared_length() - rotation.one).abs() <= rotation.one >> 29

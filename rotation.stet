@@ -71,6 +71,17 @@ internal fn Orientation.squared_length(self) -> i128 {
   (i128(@w) * @w + i128(@x) * @x + i128(@y) * @y + i128(@z) * @z) >> fraction_bits
 }
 
+// Brings a length that rounding has moved back to 1, by a step of Newton's method.
+internal fn Orientation.normalized(self) -> Orientation {
+  scale = Int((3 * one - @squared_length()) / 2)
+  Orientation {
+    w: multiply(@w, scale),
+    x: multiply(@x, scale),
+    y: multiply(@y, scale),
+    z: multiply(@z, scale),
+  }
+}
+
 // Returns w, x, y and z as floats.
 pub fn Orientation.quaternion(self) -> [F64; 4] {
   [F64(@w) / F64(one), F64(@x) / F64(one), F64(@y) / F64(one), F64(@z) / F64(one)]

@@ -1,4 +1,3 @@
-import arrays
 import random
 import ./demo/walk { Walk }
 import ./plain
@@ -20,8 +19,8 @@ fn encode(settings: Settings, inputs: [Input]) -> List<List<u8>> {
 }
 
 fn degrees_of(settings: Settings, reading: Reading) -> [F64; 3] {
-  degrees_per_count = settings.degrees_per_second_per_count / settings.samples_per_second
-  arrays.map([reading.x, reading.y, reading.z], count => F64(count) * degrees_per_count)
+  unit = settings.degrees_per_second_per_count / settings.samples_per_second
+  [F64(reading.x) * unit, F64(reading.y) * unit, F64(reading.z) * unit]
 }
 
 fn limits_of(settings: Settings, inputs: [Input]) -> List<F64> {

@@ -1,4 +1,3 @@
-import arrays
 import ./plain
 
 fn half_angle(degrees: F64) -> HalfAngle {
@@ -22,7 +21,8 @@ type Shrink = Int where 0 <= it <= 12
 test "turns of any size add up as they do in floating point" (turns: List<([i16; 3], Shrink)>) {
   var fixed = unrotated, float = plain.unrotated
   for (counts, shrink) in turns {
-    [x, y, z] = arrays.map(counts, count => F64(count) / 32768.0 * 71.6 / F64(1 << shrink))
+    unit = 71.6 / 32768.0 / F64(1 << shrink)
+    (x, y, z) = (F64(counts[0]) * unit, F64(counts[1]) * unit, F64(counts[2]) * unit)
     fixed = fixed.then(turn(x, y, z))
     float = plain.turned(float, [x, y, z])
     expect plain.degrees_between(fixed.quaternion(), float) < 1e-10

@@ -9,7 +9,6 @@
 //
 // The search only proposes. Each proposal is tried with the decoder's own arithmetic.
 
-import arrays
 import ./lookahead { Lookahead, Target }
 import ./rotation { Orientation }
 import ./turn { Change, Coarseness, Turn }
@@ -130,7 +129,7 @@ fn angle_coefficients() -> [Int; 10] {
   terms
 }
 
-const reciprocals: [Int; lookahead.capacity] = arrays.filled_by(i => one / (i + 1))
+const reciprocals: List<Int> = List.filled_by(lookahead.capacity, i => one / (i + 1))
 
 // Returns the turns that come within a target's limit if they're made `samples` times over, or none
 // if the target is too far around for the series.

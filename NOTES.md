@@ -14,3 +14,13 @@ SPEC.md is a short brief. These are the readings that were chosen, and the owner
 4. No movement is too violent to record. It only takes more bits.
 5. A lost or damaged packet costs me only its own samples, and is never passed off as good data.
 6. Recording and decoding take the same memory however long the walk is, and no packet is larger than I asked for.
+
+## Other rules
+- Samples are numbered from 0, and sample 0's orientation already includes its own reading.
+- A sample has at most one marker. Landings and takeoffs get the same window, and needn't alternate.
+- The newest 256 samples, and the packet that's being filled, aren't sent until more samples come or the recording is finished.
+- Once `finish` has been called, even if it failed, `push` panics. A recording with no samples has no packets.
+- A recording can have 2^40 samples, which is 34 years at 1,000 a second. The encoder panics after that.
+- An orientation that's decoded from a packet can differ from the sum of all the turns so far by about 10^-7 degrees, since the header is rounded. That doesn't build up, and both are within the limit.
+- The decoded orientation uses the whole limit, so it can wander that far even while the foot is still.
+- A packet doesn't say which shoe or recording it's from, or what the sample rate was. The caller keeps those.

@@ -70,11 +70,18 @@ pub fn Packet.read(bytes: [u8]) -> Packet fails Damaged {
 
 // Returns where the first good packet starts, so that a reader can pick up again after damage.
 pub fn Packet.find(bytes: [u8]) -> Size? {
+  claim if result is some(start) { start < bytes.size and Packet.read(bytes[start..]) succeeds }
+
+  // No good packet is passed over.
+  claim every at in 0..(result else bytes.size) { Packet.read(bytes[at..]) fails }
+
   claim never panics
   claim never allocates
   claim terminates
 
   for at, byte in bytes {
+    invariant every earlier in 0..at { Packet.read(bytes[earlier..]) fails }
+
     if byte != format.version { continue }
     _ = Packet.read(bytes[at..]) catch _ { continue }
     return at

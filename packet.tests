@@ -91,6 +91,17 @@ test "a packet with any bit flipped is refused" {
   }
 }
 
+test "a packet is found after any run of other bytes, even ones that look like its first" {
+  junk = List.filled(each(0, 1, 2, 4096, 70_000), each<u8>(0, 0xd1))
+  expect Packet.find(junk) is none
+  expect Packet.find(junk + example() + example()) == junk.size
+}
+
+test "a packet is found after one that's cut short anywhere" {
+  bytes = example()
+  for size in 0..bytes.size { expect Packet.find(bytes[..size] + bytes) == size }
+}
+
 test "an impossible header is refused" {
   // In turn: no samples, numbers that pass 2^40, and orientations that are too short and too long.
   (at, patch) = each<(Int, List<u8>)>((8, [0]), (3, List.filled(5, 0xff)), (13, [0]), (11, [1]))

@@ -1,4 +1,6 @@
 import random
+import sim
+import tasks
 import ./demo/walk { Walk }
 import ./plain
 
@@ -256,6 +258,27 @@ fn send_every_third(edit calls: Int, edit packets: List<List<u8>>, bytes: [u8]) 
   calls += 1
   if calls % 3 != 0 { fail Busy {} }
   packets.push(bytes)
+}
+
+test "a push after the end panics, even if the end couldn't be sent" {
+  sim.allow_panics(1)
+  var coder = Encoder.new(usual)
+  for (reading, contact) in shaking(each(0, 1, 300)) {
+    coder.push(reading, contact, _ => {})
+  }
+
+  expect push_one_more(coder) succeeds
+
+  is_busy = each(false, true)
+  coder.finish(_ => if is_busy { fail Busy {} }) catch _ {}
+  expect push_one_more(coder) fails tasks.StopReport { reason: :panic, .. }
+}
+
+fn push_one_more(coder: Encoder) {
+  tasks.isolated(() => {
+    var spare = copy coder
+    spare.push(Reading { x: 0, y: 0, z: 0 }, none, _ => {})
+  })
 }
 
 fn decode_all(bytes: [u8]) -> List<Sample> {

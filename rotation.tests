@@ -16,6 +16,18 @@ test "the order of turns matters" {
   expect (about_x.then(about_y).degrees_from(about_y.then(about_x)) - 120.0).abs() < 1e-12
 }
 
+// A full turn negates the quaternion, so it takes two to come back to the same one.
+test "the angle between two orientations is the short way round, after any number of laps" {
+  start = turn(20.0, -70.0, 45.0)
+  var turned = start
+  for tens in 1..=108 {
+    turned = turned.then(turn(0.0, 0.0, 10.0))
+    expected = F64(min(10 * tens % 360, 360 - 10 * tens % 360))
+    expect (turned.degrees_from(start) - expected).abs() < 1e-9
+    expect (start.degrees_from(turned) - expected).abs() < 1e-9
+  }
+}
+
 type Shrink = Int where 0 <= it <= 12
 
 test "turns of any size add up as they do in floating point" (turns: List<([i16; 3], Shrink)>) {

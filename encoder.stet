@@ -11,6 +11,10 @@ import ./turn { Change, Turn }
 // The gyroscope's raw counts about its own three axes.
 pub data Reading { x: i16, y: i16, z: i16 }
 
+inline fn Reading.rotation(self, tuning: Tuning) -> Orientation {
+  Orientation.of_turn(tuning.half_angle(@x), tuning.half_angle(@y), tuning.half_angle(@z))
+}
+
 pub type Encoder {
   tuning: Tuning,
   original: Orientation = rotation.unrotated,
@@ -50,9 +54,7 @@ pub fn Encoder.push<E>(edit self, reading: Reading, contact: Contact?, send: fn(
 
   if @ahead.size == lookahead.capacity { @code_oldest(send) }
 
-  scale = @tuning.half_angle_per_count
-  step = Orientation.of_turn(scale * reading.x, scale * reading.y, scale * reading.z)
-  @original = @original.then(step)
+  @original = @original.then(reading.rotation(@tuning))
 
   var chord = @tuning.contact_chord
   if contact is not none {

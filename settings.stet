@@ -53,8 +53,15 @@ const min_limit_degrees = 0.001
 // readings in floating point, and so rounds differently.
 const usable_share = 0.999
 
+// A reading multiplies the rounding in a count's angle by up to 32,768, and a long turn repeats it
+// at every sample. So that angle has this many more bits than an orientation does.
+const extra_bits = 18
+
 // Half the angle for one count, which leaves a full-scale reading within a HalfAngle's range.
-pub type CountScale = Int where 0 <= it <= rotation.max_half_angle / 32768
+pub type CountScale = Int where 0 <= it <= (rotation.max_half_angle / 32768) << extra_bits
+
+// Half a degree in radians, which is π / 360, with 80 bits after the point.
+const half_degree: i128 = 0x23b_e8d4_4a53_a722_b83b
 
 // A marker can only tighten the limit of the samples that are still being held back.
 pub type SamplesBefore = Int where 0 <= it < lookahead.capacity
@@ -85,7 +92,7 @@ pub fn Tuning.of_settings(settings: Settings) -> Tuning fails BadSetting {
   if not (1 <= settings.packet_samples <= format.max_samples) { fail :packet_samples }
 
   Tuning {
-    half_angle_per_count: to_fixed_point(degrees_per_count.to_radians() / 2.0),
+    half_angle_per_count: count_scale(settings),
     chord: chord_for(settings.limit_degrees),
     contact_chord: chord_for(settings.contact_limit_degrees),
     samples_before_contact: before,
@@ -95,12 +102,30 @@ pub fn Tuning.of_settings(settings: Settings) -> Tuning fails BadSetting {
   }
 }
 
+// Returns half the angle that a reading on one axis stands for.
+pub inline fn Tuning.half_angle(self, counts: i16) -> rotation.HalfAngle {
+  Int((i128(@half_angle_per_count) * counts + (1 << (extra_bits - 1))) >> extra_bits)
+}
+
+// This divides whole numbers, since a float's 53 bits would drift too.
+fn count_scale(settings: Settings) -> CountScale {
+  (sensitivity, sensitivity_exponent) = digits_and_exponent(settings.degrees_per_second_per_count)
+  (rate, rate_exponent) = digits_and_exponent(settings.samples_per_second)
+  shift = 80 - rotation.fraction_bits - extra_bits + rate_exponent - sensitivity_exponent
+  if shift > 127 { return 0 }
+  Int((half_degree * sensitivity / rate) >> shift)
+}
+
+// Returns the whole number and the power of 2 whose product is exactly this positive number.
+fn digits_and_exponent(number: F64) -> (Int, Int) {
+  (fraction, exponent) = number.frexp()
+  digits = (fraction * F64(1 << 53)).to_int(1 << 52, 1 << 53) else panic("it isn't positive")
+  (digits, exponent - 53)
+}
+
 fn is_positive(number: F64) -> Bool { number.is_finite() and number > 0.0 }
 
 fn chord_for(limit_degrees: F64) -> Component {
-  to_fixed_point(2.0 * ((usable_share * limit_degrees).to_radians() / 4.0).sin())
-}
-
-fn to_fixed_point(number: F64) -> Int {
-  (number * F64(rotation.one)).round().to_int() else panic("the setting's range wasn't checked")
+  chord = 2.0 * ((usable_share * limit_degrees).to_radians() / 4.0).sin()
+  (chord * F64(rotation.one)).round().to_int() else panic("the limit's range wasn't checked")
 }

@@ -1,3 +1,5 @@
+import ./exact
+
 const usual = Settings {
   degrees_per_second_per_count: 2000.0 / 32768.0,
   samples_per_second: 1000.0,
@@ -59,4 +61,39 @@ test "the contact limit can't be the looser one, or start before the lookahead d
 
 test "no settings cause a panic" (settings: Settings) {
   _ = Tuning.of_settings(settings) catch _ {}
+}
+
+fn expect_exact_angles(sensitivity: F64, rate: F64, counts: i16) {
+  settings = Settings {
+    ..usual,
+    degrees_per_second_per_count: sensitivity,
+    samples_per_second: rate,
+  }
+
+  found = exact.widened(Tuning.of_settings(settings).half_angle(counts))
+  error = exact.half_angle_per_count(sensitivity, rate).mul_int(counts).sub(found).abs()
+  expect error.mul_int(3).compare(exact.widened(2)) < 0
+}
+
+// A count's angle once had only 60 bits, so this error reached 16,384, and a long turn drifted.
+test "a reading's angle is right to two thirds of its last bit" (
+  fine: u32,
+  fast: u32,
+  counts: i16,
+) {
+  sensitivity = 0.07 / (1.0 + F64(fine) / 1000.0)
+  expect_exact_angles(sensitivity, 51.0 + F64(fast) / 7.0, counts)
+}
+
+test "a full-scale reading's angle is as exact, at any scale" {
+  (sensitivity, rate) = each(
+    (15.625 / 32768.0, 32_000.0),
+    (45.0 / 32768.0, 1.0),
+    (1e305, F64.max_value()),
+    (5e-324, 1e-320),
+    (1e-18, 1.0),
+    (5e-324, F64.max_value()),
+  )
+
+  expect_exact_angles(sensitivity, rate, each(i16.min_value(), i16.max_value()))
 }

@@ -20,7 +20,8 @@ SPEC.md is a short brief. These are the readings that were chosen, and the owner
 - A sample has at most one marker. Landings and takeoffs get the same window, and needn't alternate.
 - The newest 256 samples, and the packet that's being filled, aren't sent until more samples come or the recording is finished.
 - Once `finish` has been called, even if it failed, `push` panics. A recording with no samples has no packets.
-- A recording can have 2^40 samples, which is 34 years at 1,000 a second. The encoder panics after that.
-- An orientation that's decoded from a packet can differ from the sum of all the turns so far by about 10^-7 degrees, since the header is rounded. That doesn't build up, and both are within the limit.
+- A recording can have 2^40 samples, which is 34 years at 1,000 a second. `push` panics after that, and `finish` still sends them all.
+- To allow for rounding, each limit is tightened by 0.1%, and by a further 8 × 10^-16 degrees for each sample so far. After 2^40 samples that's 0.00087 degrees, so the smallest limits take more bits after some years.
+- An orientation that's decoded from a packet can differ from the sum of all the turns so far by about 10^-7 degrees, since the header is rounded. That doesn't build up, and both are within the limit. A sum that you make yourself also has your own rounding.
 - The decoded orientation uses the whole limit, so it can wander that far even while the foot is still.
 - A packet doesn't say which shoe or recording it's from, or what the sample rate was. The caller keeps those.

@@ -19,6 +19,7 @@ pub type Encoder {
   tuning: Tuning,
   original: Orientation = rotation.unrotated,
   ahead: Lookahead = Lookahead.new(),
+  sample_count: Int where 0 <= it <= format.max_recording = 0,
   tight_samples_left: Int = 0,
   stream: Stream,
   pub readonly is_finished: Bool = false,
@@ -37,7 +38,7 @@ pub fn Encoder.new(settings: Settings) -> Encoder fails BadSetting {
 // be tried again.
 pub fn Encoder.push<E>(edit self, reading: Reading, contact: Contact?, send: fn([u8]) fails E)
     fails E {
-  require not @is_finished
+  require not @is_finished, @sample_count < format.max_recording
 
   claim if fails { @original == old @original and identical(@ahead, old @ahead) }
 
@@ -48,22 +49,24 @@ pub fn Encoder.push<E>(edit self, reading: Reading, contact: Contact?, send: fn(
 
   claim if succeeds and contact is not none {
     every index in max(@ahead.size - 1 - @tuning.samples_before_contact, 0)..@ahead.size {
-      @ahead.get(index).chord == @tuning.contact_chord
+      @ahead.get(index).chord == @tuning.contact_chord - settings.drift_per_sample * @sample_count
     }
   }
 
   if @ahead.size == lookahead.capacity { @code_oldest(send) }
 
   @original = @original.then(reading.rotation(@tuning))
+  @sample_count += 1
 
-  var chord = @tuning.contact_chord
+  drift = settings.drift_per_sample * @sample_count
+  var chord = @tuning.contact_chord - drift
   if contact is not none {
     @ahead.limit_newest(@tuning.samples_before_contact, chord)
     @tight_samples_left = @tuning.samples_after_contact
   } else if @tight_samples_left > 0 {
     @tight_samples_left -= 1
   } else {
-    chord = @tuning.chord
+    chord = @tuning.chord - drift
   }
 
   @ahead.push(Target { original: @original, chord, contact })

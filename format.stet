@@ -48,7 +48,9 @@ pub const max_size = 4096
 pub type PacketSize = Int where 64 <= it <= max_size
 
 // At 1,000 samples a second, this lasts for 34 years.
-pub type SampleNumber = Int where 0 <= it < 1 << 40
+pub const max_recording = 1 << 40
+
+pub type SampleNumber = Int where 0 <= it < max_recording
 
 pub const max_samples = 65_535
 

@@ -1,7 +1,7 @@
 // Orientations in fixed point, and the small turns that add up to them.
 //
-// An orientation is a quaternion of length 1 with 60 bits after the point. That's fine enough that
-// rounding, at about 10^-18 for each turn, doesn't show even after a year of samples.
+// An orientation is a quaternion of length 1 with 60 bits after the point. Each turn's rounding
+// moves it by a few times 10^-18, and the encoder allows for that adding up.
 
 pub const fraction_bits = 60
 pub const one = 1 << fraction_bits

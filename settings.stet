@@ -2,7 +2,7 @@
 
 import ./format
 import ./lookahead
-import ./rotation { Component }
+import ./rotation
 
 pub data Settings {
   // The gyroscope's sensitivity, from its data sheet. At a range of 2000, it's 2000.0 / 32768.0.
@@ -53,6 +53,14 @@ const min_limit_degrees = 0.001
 // readings in floating point, and so rounds differently.
 const usable_share = 0.999
 
+// Rounding takes the encoder's sum of the readings away from their exact sum, by a chord of less
+// than this for each sample. The most that has been measured is 5. The encoder holds that much more
+// of the limit back as it goes, which comes to 0.00087 degrees in the longest recording.
+pub const drift_per_sample = 8
+
+// A limit, which has room for all of that drift.
+pub type Chord = Int where drift_per_sample * format.max_recording < it <= rotation.one / 8
+
 // A reading multiplies the rounding in a count's angle by up to 32,768, and a long turn repeats it
 // at every sample. So that angle has this many more bits than an orientation does.
 const extra_bits = 18
@@ -69,8 +77,8 @@ pub type SamplesBefore = Int where 0 <= it < lookahead.capacity
 // Settings that have been checked, in the units that the encoder works in.
 pub data Tuning {
   half_angle_per_count: CountScale,
-  chord: Component,
-  contact_chord: Component,
+  chord: Chord,
+  contact_chord: Chord,
   samples_before_contact: SamplesBefore,
   samples_after_contact: Int,
   packet_size: format.PacketSize,
@@ -125,7 +133,7 @@ fn digits_and_exponent(number: F64) -> (Int, Int) {
 
 fn is_positive(number: F64) -> Bool { number.is_finite() and number > 0.0 }
 
-fn chord_for(limit_degrees: F64) -> Component {
+fn chord_for(limit_degrees: F64) -> Chord {
   chord = 2.0 * ((usable_share * limit_degrees).to_radians() / 4.0).sin()
   (chord * F64(rotation.one)).round().to_int() else panic("the limit's range wasn't checked")
 }

@@ -3,6 +3,8 @@
 // An orientation is a quaternion of length 1 with 60 bits after the point. Each turn's rounding
 // moves it by a few times 10^-18, and the encoder allows for that adding up.
 
+part proofs/lengths, proofs/series
+
 pub const fraction_bits = 60
 pub const one = 1 << fraction_bits
 
@@ -13,6 +15,20 @@ pub type Component = Int where -2 * one <= it <= 2 * one
 pub data Orientation { w: Component, x: Component, y: Component, z: Component }
 
 pub const unrotated = Orientation { w: one, x: 0, y: 0, z: 0 }
+
+// How far the squared length is from 1, in the last of its 60 bits.
+internal spec fn Orientation.slack(self) -> Int {
+  opaque
+
+  claim result >= 0
+
+  (norm_of(@w, @x, @y, @z) - one * one).abs() / one
+}
+
+spec fn norm_of(w: Int, x: Int, y: Int, z: Int) -> Int { w * w + x * x + y * y + z * z }
+
+// The most slack that one turn's rotation has.
+pub const step_slack = 1 << 16
 
 // One axis's share of half of a turn's angle, in radians, with 60 bits after the point.
 pub type HalfAngle = Int where -max_half_angle <= it <= max_half_angle
@@ -37,11 +53,24 @@ fn alternating_series(n: Int) -> [Int; 10] {
 
 // Returns the rotation about the vector (x, y, z) by twice its length.
 internal inline fn Orientation.of_turn(x: HalfAngle, y: HalfAngle, z: HalfAngle) -> Orientation {
+  claim result.slack() <= step_slack
+  claim never panics
+
   square = rescale(i128(x) * x + i128(y) * y + i128(z) * z)
+  proof {
+    square_is_in_range(x, y, z)
+    series_are_bounded()
+  }
+
   (w, sinc) = if square <= small_square {
     (evaluate_small(cosine_series, square), evaluate_small(sinc_series, square))
   } else {
     (evaluate(cosine_series, square), evaluate(sinc_series, square))
+  }
+
+  proof {
+    series_are_on_circle(square, w, sinc)
+    turn_is_unit(x, y, z, square, w, sinc)
   }
 
   Orientation { w, x: multiply(x, sinc), y: multiply(y, sinc), z: multiply(z, sinc) }
@@ -96,16 +125,38 @@ pub fn Orientation.degrees_from(self, other: Orientation) -> F64 {
 }
 
 inline fn evaluate(series: [Int], square: Int) -> Int {
+  proved require 0 <= square <= max_square, magnitude(series) <= 2 * one
+
+  claim result == horner(series, square)
+  claim never panics
+
   var sum = 0
-  for term in reverse series { sum = term + multiply(sum, square) }
+  for at, term in reverse series {
+    invariant sum == horner(series[at..], square)
+
+    proof partial_sum_fits(series, at, square)
+    sum = term + multiply(sum, square)
+  }
+
   sum
 }
 
 // A small square has room for 64 bits after the point, and then a product needs no shift.
 inline fn evaluate_small(series: [Int], square: Int) -> Int {
+  proved require 0 <= square <= small_square, series.size >= 5, magnitude(series[..5]) <= 2 * one
+
+  claim result == horner(series[..5], square)
+  claim never panics
+
   wide_square = square << (64 - fraction_bits)
   var sum = 0
-  for term in reverse series[..5] { sum = term + Int((i128(sum) * wide_square) >> 64) }
+  for at, term in reverse series[..5] {
+    invariant sum == horner(series[..5][at..], square)
+
+    proof partial_sum_fits(series[..5], at, square)
+    sum = term + Int((i128(sum) * wide_square) >> 64)
+  }
+
   sum
 }
 

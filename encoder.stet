@@ -25,6 +25,10 @@ pub type Encoder {
   pub readonly is_finished: Bool = false,
   has_sent_last: Bool = false,
 }
+  claim @original.slack() <= slack_after(@stream.draft.sample_count + @ahead.size)
+
+// Each packet starts with orientations whose length has been brought back to 1.
+spec fn slack_after(steps: Int) -> Int { rotation.fresh_slack + steps * rotation.slack_per_step }
 
 pub fn Encoder.new(settings: Settings) -> Encoder fails BadSetting {
   tuning = Tuning.of_settings(settings)
@@ -115,10 +119,14 @@ type Stream {
   turn: Turn = turn.still,
   step: Orientation = rotation.unrotated,
 }
+  claim @step == @turn.rotation()
+  claim @decoded.slack() <= slack_after(@draft.sample_count)
 
 // `decoded` carries on as the sum of every turn so far, and only the header is rounded. Starting
 // again from the header would leave its rounding uncorrected for anyone who adds up the turns.
 fn Stream.new(tuning: Tuning, first_sample: SampleNumber, decoded: Orientation) -> Stream {
+  proved require decoded.slack() <= rotation.fresh_slack
+
   Stream { draft: Draft.new(tuning.packet_size, first_sample, Checkpoint.near(decoded)), decoded }
 }
 

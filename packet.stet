@@ -31,9 +31,12 @@ pub type Packet {
   start: Orientation,
   entries: [u8],
 }
+  claim @start.slack() <= start_slack
+  claim @first_sample + @sample_count <= format.max_recording
 
 // A checkpoint's rounding leaves its squared length within 2^-29 of 1.
 const length_tolerance = rotation.one >> 28
+const start_slack = length_tolerance + 1
 
 // Reads the packet at the start of `bytes`, which may go on with others. All of it is checked here,
 // so that a caller never gets some of a bad packet's samples.
@@ -166,6 +169,9 @@ pub type Samples {
   step: Orientation = rotation.unrotated,
   orientation: Orientation,
 }
+  claim @index <= @entries.sample_count <= format.max_recording - @first_sample
+  claim @step == @turn.rotation()
+  claim @orientation.slack() <= start_slack + @index * rotation.slack_per_step
 
 pub fn Packet.samples(self) -> Samples {
   claim never allocates

@@ -22,13 +22,18 @@ internal spec fn Orientation.slack(self) -> Int {
 
   claim result >= 0
 
-  (norm_of(@w, @x, @y, @z) - one * one).abs() / one
+  @wide().slack()
 }
 
-spec fn norm_of(w: Int, x: Int, y: Int, z: Int) -> Int { w * w + x * x + y * y + z * z }
-
-// The most slack that one turn's rotation has.
+// The most slack that one turn's rotation has, and the most that it adds to an orientation's.
 pub const step_slack = 1 << 16
+pub const slack_per_step = 1 << 17
+
+// The most slack that's left once the length has been brought back to 1.
+pub const fresh_slack = 1 << 21
+
+// The proofs cover this much slack, which would take millions of steps.
+pub const max_slack = 1 << 40
 
 // One axis's share of half of a turn's angle, in radians, with 60 bits after the point.
 pub type HalfAngle = Int where -max_half_angle <= it <= max_half_angle
@@ -78,13 +83,26 @@ internal inline fn Orientation.of_turn(x: HalfAngle, y: HalfAngle, z: HalfAngle)
 
 // Returns this orientation after a further rotation about the sensor's own axes.
 internal inline fn Orientation.then(self, next: Orientation) -> Orientation {
+  proved require @slack() <= max_slack, next.slack() <= step_slack
+
+  claim result.wide() == @wide().times(next.wide()).rescaled()
+  claim result.slack() <= @slack() + slack_per_step
+  claim never panics
+
+  proof step_keeps_length(@wide(), next.wide())
+  (w, x, y, z) = @times(next)
+  Orientation { w: rescale(w), x: rescale(x), y: rescale(y), z: rescale(z) }
+}
+
+// The product of two quaternions, with 120 bits after the point.
+inline fn Orientation.times(self, next: Orientation) -> (i128, i128, i128, i128) {
   (w, x, y, z) = (i128(@w), i128(@x), i128(@y), i128(@z))
-  Orientation {
-    w: rescale(w * next.w - x * next.x - y * next.y - z * next.z),
-    x: rescale(w * next.x + x * next.w + y * next.z - z * next.y),
-    y: rescale(w * next.y - x * next.z + y * next.w + z * next.x),
-    z: rescale(w * next.z + x * next.y - y * next.x + z * next.w),
-  }
+  (
+    w * next.w - x * next.x - y * next.y - z * next.z,
+    w * next.x + x * next.w + y * next.z - z * next.y,
+    w * next.y - x * next.z + y * next.w + z * next.x,
+    w * next.z + x * next.y - y * next.x + z * next.w,
+  )
 }
 
 // Whether the straight line between two quaternions is no longer than `chord`. Orientations that
@@ -97,12 +115,21 @@ internal inline fn Orientation.is_within(self, chord: Component, other: Orientat
 
 // This is `one`, apart from rounding. One from a bad packet can be too large for an Int.
 internal fn Orientation.squared_length(self) -> i128 {
+  claim result == @wide().norm() >> fraction_bits
+  claim ((result - one).abs() - @slack()).abs() <= 1
+
   (i128(@w) * @w + i128(@x) * @x + i128(@y) * @y + i128(@z) * @z) >> fraction_bits
 }
 
 // Brings a length that rounding has moved back to 1, by a step of Newton's method.
 internal fn Orientation.normalized(self) -> Orientation {
+  proved require @slack() <= max_slack
+
+  claim result.slack() <= fresh_slack
+  claim never panics
+
   scale = Int((3 * one - @squared_length()) / 2)
+  proof newton_mends_length(@wide(), scale)
   Orientation {
     w: multiply(@w, scale),
     x: multiply(@x, scale),
@@ -118,10 +145,11 @@ pub fn Orientation.quaternion(self) -> [F64; 4] {
 
 // Returns the angle of the smallest rotation that takes one orientation to the other.
 pub fn Orientation.degrees_from(self, other: Orientation) -> F64 {
-  [w, x, y, z] =
-    Orientation { w: other.w, x: -other.x, y: -other.y, z: -other.z }.then(self).quaternion()
+  claim never panics
 
-  (2.0 * (x * x + y * y + z * z).sqrt().atan2(w.abs())).to_degrees()
+  (w, x, y, z) = Orientation { w: other.w, x: -other.x, y: -other.y, z: -other.z }.times(self)
+  sine = (F64(x).powi(2) + F64(y).powi(2) + F64(z).powi(2)).sqrt()
+  (2.0 * sine.atan2(F64(w).abs())).to_degrees()
 }
 
 inline fn evaluate(series: [Int], square: Int) -> Int {

@@ -28,6 +28,12 @@ test "the angle between two orientations is the short way round, after any numbe
   }
 }
 
+test "the angle between two quaternions doesn't depend on their lengths" {
+  longest = Orientation { w: 2 * one, x: 2 * one, y: 2 * one, z: 2 * one }
+  expect longest.degrees_from(longest) == 0.0
+  expect (longest.degrees_from(unrotated) - 120.0).abs() < 1e-12
+}
+
 type Shrink = Int where 0 <= it <= 12
 
 test "turns of any size add up as they do in floating point" (turns: List<([i16; 3], Shrink)>) {

@@ -21,6 +21,7 @@ const one = 1 << bits
 // oldest sample, and that is likely to keep it there for many more.
 pub fn choose_change(decoded: Orientation, current: Turn, ahead: Lookahead) -> Change {
   require ahead.size > 0
+  proved require decoded.slack() <= rotation.max_slack
 
   claim meets_limit(decoded, current, result, ahead.get(0))
 
@@ -31,12 +32,18 @@ pub fn choose_change(decoded: Orientation, current: Turn, ahead: Lookahead) -> C
 }
 
 pub fn meets_limit(decoded: Orientation, current: Turn, change: Change, target: Target) -> Bool {
+  proved require decoded.slack() <= rotation.max_slack
+
+  claim never panics
+
   current.changed(change) is some(next)
     and decoded.then(next.rotation()).is_within(target.chord, target.original)
 }
 
 // Tries finer and finer steps, which have longer and longer codes.
 fn coarsest_change(decoded: Orientation, current: Turn, next: Target, aim: Ball) -> Change? {
+  proved require decoded.slack() <= rotation.max_slack
+
   claim if result is some(change) { meets_limit(decoded, current, change, next) }
 
   for coarseness in reverse 0..=min(aim.radius.bit_width() + 1, turn.max_coarseness) {
@@ -54,6 +61,8 @@ fn coarsest_change(decoded: Orientation, current: Turn, next: Target, aim: Ball)
 // The longest code, for when the search's own rounding has led it astray. It goes straight to the
 // next sample, and misses by less than a hundredth of the smallest limit that the settings allow.
 fn exact_change(decoded: Orientation, current: Turn, next: Target, first: Ball) -> Change {
+  proved require decoded.slack() <= rotation.max_slack
+
   claim meets_limit(decoded, current, result, next)
 
   change = round_change(current, first, 0)

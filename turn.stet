@@ -34,6 +34,10 @@ internal fn Turn.changed(self, change: Change) -> Turn? {
 }
 
 internal fn Turn.rotation(self) -> Orientation {
+  claim result.slack() <= rotation.step_slack
+  claim never panics
+  claim terminates
+
   Orientation.of_turn(@x << dropped_bits, @y << dropped_bits, @z << dropped_bits)
 }
 

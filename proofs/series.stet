@@ -338,7 +338,7 @@ proof fn turn_is_unit(
   (a, b, c) =
     ((x * sinc) >> fraction_bits, (y * sinc) >> fraction_bits, (z * sinc) >> fraction_bits)
   claim a.abs() <= 2 * one, b.abs() <= 2 * one, c.abs() <= 2 * one
-  claim (norm_of(cosine, a, b, c) - one * one).abs() <= step_slack * one
+  claim Wide { w: cosine, x: a, y: b, z: c }.slack() <= step_slack
 
   squares_are_near(x * sinc, a * one, 2 * one * one, one)
   squares_are_near(y * sinc, b * one, 2 * one * one, one)

@@ -33,6 +33,7 @@ pub type Packet {
 }
   claim @start.slack() <= start_slack
   claim @first_sample + @sample_count <= format.max_recording
+  claim Entries.new(@entries, @sample_count).remaining() is not none
 
 // A checkpoint's rounding leaves its squared length within 2^-29 of 1.
 const length_tolerance = rotation.one >> 28
@@ -105,8 +106,12 @@ fn read_checkpoint(bytes: [u8]) -> Checkpoint {
 }
 
 fn check_entries(bytes: [u8], sample_count: SampleCount) fails Damaged {
-  var entries = Entries { reader: bits.Reader.new(bytes), sample_count }
+  claim succeeds == (Entries.new(bytes, sample_count).remaining() is not none)
+
+  var entries = Entries.new(bytes, sample_count)
   while not entries.reader.is_at_end() {
+    invariant (entries.remaining() is none)
+      == (Entries.new(bytes, sample_count).remaining() is none)
     decreases entries.reader.bits_left()
 
     if entries.read() is none { fail :malformed }
@@ -124,8 +129,27 @@ type Entries {
   coarseness: Coarseness = 0,
 }
 
+fn Entries.new(bytes: [u8], sample_count: SampleCount) -> Entries {
+  Entries { reader: bits.Reader.new(bytes), sample_count }
+}
+
+// The entries that are still to be read, or none if any of them is malformed.
+spec fn Entries.remaining(self) -> List<Entry>? {
+  decreases @reader.bits_left()
+
+  if @reader.is_at_end() { return [] }
+  var later = self
+  entry = try later.read()
+  [entry] + (try later.remaining())
+}
+
 // Returns none if the entry is malformed.
 fn Entries.read(edit self) -> Entry? {
+  claim if result is not none { @reader.bits_left() < (old self).reader.bits_left() }
+  claim @sample_count == old @sample_count
+  claim never panics
+  claim terminates
+
   index = @samples_passed + (try @reader.read(format.gap_order))
   if index >= @sample_count { return none }
   @samples_passed = index + 1
@@ -155,8 +179,19 @@ fn Entries.read_signed(edit self, order: bits.Order) -> i32? {
 
 // For entries that have been checked. Returns none at their end.
 fn Entries.read_checked(edit self) -> Entry? {
+  proved require @remaining() is not none
+
+  claim @remaining() is some(later) and (old self).remaining() == queue(result, later)
+  claim if result is none { @remaining() == [] }
+  claim @sample_count == old @sample_count
+  claim never panics
+
   if @reader.is_at_end() { return none }
   @read() else panic("Packet.read let a malformed entry through")
+}
+
+spec fn queue(first: Entry?, later: [Entry]) -> List<Entry> {
+  if first is some(entry) { [entry] + later } else { later }
 }
 
 // The samples of one packet, which are decoded one at a time as a `for` asks for them.
@@ -170,19 +205,22 @@ pub type Samples {
   orientation: Orientation,
 }
   claim @index <= @entries.sample_count <= format.max_recording - @first_sample
+  claim @entries.remaining() is some(later) and (@upcoming is not none or later.is_empty())
   claim @step == @turn.rotation()
   claim @orientation.slack() <= start_slack + @index * rotation.slack_per_step
 
 pub fn Packet.samples(self) -> Samples {
+  claim never panics
   claim never allocates
 
-  var entries = Entries { reader: bits.Reader.new(@entries), sample_count: @sample_count }
+  var entries = Entries.new(@entries, @sample_count)
   upcoming = entries.read_checked()
   Samples { first_sample: @first_sample, entries, upcoming, orientation: @start }
 }
 
 pub Samples is Iterator {
   fn next(edit self) -> Sample? {
+    claim never panics
     claim never allocates
 
     if @index == @entries.sample_count { return none }

@@ -23,6 +23,7 @@ pub fn encode(settings: Settings, inputs: [(Reading, Contact?, Bool)], is_up_at_
 }
 
 pub fn decode(bytes: [u8]) {
+  claim never panics
   claim never allocates
   claim terminates
 

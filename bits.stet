@@ -42,11 +42,14 @@ pub spec fn code(number: u32, order: Order) -> [Int] {
 
   claim result.size == 2 * digits_of(number, order) - order + 1
   claim result.has(1)
+  claim result.size <= 65 - order, number > 60 or result.size <= 11
 
   digits = digits_of(number, order)
   low_bits_of(u64(1) << (digits - order), digits - order + 1)
     + low_bits_of(u64(number) + (u64(1) << order), digits)
 }
+
+pub spec fn signed_code(number: i32, order: Order) -> [Int] { code(zigzag(number), order) }
 
 spec fn digits_of(number: u32, order: Order) -> Int {
   claim order <= result <= 32
@@ -135,7 +138,10 @@ pub fn Writer.bytes(self) -> [u8] {
 pub type Reader { bytes: [u8], position: Size } where position <= 8 * bytes.size
 
 // The bits that are still to be read.
-pub spec fn Reader.rest(self) -> [Int] { bits_of(@bytes, @position, 8 * @bytes.size) }
+pub spec fn Reader.rest(self) -> [Int] {
+  opaque
+  bits_of(@bytes, @position, 8 * @bytes.size)
+}
 
 pub fn Reader.new(bytes: [u8]) -> Reader { Reader { bytes, position: 0 } }
 

@@ -25,6 +25,7 @@ pub type Encoder {
   pub readonly is_finished: Bool = false,
   has_sent_last: Bool = false,
 }
+  claim @stream.draft.end.number + @ahead.size == @sample_count
   claim @original.slack() <= slack_after(@stream.draft.sample_count + @ahead.size)
 
 // Each packet starts with orientations whose length has been brought back to 1.
@@ -119,7 +120,7 @@ type Stream {
   turn: Turn = turn.still,
   step: Orientation = rotation.unrotated,
 }
-  claim @step == @turn.rotation()
+  claim @turn == @draft.end.turn and @step == @turn.rotation()
   claim @decoded.slack() <= slack_after(@draft.sample_count)
 
 // `decoded` carries on as the sum of every turn so far, and only the header is rounded. Starting
@@ -127,12 +128,18 @@ type Stream {
 fn Stream.new(tuning: Tuning, first_sample: SampleNumber, decoded: Orientation) -> Stream {
   proved require decoded.slack() <= rotation.fresh_slack
 
+  claim result.draft.first_sample == first_sample and result.draft.sample_count == 0
+
   Stream { draft: Draft.new(tuning.packet_size, first_sample, Checkpoint.near(decoded)), decoded }
 }
 
 // Codes the oldest sample, or returns false if the packet has no room for it.
 inline fn Stream.add(edit self, ahead: Lookahead) -> Bool {
   require ahead.size > 0
+  proved require @draft.end.number < format.max_recording
+
+  claim @draft.sample_count == old @draft.sample_count + Int(result)
+  claim @draft.first_sample == old @draft.first_sample
 
   claim if result {
     @decoded.is_within(ahead.get(0).chord, ahead.get(0).original)
@@ -148,6 +155,10 @@ inline fn Stream.add(edit self, ahead: Lookahead) -> Bool {
 
 fn Stream.add_with_change(edit self, ahead: Lookahead) -> Bool {
   require ahead.size > 0
+  proved require @draft.end.number < format.max_recording
+
+  claim @draft.sample_count == old @draft.sample_count + Int(result)
+  claim @draft.first_sample == old @draft.first_sample
 
   claim if result {
     @decoded.is_within(ahead.get(0).chord, ahead.get(0).original)

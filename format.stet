@@ -25,7 +25,9 @@
 import crc
 import ./bits
 import ./rotation { Orientation }
-import ./turn { Change, Coarseness }
+import ./turn { Change, Coarseness, Turn }
+
+part proofs/format
 
 pub const version: u8 = 0xd1
 
@@ -59,6 +61,9 @@ pub type SampleCount = Int where 0 <= it <= max_samples
 // The moment at which the foot meets the ground, or leaves it.
 pub type Contact = landing | takeoff
 
+// `orientation` is the previous sample's, followed by `turn`.
+pub data Sample { number: SampleNumber, turn: Turn, orientation: Orientation, contact: Contact? }
+
 // An orientation, as a header holds it.
 pub data Checkpoint { w: i32, x: i32, y: i32, z: i32 }
 
@@ -80,46 +85,100 @@ pub fn Checkpoint.orientation(self) -> Orientation {
 pub type Draft {
   pub readonly first_sample: SampleNumber,
   pub readonly sample_count: SampleCount = 0,
-  checkpoint: Checkpoint,
+  pub readonly checkpoint: Checkpoint,
   entries: bits.Writer,
   gap: SampleCount = 0,
   coarseness: Coarseness = 0,
-}
+  pub readonly log: ProofOnly<List<Added>> = proof_only([]),
+  pub readonly end: ProofOnly<Position>,
+} where gap <= sample_count and 64 <= overhead + entries.capacity <= max_size
+  claim @log.size == @sample_count and leads_to(@start(), @log, @end)
+  claim @end.number == @first_sample + @sample_count and @end.number <= max_recording
+  claim @end.gap == @gap and @end.coarseness == @coarseness
+  claim @entries.written() == code_of(@log)
+
+// The samples that a reader should get from this packet.
+pub spec fn Draft.samples(self) -> List<Sample> { @log.map(added => added.sample) }
+
+pub spec fn Draft.size_limit(self) -> Int { overhead + @entries.capacity }
 
 pub fn Draft.new(size: PacketSize, first_sample: SampleNumber, checkpoint: Checkpoint) -> Draft {
-  Draft { first_sample, checkpoint, entries: bits.Writer.new(size - overhead) }
+  claim result.size_limit() == size and result.sample_count == 0
+  claim result.first_sample == first_sample and result.checkpoint == checkpoint
+  claim result.end.turn == turn.still and result.end.orientation == checkpoint.orientation()
+
+  Draft {
+    first_sample,
+    checkpoint,
+    entries: bits.Writer.new(size - overhead),
+    end: proof_only(Position.at_start(first_sample, checkpoint.orientation())),
+  }
 }
 
 // Adds a sample, or returns false if there's no room for it.
 pub inline fn Draft.add(edit self, contact: Contact?, change: Change?) -> Bool {
+  proved require @end.number < max_recording, turn_after(@end.turn, change) is not none
+
+  spec before = old @end
+  claim if result {
+    @samples() == (old self).samples() + [before.sample(contact, change)]
+      and @sample_count == old @sample_count + 1
+      and @end.turn == before.sample(contact, change).turn
+      and @end.orientation == before.sample(contact, change).orientation
+  } else {
+    @samples() == (old self).samples() and @end == before and @sample_count == old @sample_count
+  }
+
+  // An empty packet has room for any one sample.
+  claim if old @sample_count == 0 { result }
+  claim @size_limit() == (old self).size_limit()
+  claim @first_sample == old @first_sample and @checkpoint == old @checkpoint
+
   if @sample_count == max_samples { return false }
 
   if contact is none and change is none {
     @gap += 1
   } else {
-    if not @add_entry(contact, change) { return false }
+    if not write_entry(edit @entries, @gap, @coarseness, contact, change) { return false }
+    if change is some(next) { @coarseness = next.coarseness }
     @gap = 0
   }
 
   @sample_count += 1
+  spec added = Added { before, change, sample: before.sample(contact, change) }
+  proof one_more(Position.at_start(@first_sample, @checkpoint.orientation()), @log, added)
+  @log = proof_only(@log + [added])
+  @end = proof_only(added.after())
   true
 }
 
-fn Draft.add_entry(edit self, contact: Contact?, change: Change?) -> Bool {
-  start = @entries.bit_count
-  var fits = @entries.write(u32(@gap), gap_order)
-    and @entries.write(kind_of(contact) + u32(change is none), kind_order)
+// Returns false, and writes nothing, if there's no room for all of the entry.
+fn write_entry(
+  edit entries: bits.Writer,
+  gap: SampleCount,
+  coarseness: Coarseness,
+  contact: Contact?,
+  change: Change?,
+) -> Bool {
+  spec before = (old entries).written()
+  claim entries.written()
+    == if result { before + entry_code(gap, coarseness, contact, change) } else { before }
+  claim if before.size == 0 and entries.capacity >= 64 - overhead { result }
+  claim entries.capacity == old entries.capacity
+
+  proof unfold entry_code
+  start = entries.bit_count
+  var fits = entries.write(u32(gap), gap_order)
+    and entries.write(kind_of(contact) + u32(change is none), kind_order)
 
   if fits and change is some(next) {
-    fits = @entries.write(bits.zigzag(i32(next.coarseness - @coarseness)), coarseness_order)
-      and @entries.write(bits.zigzag(next.x), steps_order)
-      and @entries.write(bits.zigzag(next.y), steps_order)
-      and @entries.write(bits.zigzag(next.z), steps_order)
-
-    if fits { @coarseness = next.coarseness }
+    fits = entries.write(bits.zigzag(i32(next.coarseness - coarseness)), coarseness_order)
+      and entries.write(bits.zigzag(next.x), steps_order)
+      and entries.write(bits.zigzag(next.y), steps_order)
+      and entries.write(bits.zigzag(next.z), steps_order)
   }
 
-  if not fits { @entries.truncate(start) }
+  if not fits { entries.truncate(start) }
   fits
 }
 
@@ -133,18 +192,38 @@ table kind_of(contact: Contact?) -> u32 {
 pub fn Draft.seal<E>(self, send: fn([u8]) fails E) fails E {
   require @sample_count > 0
 
+  var packet = [u8(0); max_size]
+  size = @write_to(edit packet)
+  send(packet[..size])
+}
+
+// Returns the packet's size.
+fn Draft.write_to(self, edit packet: [u8; max_size]) -> Size {
+  claim result <= max_size
+  claim result <= @size_limit() and @is_written_as(packet[..result])
+
   entries = @entries.bytes()
   end = header_size + entries.size
-  var packet = [u8(0); max_size]
-  packet[0] = version
-  packet.store_le16(size_at, u16(end + checksum_size))
-  packet[first_sample_at..sample_count_at].copy_from(u64(@first_sample).le_bytes()[..5])
-  packet.store_le16(sample_count_at, u16(@sample_count))
+  packet[..header_size].copy_from(@header(u16(end + checksum_size)))
+  packet[header_size..end].copy_from(entries)
+  spec body = packet[..end]
+  packet.store_le32(end, crc.crc32(0, packet[..end]))
+  prove packet[..end + checksum_size][..end] == body
+  prove packet[..end + checksum_size][header_size..end] == entries
+  end + checksum_size
+}
+
+fn Draft.header(self, size: u16) -> [u8; header_size] {
+  claim @has_header(result, size)
+
+  var header = [u8(0); header_size]
+  header[0] = version
+  header.store_le16(size_at, size)
+  header[first_sample_at..sample_count_at].copy_from(u64(@first_sample).le_bytes()[..5])
+  header.store_le16(sample_count_at, u16(@sample_count))
   for i, component in [@checkpoint.w, @checkpoint.x, @checkpoint.y, @checkpoint.z] {
-    packet.store_le32(checkpoint_at + 4 * i, u32.wrap(component))
+    header.store_le32(checkpoint_at + 4 * i, u32.wrap(component))
   }
 
-  packet[header_size..end].copy_from(entries)
-  packet.store_le32(end, crc.crc32(0, packet[..end]))
-  send(packet[..end + checksum_size])
+  header
 }

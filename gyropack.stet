@@ -22,7 +22,7 @@ pub type Encoder = encoder.Encoder
 pub type Packet = packet.Packet
 pub type Damaged = packet.Damaged
 pub type Samples = packet.Samples
-pub type Sample = packet.Sample
+pub type Sample = format.Sample
 pub type SampleNumber = format.SampleNumber
 pub type SampleCount = format.SampleCount
 

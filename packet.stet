@@ -2,12 +2,11 @@
 
 import crc
 import ./bits
-import ./format { Checkpoint, Contact, SampleCount, SampleNumber }
+import ./format { Checkpoint, Contact, Sample, SampleCount, SampleNumber }
 import ./rotation { Orientation }
 import ./turn { Change, Coarseness, Turn }
 
-// `orientation` is the previous sample's, followed by `turn`.
-pub data Sample { number: SampleNumber, turn: Turn, orientation: Orientation, contact: Contact? }
+part proofs/packet
 
 // A packet is :malformed if its checksum is right, but no encoder could have written it.
 pub type Damaged = not_a_packet | truncated | bad_checksum | malformed
@@ -34,6 +33,13 @@ pub type Packet {
   claim @start.slack() <= start_slack
   claim @first_sample + @sample_count <= format.max_recording
   claim Entries.new(@entries, @sample_count).remaining() is not none
+
+// The samples that `samples` gives.
+pub spec fn Packet.contents(self) -> List<Sample> {
+  opaque
+  entries = Entries.new(@entries, @sample_count).remaining() else []
+  samples_from(entries, @first_sample, 0, @sample_count, turn.still, @start)
+}
 
 // A checkpoint's rounding leaves its squared length within 2^-29 of 1.
 const length_tolerance = rotation.one >> 28
@@ -163,18 +169,42 @@ fn Entries.read(edit self) -> Entry? {
   }
 
   if kind % 2 == 0 {
-    @coarseness = try Coarseness.of(@coarseness + (try @read_signed(format.coarseness_order)))
-    x = try @read_signed(format.steps_order)
-    y = try @read_signed(format.steps_order)
-    z = try @read_signed(format.steps_order)
-    @turn = try @turn.changed(Change { coarseness: @coarseness, x, y, z })
+    change = try read_change(edit @reader, @coarseness)
+    @coarseness = change.coarseness
+    @turn = try @turn.changed(change)
   }
 
   Entry { index, contact, turn: @turn }
 }
 
-fn Entries.read_signed(edit self, order: bits.Order) -> i32? {
-  bits.unzigzag(try @reader.read(order))
+fn read_change(edit reader: bits.Reader, previous: Coarseness) -> Change? {
+  spec before = (old reader).rest()
+  claim every change: Change {
+    if format.change_code(previous, change).is_prefix_of(before) {
+      result == change and before == format.change_code(previous, change) + reader.rest()
+    }
+  }
+
+  claim if result is not none { reader.bits_left() < (old reader).bits_left() }
+
+  coarseness = try Coarseness.of(previous + (try read_signed(edit reader, format.coarseness_order)))
+  x = try read_signed(edit reader, format.steps_order)
+  y = try read_signed(edit reader, format.steps_order)
+  z = try read_signed(edit reader, format.steps_order)
+  Change { coarseness, x, y, z }
+}
+
+fn read_signed(edit reader: bits.Reader, order: bits.Order) -> i32? {
+  spec before = (old reader).rest()
+  claim every number: i32 {
+    if bits.signed_code(number, order).is_prefix_of(before) {
+      result == number and before == bits.signed_code(number, order) + reader.rest()
+    }
+  }
+
+  claim if result is not none { reader.bits_left() < (old reader).bits_left() }
+
+  bits.unzigzag(try reader.read(order))
 }
 
 // For entries that have been checked. Returns none at their end.
@@ -209,7 +239,14 @@ pub type Samples {
   claim @step == @turn.rotation()
   claim @orientation.slack() <= start_slack + @index * rotation.slack_per_step
 
+// The samples that are still to come.
+pub spec fn Samples.remaining(self) -> List<Sample> {
+  entries = queue(@upcoming, @entries.remaining() else [])
+  samples_from(entries, @first_sample, @index, @entries.sample_count, @turn, @orientation)
+}
+
 pub fn Packet.samples(self) -> Samples {
+  claim result.remaining() == @contents()
   claim never panics
   claim never allocates
 
@@ -220,6 +257,8 @@ pub fn Packet.samples(self) -> Samples {
 
 pub Samples is Iterator {
   fn next(edit self) -> Sample? {
+    claim (old self).remaining()
+      == if result is some(sample) { [sample] + @remaining() } else { [] }
     claim never panics
     claim never allocates
 

@@ -41,6 +41,12 @@ internal fn Turn.rotation(self) -> Orientation {
   Orientation.of_turn(@x << dropped_bits, @y << dropped_bits, @z << dropped_bits)
 }
 
+// The orientation that this turn leads to. None in a packet has too much slack.
+internal spec fn Turn.applied_to(self, from: Orientation) -> Orientation {
+  opaque
+  if from.slack() <= rotation.max_slack { from.then(@rotation()) } else { from }
+}
+
 // Returns the turn as degrees about x, y and z. Times the sample rate, that's a gyroscope reading.
 pub fn Turn.degrees(self) -> [F64; 3] {
   unit = (2.0 / F64(1 << fraction_bits)).to_degrees()

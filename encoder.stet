@@ -8,6 +8,8 @@ import ./settings { BadSetting, Settings, Tuning }
 import ./steering
 import ./turn { Change, Turn }
 
+part proofs/encoder
+
 // The gyroscope's raw counts about its own three axes.
 pub data Reading { x: i16, y: i16, z: i16 }
 
@@ -24,9 +26,30 @@ pub type Encoder {
   stream: Stream,
   pub readonly is_finished: Bool = false,
   has_sent_last: Bool = false,
+  pushed: ProofOnly<List<Pushed>> = proof_only([]),
 }
+  // A sample keeps its marker for as long as it's queued, and has the limit that it should.
+  claim @pushed.size == @sample_count and is_queue_of(@ahead, @tuning, @pushed)
+  claim covers_windows(@tight_samples_left, @tuning, @pushed)
   claim @stream.draft.end.number + @ahead.size == @sample_count
   claim @original.slack() <= slack_after(@stream.draft.sample_count + @ahead.size)
+
+// A sample that was pushed, and what the readings had added up to by then.
+pub spec data Pushed { reading: Reading, contact: Contact?, original: Orientation }
+
+spec fn is_near_marker(tuning: Tuning, pushed: [Pushed], number: Int) -> Bool {
+  any marked in 0..pushed.size {
+    pushed[marked].contact is not none
+      and -tuning.samples_before_contact <= number - marked <= tuning.samples_after_contact
+  }
+}
+
+// The chord that a sample has to come within.
+spec fn limit_of(tuning: Tuning, pushed: [Pushed], number: Int) -> Int {
+  opaque
+  chord = if is_near_marker(tuning, pushed, number) { tuning.contact_chord } else { tuning.chord }
+  chord - settings.drift_per_sample * (number + 1)
+}
 
 // Each packet starts with orientations whose length has been brought back to 1.
 spec fn slack_after(steps: Int) -> Int { rotation.fresh_slack + steps * rotation.slack_per_step }
@@ -59,6 +82,14 @@ pub fn Encoder.push<E>(edit self, reading: Reading, contact: Contact?, send: fn(
   }
 
   if @ahead.size == lookahead.capacity { @code_oldest(send) }
+  @queue(reading, contact)
+}
+
+inline fn Encoder.queue(edit self, reading: Reading, contact: Contact?) {
+  require @ahead.size < lookahead.capacity, @sample_count < format.max_recording
+
+  claim @pushed == old @pushed + [Pushed { reading, contact, original: @original }]
+  claim @original == (old @original).then(reading.rotation(@tuning))
 
   @original = @original.then(reading.rotation(@tuning))
   @sample_count += 1
@@ -75,6 +106,14 @@ pub fn Encoder.push<E>(edit self, reading: Reading, contact: Contact?, send: fn(
   }
 
   @ahead.push(Target { original: @original, chord, contact })
+
+  spec newest = Pushed { reading, contact, original: @original }
+  proof {
+    window_moves_on(old @tight_samples_left, @tight_samples_left, @tuning, @pushed, newest)
+    queue_grows(old @ahead, @ahead, @tuning, @pushed, newest)
+  }
+
+  @pushed = proof_only(@pushed + [newest])
 }
 
 // Ends the recording, and passes `send` the packets for the samples that were being held back. If
@@ -99,18 +138,37 @@ inline fn Encoder.code_oldest<E>(edit self, send: fn([u8]) fails E) fails E {
   claim if succeeds { @stream.decoded.is_within(oldest.chord, oldest.original) }
   claim if succeeds { @ahead.size == old @ahead.size - 1 } else { identical(@ahead, old @ahead) }
 
+  if @try_oldest() { return }
+  @stream.draft.seal(send)
+  @start_packet()
+  if not @try_oldest() { never }
+}
+
+// Codes the oldest sample, or returns false if the packet has no room for it.
+inline fn Encoder.try_oldest(edit self) -> Bool {
+  require @ahead.size > 0
+
+  spec oldest = old @ahead.get(0)
+  claim if result { @stream.decoded.is_within(oldest.chord, oldest.original) }
+  claim if result { @ahead.size == old @ahead.size - 1 } else { identical(@ahead, old @ahead) }
+  claim result or @stream.draft.sample_count == old @stream.draft.sample_count > 0
+
   is_full = @stream.draft.sample_count == @tuning.packet_samples
-  if is_full or not @stream.add(@ahead) {
-    @stream.draft.seal(send)
-
-    // Left alone for years, the two lengths could drift far enough apart to use up a small limit.
-    @original = @original.normalized()
-    next = @stream.draft.first_sample + @stream.draft.sample_count
-    @stream = Stream.new(@tuning, next, @stream.decoded.normalized())
-    if not @stream.add(@ahead) { panic("an empty packet has room for any one sample") }
-  }
-
+  if is_full or not @stream.add(@ahead) { return false }
   @ahead.drop_oldest()
+  proof queue_shrinks(old @ahead, @ahead, @tuning, @pushed)
+  true
+}
+
+fn Encoder.start_packet(edit self) {
+  require @ahead.size > 0
+
+  claim @stream.draft.sample_count == 0
+
+  // Left alone for years, the two lengths could drift far enough apart to use up a small limit.
+  @original = @original.normalized()
+  next = @stream.draft.first_sample + @stream.draft.sample_count
+  @stream = Stream.new(@tuning, next, @stream.decoded.normalized())
 }
 
 // The packet that's being filled, and what the turns that have been written add up to.
@@ -140,6 +198,7 @@ inline fn Stream.add(edit self, ahead: Lookahead) -> Bool {
 
   claim @draft.sample_count == old @draft.sample_count + Int(result)
   claim @draft.first_sample == old @draft.first_sample
+  claim result or @draft.sample_count > 0
 
   claim if result {
     @decoded.is_within(ahead.get(0).chord, ahead.get(0).original)
@@ -159,6 +218,7 @@ fn Stream.add_with_change(edit self, ahead: Lookahead) -> Bool {
 
   claim @draft.sample_count == old @draft.sample_count + Int(result)
   claim @draft.first_sample == old @draft.first_sample
+  claim result or @draft.sample_count > 0
 
   claim if result {
     @decoded.is_within(ahead.get(0).chord, ahead.get(0).original)
@@ -166,7 +226,7 @@ fn Stream.add_with_change(edit self, ahead: Lookahead) -> Bool {
 
   change = steering.choose_change(@decoded, @turn, ahead)
   if not @draft.add(ahead.get(0).contact, change) { return false }
-  @turn = @turn.changed(change) else panic("steering chose a turn that's out of range")
+  @turn = @turn.changed(change) else never
   @step = @turn.rotation()
   @decoded = @decoded.then(@step)
   true

@@ -80,10 +80,10 @@ pub data Tuning {
   chord: Chord,
   contact_chord: Chord,
   samples_before_contact: SamplesBefore,
-  samples_after_contact: Int,
+  samples_after_contact: Int where it >= 0,
   packet_size: format.PacketSize,
   packet_samples: format.SampleCount,
-}
+} where contact_chord <= chord and packet_samples > 0
 
 pub fn Tuning.of_settings(settings: Settings) -> Tuning fails BadSetting {
   if not is_positive(settings.degrees_per_second_per_count) { fail :sensitivity }
@@ -99,10 +99,14 @@ pub fn Tuning.of_settings(settings: Settings) -> Tuning fails BadSetting {
   if settings.samples_after_contact < 0 { fail :samples_after_contact }
   if not (1 <= settings.packet_samples <= format.max_samples) { fail :packet_samples }
 
+  // A float's sine isn't promised to rise with its angle, down to the last bit.
+  chord = chord_for(settings.limit_degrees)
+  contact_chord = min(chord_for(settings.contact_limit_degrees), chord)
+
   Tuning {
     half_angle_per_count: count_scale(settings),
-    chord: chord_for(settings.limit_degrees),
-    contact_chord: chord_for(settings.contact_limit_degrees),
+    chord,
+    contact_chord,
     samples_before_contact: before,
     samples_after_contact: settings.samples_after_contact,
     packet_size: format.PacketSize.of(settings.packet_size) else fail :packet_size,

@@ -1,7 +1,7 @@
 // Turns gyroscope readings into packets. It follows two orientations: the original, which the
 // readings add up to, and the one that the decoder will work out from what has been written.
 
-import ./format { Checkpoint, Contact, Draft, SampleNumber }
+import ./format { Checkpoint, Contact, Draft, Sample, SampleNumber }
 import ./lookahead { Lookahead, Target }
 import ./rotation { Orientation }
 import ./settings { BadSetting, Settings, Tuning }
@@ -153,6 +153,7 @@ inline fn Encoder.try_oldest(edit self) -> Bool {
   claim if result { @ahead.size == old @ahead.size - 1 } else { identical(@ahead, old @ahead) }
   claim result or @stream.draft.sample_count == old @stream.draft.sample_count > 0
 
+  proof oldest_is_next(@ahead, @tuning, @pushed)
   is_full = @stream.draft.sample_count == @tuning.packet_samples
   if is_full or not @stream.add(@ahead) { return false }
   @ahead.drop_oldest()
@@ -180,6 +181,27 @@ type Stream {
 }
   claim @turn == @draft.end.turn and @step == @turn.rotation()
   claim @decoded.slack() <= slack_after(@draft.sample_count)
+  claim @draft.checkpoint.orientation().slack() <= 3 << 30
+  claim @draft.end.orientation.slack() <= (3 << 30) + slack_after(@draft.sample_count)
+  // A reader starts from the rounded header, and stays about that far from `decoded`.
+  claim @draft.end.orientation.is_near((1 << 30) + 3 * @draft.sample_count, @decoded)
+
+// The most that this comes to, which is about 10^-7 degrees.
+const header_error = (1 << 30) + 3 * format.max_samples
+
+// Whether a sample that's read from a packet has the right marker, and is close enough.
+spec fn meets(sample: Sample, target: Target) -> Bool {
+  sample.contact == target.contact
+    and sample.orientation.is_near(target.chord + header_error, target.original)
+}
+
+// Whether `after` has one more sample than `before`, which meets the target.
+spec fn has_added(before: Draft, after: Draft, target: Target) -> Bool {
+  after.samples().last() is some(sample)
+    and after.samples() == before.samples() + [sample]
+    and sample.number == before.end.number
+    and meets(sample, target)
+}
 
 // `decoded` carries on as the sum of every turn so far, and only the header is rounded. Starting
 // again from the header would leave its rounding uncorrected for anyone who adds up the turns.
@@ -194,11 +216,18 @@ fn Stream.new(tuning: Tuning, first_sample: SampleNumber, decoded: Orientation) 
 // Codes the oldest sample, or returns false if the packet has no room for it.
 inline fn Stream.add(edit self, ahead: Lookahead) -> Bool {
   require ahead.size > 0
-  proved require @draft.end.number < format.max_recording
+  proved require @draft.end.number < format.max_recording, ahead.get(0).chord >= 0
 
   claim @draft.sample_count == old @draft.sample_count + Int(result)
   claim @draft.first_sample == old @draft.first_sample
   claim result or @draft.sample_count > 0
+  claim if result {
+    has_added(old @draft, @draft, ahead.get(0))
+  } else {
+    @draft.samples() == (old @draft).samples()
+  }
+
+  claim @draft.size_limit() == (old @draft).size_limit()
 
   claim if result {
     @decoded.is_within(ahead.get(0).chord, ahead.get(0).original)
@@ -208,17 +237,31 @@ inline fn Stream.add(edit self, ahead: Lookahead) -> Bool {
   repeated = @decoded.then(@step)
   if not repeated.is_within(target.chord, target.original) { return @add_with_change(ahead) }
   if not @draft.add(target.contact, none) { return false }
+  proof reader_follows(
+    (old @draft).end.orientation,
+    old @draft.sample_count,
+    @decoded,
+    @turn,
+    target,
+  )
   @decoded = repeated
   true
 }
 
 fn Stream.add_with_change(edit self, ahead: Lookahead) -> Bool {
   require ahead.size > 0
-  proved require @draft.end.number < format.max_recording
+  proved require @draft.end.number < format.max_recording, ahead.get(0).chord >= 0
 
   claim @draft.sample_count == old @draft.sample_count + Int(result)
   claim @draft.first_sample == old @draft.first_sample
   claim result or @draft.sample_count > 0
+  claim if result {
+    has_added(old @draft, @draft, ahead.get(0))
+  } else {
+    @draft.samples() == (old @draft).samples()
+  }
+
+  claim @draft.size_limit() == (old @draft).size_limit()
 
   claim if result {
     @decoded.is_within(ahead.get(0).chord, ahead.get(0).original)
@@ -228,6 +271,13 @@ fn Stream.add_with_change(edit self, ahead: Lookahead) -> Bool {
   if not @draft.add(ahead.get(0).contact, change) { return false }
   @turn = @turn.changed(change) else never
   @step = @turn.rotation()
+  proof reader_follows(
+    (old @draft).end.orientation,
+    old @draft.sample_count,
+    @decoded,
+    @turn,
+    ahead.get(0),
+  )
   @decoded = @decoded.then(@step)
   true
 }

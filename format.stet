@@ -68,11 +68,21 @@ pub data Sample { number: SampleNumber, turn: Turn, orientation: Orientation, co
 pub data Checkpoint { w: i32, x: i32, y: i32, z: i32 }
 
 pub fn Checkpoint.near(orientation: Orientation) -> Checkpoint {
+  proved require orientation.slack() <= rotation.fresh_slack
+
+  claim result.orientation().is_near(1 << 30, orientation),
+      result.orientation().slack() <= 3 << 30 by {
+    rotation.rounding_stays_near(result.orientation(), orientation)
+  }
+
+  claim never panics
+
+  proof rotation.unit_parts_are_bounded(orientation)
   Orientation { w, x, y, z } = orientation
   Checkpoint { w: round(w), x: round(x), y: round(y), z: round(z) }
 }
 
-fn round(component: rotation.Component) -> i32 {
+inline fn round(component: rotation.Component) -> i32 {
   i32((component + (1 << (turn.dropped_bits - 1))) >> turn.dropped_bits)
 }
 

@@ -3,7 +3,7 @@
 // An orientation is a quaternion of length 1 with 60 bits after the point. Each turn's rounding
 // moves it by a few times 10^-18, and the encoder allows for that adding up.
 
-part proofs/lengths, proofs/series
+part proofs/distances, proofs/lengths, proofs/series
 
 pub const fraction_bits = 60
 pub const one = 1 << fraction_bits
@@ -109,8 +109,16 @@ inline fn Orientation.times(self, next: Orientation) -> (i128, i128, i128, i128)
 // are an angle a apart have a chord of 2 sin(a / 4). A quaternion and its negation count as far
 // apart, which suits two that start together and follow each other.
 internal inline fn Orientation.is_within(self, chord: Component, other: Orientation) -> Bool {
+  claim if chord >= 0 { result == @is_near(chord, other) }
+
   (w, x, y, z) = (@w - other.w, @x - other.x, @y - other.y, @z - other.z)
   i128(w) * w + i128(x) * x + i128(y) * y + i128(z) * z <= i128(chord) * chord
+}
+
+// The same, for claims.
+internal spec fn Orientation.is_near(self, chord: Int, other: Orientation) -> Bool {
+  opaque
+  @wide().minus(other.wide()).is_no_longer(chord)
 }
 
 // This is `one`, apart from rounding. One from a bad packet can be too large for an Int.

@@ -103,8 +103,44 @@ proof fn queue_shrinks(before: Lookahead, after: Lookahead, tuning: Tuning, push
   require is_queue_of(before, tuning, pushed), after.size == before.size - 1
   require every index in 0..after.size { after.get(index) == before.get(index + 1) }
 
-  claim is_target_for(before.get(0), tuning, pushed, pushed.size - before.size)
   claim is_queue_of(after, tuning, pushed)
 
   unfold is_queue_of
+}
+
+proof fn oldest_is_next(ahead: Lookahead, tuning: Tuning, pushed: [Pushed]) {
+  require is_queue_of(ahead, tuning, pushed), ahead.size > 0
+
+  claim is_target_for(ahead.get(0), tuning, pushed, pushed.size - ahead.size)
+
+  unfold is_queue_of
+}
+
+// The reader's orientation and the encoder's copy make the same turn.
+proof fn reader_follows(
+  seen: Orientation,
+  steps: Int,
+  decoded: Orientation,
+  next: Turn,
+  target: Target,
+) {
+  require 0 <= steps < format.max_samples, seen.is_near((1 << 30) + 3 * steps, decoded)
+  require seen.slack() <= rotation.max_slack, decoded.slack() <= rotation.max_slack
+  require decoded.then(next.rotation()).is_near(target.chord, target.original)
+
+  (now_seen, now_decoded) = (next.applied_to(seen), decoded.then(next.rotation()))
+  claim now_seen.slack() <= seen.slack() + rotation.slack_per_step
+  claim now_seen.is_near((1 << 30) + 3 * (steps + 1), now_decoded)
+  claim now_seen.is_near(target.chord + header_error, target.original)
+
+  unfold Turn.applied_to
+  rotation.turn_keeps_chord(seen, (1 << 30) + 3 * steps, decoded, next.rotation())
+  rotation.chords_add(
+    now_seen,
+    (1 << 30) + 3 * (steps + 1),
+    now_decoded,
+    target.chord,
+    target.original,
+    target.chord + header_error,
+  )
 }

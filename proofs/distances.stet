@@ -1,0 +1,141 @@
+// Shows how the chord between two orientations adds up, and how little a turn changes it.
+
+part of rotation
+
+spec fn Wide.minus(self, other: Wide) -> Wide {
+  Wide { w: @w - other.w, x: @x - other.x, y: @y - other.y, z: @z - other.z }
+}
+
+spec fn Wide.dot(self, other: Wide) -> Int {
+  @w * other.w + @x * other.x + @y * other.y + @z * other.z
+}
+
+spec fn Wide.is_no_longer(self, length: Int) -> Bool { length >= 0 and @norm() <= length * length }
+
+// This is the Cauchy-Schwarz inequality.
+proof fn dot_is_bounded(a: Wide, a_length: Int, b: Wide, b_length: Int) {
+  require a.is_no_longer(a_length), b.is_no_longer(b_length)
+
+  claim a.dot(b).abs() <= a_length * b_length
+
+  conjugate = Wide { w: b.w, x: -b.x, y: -b.y, z: -b.z }
+  lengths_multiply(a, conjugate)
+  norm_is_not_negative(a)
+  norm_is_not_negative(b)
+  product_is_bounded(a.norm(), b.norm(), a_length * a_length, b_length * b_length)
+  parts_are_bounded(a.times(conjugate), a_length * b_length)
+}
+
+proof fn norm_is_not_negative(q: Wide) { claim q.norm() >= 0 }
+
+proof fn triangle(a: Wide, a_length: Int, b: Wide, b_length: Int) {
+  require a.is_no_longer(a_length), b.is_no_longer(b_length)
+
+  claim a.minus(b).is_no_longer(a_length + b_length)
+
+  dot_is_bounded(a, a_length, b, b_length)
+}
+
+pub proof fn chords_add(
+  a: Orientation,
+  first: Int,
+  b: Orientation,
+  second: Int,
+  c: Orientation,
+  total: Int,
+) {
+  require a.is_near(first, b), b.is_near(second, c), first + second <= total
+
+  claim a.is_near(total, c)
+
+  unfold Orientation.is_near
+  triangle(a.wide().minus(b.wide()), first, c.wide().minus(b.wide()), second)
+  product_is_bounded(first + second, first + second, total, total)
+}
+
+// The same turn takes two orientations at most 3 units further apart.
+pub proof fn turn_keeps_chord(a: Orientation, chord: Int, b: Orientation, step: Orientation) {
+  require a.slack() <= max_slack, b.slack() <= max_slack, step.slack() <= step_slack
+  require a.is_near(chord, b), chord <= 1 << 31
+
+  claim a.then(step).is_near(chord + 3, b.then(step))
+
+  unfold Orientation.is_near
+  unfold Orientation.slack
+  product_keeps_length(a.wide().minus(b.wide()), chord, step.wide())
+  products_differ(a.wide(), b.wide(), step.wide())
+  rescaling_keeps_chord(a.wide().times(step.wide()), chord + 1, b.wide().times(step.wide()))
+}
+
+proof fn products_differ(a: Wide, b: Wide, step: Wide) {
+  claim a.times(step).minus(b.times(step)) == a.minus(b).times(step)
+}
+
+proof fn product_keeps_length(q: Wide, length: Int, step: Wide) {
+  require q.is_no_longer(length), length <= 1 << 31, step.slack() <= step_slack
+
+  claim q.times(step).is_no_longer((length + 1) * one)
+
+  lengths_multiply(q, step)
+  norm_is_not_negative(q)
+  product_is_bounded(q.norm(), step.norm(), length * length, (one + step_slack + 1) * one)
+  prove length * length <= length << 31
+}
+
+proof fn rescaling_keeps_chord(a: Wide, chord: Int, b: Wide) {
+  require a.minus(b).is_no_longer(chord * one)
+
+  claim a.rescaled().minus(b.rescaled()).is_no_longer(chord + 2)
+
+  gap = a.rescaled().minus(b.rescaled())
+  scaled = Wide { w: gap.w * one, x: gap.x * one, y: gap.y * one, z: gap.z * one }
+  error = a.minus(b).minus(scaled)
+  parts_bound_length(error, one)
+  triangle(a.minus(b), chord * one, error, 2 * one)
+  prove a.minus(b).minus(error) == scaled
+  scaling_keeps_length(gap, scaled, chord + 2)
+}
+
+proof fn scaling_keeps_length(q: Wide, scaled: Wide, length: Int) {
+  require scaled == Wide { w: q.w * one, x: q.x * one, y: q.y * one, z: q.z * one }
+  require scaled.is_no_longer(length * one)
+
+  claim q.is_no_longer(length)
+}
+
+proof fn parts_bound_length(q: Wide, limit: Int) {
+  require q.has_parts_within(limit)
+
+  claim q.is_no_longer(2 * limit)
+}
+
+// Rounding each part to 30 bits moves an orientation very little, and keeps its length near 1.
+pub proof fn rounding_stays_near(rounded: Orientation, q: Orientation) {
+  require q.slack() <= fresh_slack
+  require (rounded.w - q.w).abs() <= 1 << 29, (rounded.x - q.x).abs() <= 1 << 29
+  require (rounded.y - q.y).abs() <= 1 << 29, (rounded.z - q.z).abs() <= 1 << 29
+
+  claim rounded.is_near(1 << 30, q), rounded.slack() <= 3 << 30
+
+  unfold Orientation.is_near
+  unfold Orientation.slack
+  gap = rounded.wide().minus(q.wide())
+  parts_bound_length(gap, 1 << 29)
+  dot_is_bounded(q.wide(), one + fresh_slack, gap, 1 << 30)
+  norm_of_sum(rounded.wide(), q.wide())
+  norm_is_not_negative(gap)
+}
+
+proof fn norm_of_sum(sum: Wide, q: Wide) {
+  claim sum.norm() == q.norm() + 2 * q.dot(sum.minus(q)) + sum.minus(q).norm()
+}
+
+pub proof fn unit_parts_are_bounded(q: Orientation) {
+  require q.slack() <= max_slack
+
+  limit = one + max_slack
+  claim q.w.abs() <= limit, q.x.abs() <= limit, q.y.abs() <= limit, q.z.abs() <= limit
+
+  unfold Orientation.slack
+  parts_are_bounded(q.wide(), limit)
+}

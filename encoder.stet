@@ -1,8 +1,11 @@
 // Turns gyroscope readings into packets. It follows two orientations: the original, which the
 // readings add up to, and the one that the decoder will work out from what has been written.
 
-import ./format { Checkpoint, Contact, Draft, Sample, SampleNumber }
+import ./format {
+  Checkpoint, Contact, Draft, Sample, SampleNumber, checkpoint_error, checkpoint_slack,
+}
 import ./lookahead { Lookahead, Target }
+import ./packet
 import ./rotation { Orientation }
 import ./settings { BadSetting, Settings, Tuning }
 import ./steering
@@ -14,11 +17,19 @@ part proofs/encoder
 pub data Reading { x: i16, y: i16, z: i16 }
 
 inline fn Reading.rotation(self, tuning: Tuning) -> Orientation {
+  claim result.slack() <= rotation.step_slack
+  claim never panics
+
   Orientation.of_turn(tuning.half_angle(@x), tuning.half_angle(@y), tuning.half_angle(@z))
 }
 
+spec fn Reading.added_to(self, sum: Orientation, tuning: Tuning) -> Orientation {
+  opaque
+  if sum.slack() <= rotation.max_slack { sum.then(@rotation(tuning)) } else { sum }
+}
+
 pub type Encoder {
-  tuning: Tuning,
+  internal readonly tuning: Tuning,
   original: Orientation = rotation.unrotated,
   ahead: Lookahead = Lookahead.new(),
   sample_count: Int where 0 <= it <= format.max_recording = 0,
@@ -26,8 +37,21 @@ pub type Encoder {
   stream: Stream,
   pub readonly is_finished: Bool = false,
   has_sent_last: Bool = false,
-  pushed: ProofOnly<List<Pushed>> = proof_only([]),
+
+  // For proofs, these are all the samples that were pushed, and all the packets that were sent.
+  internal readonly pushed: ProofOnly<List<Pushed>> = proof_only([]),
+  internal readonly sent: ProofOnly<List<List<u8>>> = proof_only([]),
 }
+  // Every sample that has left the queue is in a packet, which gives it back faithfully.
+  claim are_good_packets(@sent, @tuning)
+  claim are_faithful(@coded(), @tuning, @pushed) and @coded().size == @stream.draft.end.number
+  claim @stream.draft.size_limit() == @tuning.packet_size
+  claim @stream.draft.sample_count <= @tuning.packet_samples
+  claim if @has_sent_last { @is_finished and @ahead.size == 0 }
+
+  // No sample leaves while a marker could still tighten its limit.
+  claim @is_finished or @stream.draft.end.number == 0 or @ahead.size >= lookahead.capacity - 1
+
   // A sample keeps its marker for as long as it's queued, and has the limit that it should.
   claim @pushed.size == @sample_count and is_queue_of(@ahead, @tuning, @pushed)
   claim covers_windows(@tight_samples_left, @tuning, @pushed)
@@ -51,10 +75,42 @@ spec fn limit_of(tuning: Tuning, pushed: [Pushed], number: Int) -> Int {
   chord - settings.drift_per_sample * (number + 1)
 }
 
-// Each packet starts with orientations whose length has been brought back to 1.
-spec fn slack_after(steps: Int) -> Int { rotation.fresh_slack + steps * rotation.slack_per_step }
+// What a reader gets from a list of packets.
+internal spec fn received(packets: [List<u8>]) -> List<Sample> {
+  packets.flat_map(bytes => packet.samples_in(bytes) else [])
+}
+
+internal spec fn are_good_packets(packets: [List<u8>], tuning: Tuning) -> Bool {
+  opaque
+  every bytes in packets {
+    bytes.size <= tuning.packet_size
+      and packet.samples_in(bytes) is some(samples)
+      and 1 <= samples.size <= tuning.packet_samples
+  }
+}
+
+// A reader starts from a rounded header, which takes it at most this far from the encoder's copy of
+// the decoded orientation. It's about 10^-7 degrees, and a ninth of what the settings hold back.
+const header_error = checkpoint_error + 3 * format.max_samples
+
+// Whether these are the first samples that were pushed, each with its marker and within its limit.
+internal spec fn are_faithful(samples: [Sample], tuning: Tuning, pushed: [Pushed]) -> Bool {
+  opaque
+  samples.size <= pushed.size and every number in 0..samples.size {
+    sample = samples[number]
+    limit = limit_of(tuning, pushed, number) + header_error
+    sample.number == number
+      and sample.contact == pushed[number].contact
+      and sample.orientation.is_near(limit, pushed[number].original)
+  }
+}
 
 pub fn Encoder.new(settings: Settings) -> Encoder fails BadSetting {
+  claim if Tuning.of_settings(settings) returns checked { succeeds and result.tuning == checked }
+  claim if succeeds {
+    result.pushed == [] and result.sent == [] and not result.is_finished
+  }
+
   tuning = Tuning.of_settings(settings)
   Encoder { tuning, stream: Stream.new(tuning, 0, rotation.unrotated) }
 }
@@ -69,6 +125,22 @@ pub fn Encoder.push<E>(edit self, reading: Reading, contact: Contact?, send: fn(
   require not @is_finished, @sample_count < format.max_recording
 
   claim if fails { @original == old @original and identical(@ahead, old @ahead) }
+
+  // A call that fails records nothing, and one that succeeds records just this sample.
+  claim @pushed
+    == if succeeds {
+      old @pushed + [Pushed { reading, contact, original: @original }]
+    } else {
+      old @pushed
+    }
+
+  // The reading is added to the sum so far, whose length a new packet first brings back to 1.
+  claim if succeeds {
+    @original == reading.added_to(old @original, @tuning)
+      or @original == reading.added_to((old @original).normalized(), @tuning)
+  }
+
+  claim @tuning == old @tuning and not @is_finished
 
   // The marker is queued with its own sample, which gets the contact limit, as do those before it.
   claim if succeeds {
@@ -87,9 +159,17 @@ pub fn Encoder.push<E>(edit self, reading: Reading, contact: Contact?, send: fn(
 
 inline fn Encoder.queue(edit self, reading: Reading, contact: Contact?) {
   require @ahead.size < lookahead.capacity, @sample_count < format.max_recording
+  proved require not @is_finished
 
   claim @pushed == old @pushed + [Pushed { reading, contact, original: @original }]
-  claim @original == (old @original).then(reading.rotation(@tuning))
+  claim @original == reading.added_to(old @original, @tuning)
+  claim @tuning == old @tuning and @sent == old @sent and not @is_finished
+  claim @ahead.size > 0 and @ahead.get(@ahead.size - 1).contact == contact
+  claim if contact is not none {
+    every index in max(@ahead.size - 1 - @tuning.samples_before_contact, 0)..@ahead.size {
+      @ahead.get(index).chord == @tuning.contact_chord - settings.drift_per_sample * @sample_count
+    }
+  }
 
   @original = @original.then(reading.rotation(@tuning))
   @sample_count += 1
@@ -110,6 +190,7 @@ inline fn Encoder.queue(edit self, reading: Reading, contact: Contact?) {
   spec newest = Pushed { reading, contact, original: @original }
   proof {
     window_moves_on(old @tight_samples_left, @tight_samples_left, @tuning, @pushed, newest)
+    coded_stay_faithful((old self).coded(), @tuning, @pushed, newest)
     queue_grows(old @ahead, @ahead, @tuning, @pushed, newest)
   }
 
@@ -119,6 +200,14 @@ inline fn Encoder.queue(edit self, reading: Reading, contact: Contact?) {
 // Ends the recording, and passes `send` the packets for the samples that were being held back. If
 // `send` fails, calling this again carries on with the same packet.
 pub fn Encoder.finish<E>(edit self, send: fn([u8]) fails E) fails E {
+  claim @is_finished and @pushed == old @pushed and @tuning == old @tuning
+  claim are_good_packets(@sent, @tuning)
+
+  // Every sample has been sent.
+  claim if succeeds {
+    received(@sent).size == @pushed.size and are_faithful(received(@sent), @tuning, @pushed)
+  }
+
   @is_finished = true
   while @ahead.size > 0 {
     decreases @ahead.size
@@ -126,27 +215,35 @@ pub fn Encoder.finish<E>(edit self, send: fn([u8]) fails E) fails E {
     @code_oldest(send)
   }
 
-  if not @has_sent_last and @stream.draft.sample_count > 0 { @stream.draft.seal(send) }
+  if not @has_sent_last and @stream.draft.sample_count > 0 {
+    bytes = @stream.draft.seal(send)
+    proof packet_is_received(@sent, bytes, @stream.draft, @tuning)
+    @sent = proof_only(@sent + [bytes])
+  }
+
   @has_sent_last = true
 }
 
 inline fn Encoder.code_oldest<E>(edit self, send: fn([u8]) fails E) fails E {
   require @ahead.size > 0
+  proved require @is_finished or @ahead.size == lookahead.capacity
 
   // A sample leaves the queue only once the turns that were written have come within its limit.
   spec oldest = old @ahead.get(0)
   claim if succeeds { @stream.decoded.is_within(oldest.chord, oldest.original) }
   claim if succeeds { @ahead.size == old @ahead.size - 1 } else { identical(@ahead, old @ahead) }
+  claim @original == old @original or (succeeds and @original == (old @original).normalized())
 
   if @try_oldest() { return }
-  @stream.draft.seal(send)
-  @start_packet()
+  bytes = @stream.draft.seal(send)
+  @start_packet(bytes)
   if not @try_oldest() { never }
 }
 
 // Codes the oldest sample, or returns false if the packet has no room for it.
 inline fn Encoder.try_oldest(edit self) -> Bool {
   require @ahead.size > 0
+  proved require @is_finished or @ahead.size == lookahead.capacity
 
   spec oldest = old @ahead.get(0)
   claim if result { @stream.decoded.is_within(oldest.chord, oldest.original) }
@@ -157,14 +254,32 @@ inline fn Encoder.try_oldest(edit self) -> Bool {
   is_full = @stream.draft.sample_count == @tuning.packet_samples
   if is_full or not @stream.add(@ahead) { return false }
   @ahead.drop_oldest()
-  proof queue_shrinks(old @ahead, @ahead, @tuning, @pushed)
+  proof {
+    queue_shrinks(old @ahead, @ahead, @tuning, @pushed)
+    one_more_is_faithful(
+      received(@sent),
+      old @stream.draft,
+      @stream.draft,
+      oldest,
+      @tuning,
+      @pushed,
+    )
+  }
+
   true
 }
 
-fn Encoder.start_packet(edit self) {
+// `last` is the packet that has just been sent.
+fn Encoder.start_packet(edit self, last: ProofOnly<List<u8>>) {
   require @ahead.size > 0
+  proved require @stream.draft.sample_count > 0
+  proved require last.size <= @tuning.packet_size, @stream.draft.is_written_as(last)
 
-  claim @stream.draft.sample_count == 0
+  claim @stream.draft.sample_count == 0 and @sent == old @sent + [last]
+  claim @original == (old @original).normalized()
+
+  proof packet_is_received(@sent, last, @stream.draft, @tuning)
+  @sent = proof_only(@sent + [last])
 
   // Left alone for years, the two lengths could drift far enough apart to use up a small limit.
   @original = @original.normalized()
@@ -181,27 +296,10 @@ type Stream {
 }
   claim @turn == @draft.end.turn and @step == @turn.rotation()
   claim @decoded.slack() <= slack_after(@draft.sample_count)
-  claim @draft.checkpoint.orientation().slack() <= 3 << 30
-  claim @draft.end.orientation.slack() <= (3 << 30) + slack_after(@draft.sample_count)
+  claim @draft.checkpoint.orientation().slack() <= checkpoint_slack
+  claim @draft.end.orientation.slack() <= checkpoint_slack + slack_after(@draft.sample_count)
   // A reader starts from the rounded header, and stays about that far from `decoded`.
-  claim @draft.end.orientation.is_near((1 << 30) + 3 * @draft.sample_count, @decoded)
-
-// The most that this comes to, which is about 10^-7 degrees.
-const header_error = (1 << 30) + 3 * format.max_samples
-
-// Whether a sample that's read from a packet has the right marker, and is close enough.
-spec fn meets(sample: Sample, target: Target) -> Bool {
-  sample.contact == target.contact
-    and sample.orientation.is_near(target.chord + header_error, target.original)
-}
-
-// Whether `after` has one more sample than `before`, which meets the target.
-spec fn has_added(before: Draft, after: Draft, target: Target) -> Bool {
-  after.samples().last() is some(sample)
-    and after.samples() == before.samples() + [sample]
-    and sample.number == before.end.number
-    and meets(sample, target)
-}
+  claim @draft.end.orientation.is_near(checkpoint_error + 3 * @draft.sample_count, @decoded)
 
 // `decoded` carries on as the sum of every turn so far, and only the header is rounded. Starting
 // again from the header would leave its rounding uncorrected for anyone who adds up the turns.
@@ -209,6 +307,7 @@ fn Stream.new(tuning: Tuning, first_sample: SampleNumber, decoded: Orientation) 
   proved require decoded.slack() <= rotation.fresh_slack
 
   claim result.draft.first_sample == first_sample and result.draft.sample_count == 0
+  claim result.draft.size_limit() == tuning.packet_size
 
   Stream { draft: Draft.new(tuning.packet_size, first_sample, Checkpoint.near(decoded)), decoded }
 }
@@ -218,16 +317,12 @@ inline fn Stream.add(edit self, ahead: Lookahead) -> Bool {
   require ahead.size > 0
   proved require @draft.end.number < format.max_recording, ahead.get(0).chord >= 0
 
-  claim @draft.sample_count == old @draft.sample_count + Int(result)
-  claim @draft.first_sample == old @draft.first_sample
-  claim result or @draft.sample_count > 0
+  claim is_same_packet(old @draft, @draft)
   claim if result {
     has_added(old @draft, @draft, ahead.get(0))
   } else {
-    @draft.samples() == (old @draft).samples()
+    was_full(old @draft, @draft)
   }
-
-  claim @draft.size_limit() == (old @draft).size_limit()
 
   claim if result {
     @decoded.is_within(ahead.get(0).chord, ahead.get(0).original)
@@ -237,13 +332,7 @@ inline fn Stream.add(edit self, ahead: Lookahead) -> Bool {
   repeated = @decoded.then(@step)
   if not repeated.is_within(target.chord, target.original) { return @add_with_change(ahead) }
   if not @draft.add(target.contact, none) { return false }
-  proof reader_follows(
-    (old @draft).end.orientation,
-    old @draft.sample_count,
-    @decoded,
-    @turn,
-    target,
-  )
+  proof reader_follows(old self, @turn, target)
   @decoded = repeated
   true
 }
@@ -252,16 +341,12 @@ fn Stream.add_with_change(edit self, ahead: Lookahead) -> Bool {
   require ahead.size > 0
   proved require @draft.end.number < format.max_recording, ahead.get(0).chord >= 0
 
-  claim @draft.sample_count == old @draft.sample_count + Int(result)
-  claim @draft.first_sample == old @draft.first_sample
-  claim result or @draft.sample_count > 0
+  claim is_same_packet(old @draft, @draft)
   claim if result {
     has_added(old @draft, @draft, ahead.get(0))
   } else {
-    @draft.samples() == (old @draft).samples()
+    was_full(old @draft, @draft)
   }
-
-  claim @draft.size_limit() == (old @draft).size_limit()
 
   claim if result {
     @decoded.is_within(ahead.get(0).chord, ahead.get(0).original)
@@ -271,13 +356,7 @@ fn Stream.add_with_change(edit self, ahead: Lookahead) -> Bool {
   if not @draft.add(ahead.get(0).contact, change) { return false }
   @turn = @turn.changed(change) else never
   @step = @turn.rotation()
-  proof reader_follows(
-    (old @draft).end.orientation,
-    old @draft.sample_count,
-    @decoded,
-    @turn,
-    ahead.get(0),
-  )
+  proof reader_follows(old self, @turn, ahead.get(0))
   @decoded = @decoded.then(@step)
   true
 }

@@ -67,11 +67,15 @@ pub data Sample { number: SampleNumber, turn: Turn, orientation: Orientation, co
 // An orientation, as a header holds it.
 pub data Checkpoint { w: i32, x: i32, y: i32, z: i32 }
 
+// The most that its rounding moves an orientation, and the most slack that it leaves.
+pub const checkpoint_error = 1 << 30
+pub const checkpoint_slack = 3 << 30
+
 pub fn Checkpoint.near(orientation: Orientation) -> Checkpoint {
   proved require orientation.slack() <= rotation.fresh_slack
 
-  claim result.orientation().is_near(1 << 30, orientation),
-      result.orientation().slack() <= 3 << 30 by {
+  claim result.orientation().is_near(checkpoint_error, orientation)
+      and result.orientation().slack() <= checkpoint_slack by {
     rotation.rounding_stays_near(result.orientation(), orientation)
   }
 
@@ -198,13 +202,16 @@ table kind_of(contact: Contact?) -> u32 {
   some(:takeoff) => 4
 }
 
-// Passes the finished packet to `send`.
-pub fn Draft.seal<E>(self, send: fn([u8]) fails E) fails E {
+// Passes the finished packet to `send`. It returns the same bytes, for proofs.
+pub fn Draft.seal<E>(self, send: fn([u8]) fails E) -> ProofOnly<List<u8>> fails E {
   require @sample_count > 0
+
+  claim if succeeds { result.size <= @size_limit() and @is_written_as(result) }
 
   var packet = [u8(0); max_size]
   size = @write_to(edit packet)
   send(packet[..size])
+  proof_only(packet[..size])
 }
 
 // Returns the packet's size.

@@ -5,7 +5,7 @@ const upright = Checkpoint { w: 1 << 30, x: 0, y: 0, z: 0 }
 
 fn Draft.bytes(self) -> List<u8> {
   var bytes = List<u8>()
-  @seal(packet => bytes.extend(packet))
+  _ = @seal(packet => bytes.extend(packet))
   bytes
 }
 

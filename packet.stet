@@ -41,6 +41,14 @@ pub spec fn Packet.contents(self) -> List<Sample> {
   samples_from(entries, @first_sample, 0, @sample_count, turn.still, @start)
 }
 
+// The samples of the packet that's all of `bytes`, or none if they aren't one.
+pub spec fn samples_in(bytes: [u8]) -> List<Sample>? {
+  opaque
+  if bytes.size > format.max_size { return none }
+  packet = Packet.read(bytes) catch _ { return none }
+  if packet.size == bytes.size { packet.contents() } else { none }
+}
+
 // A checkpoint's rounding leaves its squared length within 2^-29 of 1.
 const length_tolerance = rotation.one >> 28
 const start_slack = length_tolerance + 1

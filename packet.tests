@@ -5,7 +5,7 @@ const tilted = Checkpoint { w: 1 << 29, x: -1 << 29, y: 1 << 29, z: 1 << 29 }
 
 fn sealed(draft: Draft) -> List<u8> {
   var bytes = List<u8>()
-  draft.seal(packet => bytes.extend(packet))
+  _ = draft.seal(packet => bytes.extend(packet))
   bytes
 }
 

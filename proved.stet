@@ -1,7 +1,10 @@
 // This file is only here for its proofs, and the package's users can't import it. A claim about a
 // function that takes a closure needs a call to be checked on, and these make those calls.
 
-import ./gyropack { Contact, Encoder, Reading, Settings }
+import ./encoder as coder
+import ./format
+import ./gyropack { Contact, Encoder, Packet, Reading, Sample, Settings }
+import ./packet
 
 data LinkDown {}
 
@@ -20,6 +23,89 @@ pub fn encode(settings: Settings, inputs: [(Reading, Contact?, Bool)], is_up_at_
   }
 
   encoder.finish(bytes => send(bytes, is_up_at_end))
+}
+
+// `accepted` has the inputs whose `push` succeeded.
+pub type Recording { encoder: Encoder, packets: List<List<u8>>, accepted: List<Input> }
+
+type Input = (Reading, Contact?)
+
+// Records over a link that may be down at any sample, and keeps the bytes that it was really given.
+pub fn record(settings: Settings, inputs: [(Input, Bool)], is_up_at_end: Bool) -> Recording {
+  require inputs.size <= format.max_recording
+
+  // Nothing is refused but bad settings, and a push while the link is down.
+  claim if Encoder.new(settings) succeeds and is_up_at_end { succeeds }
+  claim if succeeds and every input in inputs { input.1 } {
+    result.accepted == inputs.map(input => input.0)
+  }
+
+  // Each packet can be read by itself, and keeps to the sizes that were asked for.
+  claim if succeeds {
+    every bytes in result.packets {
+      bytes.size <= settings.packet_size
+        and packet.samples_in(bytes) is some(samples)
+        and samples.size <= settings.packet_samples
+    }
+  }
+
+  // Every sample comes back once and in order, with its own marker.
+  claim if succeeds {
+    samples = coder.received(result.packets)
+    samples.size == result.accepted.size and every number, sample in samples {
+      sample.number == number and sample.contact == result.accepted[number].1
+    }
+  }
+
+  // Its orientation is within its limit of the encoder's sum of the readings.
+  claim if succeeds {
+    coder.are_faithful(coder.received(result.packets), result.encoder.tuning, result.encoder.pushed)
+      and is_history_of(result.encoder.pushed, result.accepted)
+  }
+
+  var encoder = Encoder.new(settings), packets = List<List<u8>>(), accepted = List<Input>()
+  for at, ((reading, contact), is_up) in inputs {
+    invariant packets == encoder.sent and is_history_of(encoder.pushed, accepted)
+    invariant if every input in inputs[..at] { input.1 } {
+      accepted == inputs[..at].map(input => input.0)
+    }
+
+    encoder.push(reading, contact, bytes => keep(edit packets, bytes, is_up)) catch _ { continue }
+    accepted.push((reading, contact))
+  }
+
+  encoder.finish(bytes => {
+    invariant packets == encoder.sent
+
+    keep(edit packets, bytes, is_up_at_end)
+  })
+
+  Recording { encoder, packets, accepted }
+}
+
+spec fn is_history_of(pushed: [coder.Pushed], inputs: [Input]) -> Bool {
+  pushed.size == inputs.size
+    and every number, sample in pushed { (sample.reading, sample.contact) == inputs[number] }
+}
+
+fn keep(edit packets: List<List<u8>>, bytes: [u8], is_up: Bool) {
+  if not is_up { fail LinkDown {} }
+  packets.push(bytes)
+}
+
+// The claims above speak of `samples_in`, and this shows that it's what a loop over a packet gets.
+pub fn read_all(bytes: [u8]) -> List<Sample> {
+  claim if packet.samples_in(bytes) is some(samples) { succeeds and result == samples }
+
+  var samples = List<Sample>()
+  checked = Packet.read(bytes)
+  for sample in checked.samples() {
+    invariant samples + _rest.remaining() == checked.contents()
+
+    samples.push(sample)
+  }
+
+  samples
 }
 
 pub fn decode(bytes: [u8]) {

@@ -86,6 +86,13 @@ pub data Tuning {
 } where contact_chord <= chord and packet_samples > 0
 
 pub fn Tuning.of_settings(settings: Settings) -> Tuning fails BadSetting {
+  claim if succeeds {
+    result.packet_size == settings.packet_size
+      and result.packet_samples == settings.packet_samples
+      and result.samples_before_contact == settings.samples_before_contact
+      and result.samples_after_contact == settings.samples_after_contact
+  }
+
   if not is_positive(settings.degrees_per_second_per_count) { fail :sensitivity }
   if not is_positive(settings.samples_per_second) { fail :sample_rate }
   degrees_per_count = settings.degrees_per_second_per_count / settings.samples_per_second

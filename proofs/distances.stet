@@ -53,6 +53,15 @@ pub proof fn chords_add(
   product_is_bounded(first + second, first + second, total, total)
 }
 
+pub proof fn looser_chord(a: Orientation, chord: Int, b: Orientation, looser: Int) {
+  require a.is_near(chord, b), chord <= looser
+
+  claim a.is_near(looser, b)
+
+  unfold Orientation.is_near
+  product_is_bounded(chord, chord, looser, looser)
+}
+
 // The same turn takes two orientations at most 3 units further apart.
 pub proof fn turn_keeps_chord(a: Orientation, chord: Int, b: Orientation, step: Orientation) {
   require a.slack() <= max_slack, b.slack() <= max_slack, step.slack() <= step_slack

@@ -1,6 +1,31 @@
-// Follows each sample from `push`, through the queue.
+// Follows each sample from `push`, through the queue and into a packet.
 
 part of encoder
+
+spec fn Encoder.coded(self) -> List<Sample> {
+  received(@sent) + if @has_sent_last { [] } else { @stream.draft.samples() }
+}
+
+// Each packet starts with orientations whose length has been brought back to 1.
+spec fn slack_after(steps: Int) -> Int { rotation.fresh_slack + steps * rotation.slack_per_step }
+
+spec fn is_same_packet(before: Draft, after: Draft) -> Bool {
+  after.first_sample == before.first_sample and after.size_limit() == before.size_limit()
+}
+
+// Whether `after` has one more sample, which has the target's marker and is close enough to it.
+spec fn has_added(before: Draft, after: Draft, target: Target) -> Bool {
+  after.sample_count == before.sample_count + 1
+    and after.samples().last() is some(sample)
+    and after.samples() == before.samples() + [sample]
+    and sample.number == before.end.number
+    and sample.contact == target.contact
+    and sample.orientation.is_near(target.chord + header_error, target.original)
+}
+
+spec fn was_full(before: Draft, after: Draft) -> Bool {
+  after.sample_count == before.sample_count > 0 and after.samples() == before.samples()
+}
 
 // Whether the queue has the newest samples, each with its own marker and a limit that's tight
 // enough.
@@ -117,30 +142,92 @@ proof fn oldest_is_next(ahead: Lookahead, tuning: Tuning, pushed: [Pushed]) {
 }
 
 // The reader's orientation and the encoder's copy make the same turn.
-proof fn reader_follows(
-  seen: Orientation,
-  steps: Int,
-  decoded: Orientation,
-  next: Turn,
-  target: Target,
-) {
-  require 0 <= steps < format.max_samples, seen.is_near((1 << 30) + 3 * steps, decoded)
-  require seen.slack() <= rotation.max_slack, decoded.slack() <= rotation.max_slack
-  require decoded.then(next.rotation()).is_near(target.chord, target.original)
+proof fn reader_follows(stream: Stream, next: Turn, target: Target) {
+  require stream.draft.sample_count < format.max_samples
+  require stream.decoded.then(next.rotation()).is_near(target.chord, target.original)
 
-  (now_seen, now_decoded) = (next.applied_to(seen), decoded.then(next.rotation()))
-  claim now_seen.slack() <= seen.slack() + rotation.slack_per_step
-  claim now_seen.is_near((1 << 30) + 3 * (steps + 1), now_decoded)
-  claim now_seen.is_near(target.chord + header_error, target.original)
+  was_seen = stream.draft.end.orientation
+  seen = next.applied_to(was_seen)
+  decoded = stream.decoded.then(next.rotation())
+  apart = checkpoint_error + 3 * stream.draft.sample_count
+  claim seen.slack() <= was_seen.slack() + rotation.slack_per_step
+  claim seen.is_near(apart + 3, decoded)
+  claim seen.is_near(target.chord + header_error, target.original)
 
   unfold Turn.applied_to
-  rotation.turn_keeps_chord(seen, (1 << 30) + 3 * steps, decoded, next.rotation())
+  rotation.turn_keeps_chord(was_seen, apart, stream.decoded, next.rotation())
   rotation.chords_add(
-    now_seen,
-    (1 << 30) + 3 * (steps + 1),
-    now_decoded,
+    seen,
+    apart + 3,
+    decoded,
     target.chord,
     target.original,
     target.chord + header_error,
   )
+}
+
+proof fn coded_stay_faithful(coded: [Sample], tuning: Tuning, pushed: [Pushed], newest: Pushed) {
+  require are_faithful(coded, tuning, pushed)
+  require coded.size == 0 or coded.size <= pushed.size - tuning.samples_before_contact
+
+  claim are_faithful(coded, tuning, pushed + [newest])
+
+  unfold are_faithful
+  prove every number in 0..coded.size {
+    limit_of(tuning, pushed + [newest], number) == limit_of(tuning, pushed, number)
+  } by {
+    limit_after_push(tuning, pushed, newest, number)
+  }
+}
+
+proof fn one_more_is_faithful(
+  earlier: [Sample],
+  before: Draft,
+  after: Draft,
+  target: Target,
+  tuning: Tuning,
+  pushed: [Pushed],
+) {
+  require are_faithful(earlier + before.samples(), tuning, pushed)
+  require earlier.size + before.samples().size == before.end.number
+  require is_target_for(target, tuning, pushed, before.end.number), has_added(before, after, target)
+
+  claim are_faithful(earlier + after.samples(), tuning, pushed)
+
+  if after.samples().last() is some(sample) {
+    limit = limit_of(tuning, pushed, sample.number) + header_error
+    rotation.looser_chord(sample.orientation, target.chord + header_error, target.original, limit)
+    append_is_faithful(earlier + before.samples(), sample, tuning, pushed)
+    prove earlier + after.samples() == earlier + before.samples() + [sample]
+  }
+}
+
+proof fn append_is_faithful(samples: [Sample], sample: Sample, tuning: Tuning, pushed: [Pushed]) {
+  require are_faithful(samples, tuning, pushed), sample.number == samples.size < pushed.size
+  require sample.contact == pushed[sample.number].contact
+  require sample.orientation.is_near(
+    limit_of(tuning, pushed, sample.number) + header_error,
+    pushed[sample.number].original,
+  )
+
+  claim are_faithful(samples + [sample], tuning, pushed)
+
+  unfold are_faithful
+}
+
+proof fn packet_is_received(sent: [List<u8>], bytes: [u8], draft: Draft, tuning: Tuning) {
+  require are_good_packets(sent, tuning),
+    bytes.size <= tuning.packet_size,
+    draft.is_written_as(bytes)
+  require 1 <= draft.sample_count <= tuning.packet_samples
+  require draft.checkpoint.orientation().slack() <= checkpoint_slack
+
+  claim are_good_packets(sent + [bytes], tuning)
+  claim received(sent + [bytes]) == received(sent) + draft.samples()
+
+  prove bytes[..bytes.size] == bytes
+
+  packet.reads_back(draft, bytes, bytes.size)
+  prove packet.samples_in(bytes) == draft.samples() by { unfold packet.samples_in }
+  unfold are_good_packets
 }

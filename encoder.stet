@@ -315,7 +315,8 @@ fn Stream.new(tuning: Tuning, first_sample: SampleNumber, decoded: Orientation) 
 // Codes the oldest sample, or returns false if the packet has no room for it.
 inline fn Stream.add(edit self, ahead: Lookahead) -> Bool {
   require ahead.size > 0
-  proved require @draft.end.number < format.max_recording, ahead.get(0).chord >= 0
+  proved require @draft.end.number < format.max_recording
+  proved require every index in 0..ahead.size { steering.is_sane(ahead.get(index)) }
 
   claim is_same_packet(old @draft, @draft)
   claim if result {
@@ -339,7 +340,8 @@ inline fn Stream.add(edit self, ahead: Lookahead) -> Bool {
 
 fn Stream.add_with_change(edit self, ahead: Lookahead) -> Bool {
   require ahead.size > 0
-  proved require @draft.end.number < format.max_recording, ahead.get(0).chord >= 0
+  proved require @draft.end.number < format.max_recording
+  proved require every index in 0..ahead.size { steering.is_sane(ahead.get(index)) }
 
   claim is_same_packet(old @draft, @draft)
   claim if result {

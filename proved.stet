@@ -5,6 +5,8 @@ import ./encoder as coder
 import ./format
 import ./gyropack { Contact, Encoder, Packet, Reading, Sample, Settings }
 import ./packet
+import ./settings as settings_file
+import ./steering
 
 data LinkDown {}
 
@@ -14,6 +16,15 @@ fn send(bytes: [u8], is_up: Bool) {
 }
 
 pub fn encode(settings: Settings, inputs: [(Reading, Contact?, Bool)], is_up_at_end: Bool) {
+  require inputs.size <= format.max_recording
+
+  claim never panics except [
+    steering.out_of_reach,
+    steering.finest_code_missed,
+    settings_file.chord_for,
+    settings_file.count_scale,
+    settings_file.digits_and_exponent,
+  ]
   claim never allocates
   claim terminates
 

@@ -13,6 +13,8 @@ import ./lookahead { Lookahead, Target }
 import ./rotation { Orientation }
 import ./turn { Change, Coarseness, Turn }
 
+part proofs/steering
+
 // The search works in a turn's units.
 const bits = turn.fraction_bits
 const one = 1 << bits
@@ -22,13 +24,24 @@ const one = 1 << bits
 pub fn choose_change(decoded: Orientation, current: Turn, ahead: Lookahead) -> Change {
   require ahead.size > 0
   proved require decoded.slack() <= rotation.max_slack
+  proved require every index in 0..ahead.size { is_sane(ahead.get(index)) }
 
   claim meets_limit(decoded, current, result, ahead.get(0))
+  claim never panics except [out_of_reach, finest_code_missed]
 
   next = ahead.get(0)
-  first = ball_for(decoded, next, 1) else panic("the settings allow no turn this large")
+  first = ball_for(decoded, next, 1) else out_of_reach()
   coarsest_change(decoded, current, next, narrow(first, decoded, ahead))
     else exact_change(decoded, current, next, first)
+}
+
+// That these two are never called is only tested.
+pub fn out_of_reach() -> never { panic("the settings allow no turn this large") }
+pub fn finest_code_missed() -> never { panic("the finest code missed the limit") }
+
+// What the search's arithmetic needs of a target.
+pub spec fn is_sane(target: Target) -> Bool {
+  target.original.slack() <= rotation.max_slack and 0 <= target.chord <= rotation.one / 8
 }
 
 pub fn meets_limit(decoded: Orientation, current: Turn, change: Change, target: Target) -> Bool {
@@ -42,6 +55,7 @@ pub fn meets_limit(decoded: Orientation, current: Turn, change: Change, target: 
 
 // Tries finer and finer steps, which have longer and longer codes.
 fn coarsest_change(decoded: Orientation, current: Turn, next: Target, aim: Ball) -> Change? {
+  require aim.radius >= 0
   proved require decoded.slack() <= rotation.max_slack
 
   claim if result is some(change) { meets_limit(decoded, current, change, next) }
@@ -66,7 +80,7 @@ fn exact_change(decoded: Orientation, current: Turn, next: Target, first: Ball) 
   claim meets_limit(decoded, current, result, next)
 
   change = round_change(current, first, 0)
-  if not meets_limit(decoded, current, change, next) { panic("the finest code missed the limit") }
+  if not meets_limit(decoded, current, change, next) { finest_code_missed() }
   change
 }
 
@@ -80,10 +94,22 @@ fn round_change(current: Turn, aim: Ball, coarseness: Coarseness) -> Change {
   }
 }
 
-data Ball { x: Int, y: Int, z: Int, radius: Int }
+// A rotation of 90 degrees is about 0.8 of `one`, and these keep a squared distance within an Int.
+const max_center = one / 200 * 163
+
+type Center = Int where -max_center <= it <= max_center
+type Radius = Int where -2 * one <= it <= one / 8
+
+data Ball { x: Center, y: Center, z: Center, radius: Radius }
 
 // Returns a ball of turns that are right for as many of the coming samples as it can.
 fn narrow(first: Ball, decoded: Orientation, ahead: Lookahead) -> Ball {
+  proved require decoded.slack() <= rotation.max_slack, first.radius >= 0
+  proved require every index in 0..ahead.size { is_sane(ahead.get(index)) }
+
+  claim result.radius >= 0
+  claim never panics
+
   var aim = first, index = 1
   while index < ahead.size {
     ball = ball_for(decoded, ahead.get(index), index + 1) else break
@@ -108,6 +134,10 @@ inline fn Ball.has(self, point: Turn) -> Bool {
 
 // Returns the largest ball that's inside both. If they don't meet, its radius isn't positive.
 inline fn Ball.overlap(self, other: Ball) -> Ball {
+  require @radius >= 0, other.radius >= 0
+
+  claim never panics
+
   (x, y, z) = (other.x - @x, other.y - @y, other.z - @z)
   squared_distance = x * x + y * y + z * z
   spare = @radius - other.radius
@@ -116,7 +146,15 @@ inline fn Ball.overlap(self, other: Ball) -> Ball {
   }
 
   distance = squared_distance.isqrt()
+  proof root_is_in_range(squared_distance, distance, spare)
   share = ((distance + spare) << bits) / (2 * distance)
+  proof share_is_a_fraction(distance, spare)
+  proof {
+    part_is_between(x, share)
+    part_is_between(y, share)
+    part_is_between(z, share)
+  }
+
   Ball {
     x: @x + multiply(x, share),
     y: @y + multiply(y, share),
@@ -143,21 +181,25 @@ const reciprocals: List<Int> = List.filled_by(lookahead.capacity, i => one / (i 
 // Returns the turns that come within a target's limit if they're made `samples` times over, or none
 // if the target is too far around for the series.
 inline fn ball_for(from: Orientation, target: Target, samples: Int) -> Ball? {
-  (aw, ax, ay, az) = coarse(from)
-  (bw, bx, by, bz) = coarse(target.original)
+  require 1 <= samples <= lookahead.capacity
+  proved require from.slack() <= rotation.max_slack, is_sane(target)
 
-  // These four are the rotation from a to b, about a's axes.
-  w = (aw * bw + ax * bx + ay * by + az * bz) >> bits
-  x = (aw * bx - ax * bw - ay * bz + az * by) >> bits
-  y = (aw * by + ax * bz - ay * bw - az * bx) >> bits
-  z = (aw * bz - ax * by + ay * bx - az * bw) >> bits
+  claim if result is some(ball) { ball.radius >= 0 }
+  claim never panics
+
+  (w, x, y, z) = rotation_between(from, target.original)
   if w < least_cosine { return none }
-
-  var stretch = 0
-  for term in reverse angle_series { stretch = term + multiply(stretch, one - w) }
+  proof sine_is_small(w, x, y, z)
 
   reciprocal = reciprocals[samples - 1]
-  scale = multiply(stretch, reciprocal)
+  scale = multiply(stretch_at(w), reciprocal)
+  prove 0 <= reciprocal <= one and 0 <= scale <= one / 100 * 113
+  proof {
+    center_is_in_range(x, scale)
+    center_is_in_range(y, scale)
+    center_is_in_range(z, scale)
+  }
+
   Ball {
     x: multiply(x, scale),
     y: multiply(y, scale),
@@ -166,7 +208,38 @@ inline fn ball_for(from: Orientation, target: Target, samples: Int) -> Ball? {
   }
 }
 
-inline fn coarse(q: Orientation) -> (Int, Int, Int, Int) {
+// Returns the rotation from a to b, about a's axes.
+inline fn rotation_between(a: Orientation, b: Orientation) -> (Int, Int, Int, Int) {
+  proved require a.slack() <= rotation.max_slack, b.slack() <= rotation.max_slack
+
+  claim is_near_unit(result.0, result.1, result.2, result.3)
+  claim never panics
+
+  proof rotation.coarse_product_is_short(a, b)
+  (aw, ax, ay, az) = coarse(a)
+  (bw, bx, by, bz) = coarse(b)
+  (
+    (aw * bw + ax * bx + ay * by + az * bz) >> bits,
+    (aw * bx - ax * bw - ay * bz + az * by) >> bits,
+    (aw * by + ax * bz - ay * bw - az * bx) >> bits,
+    (aw * bz - ax * by + ay * bx - az * bw) >> bits,
+  )
+}
+
+// Returns h / sin(h), given cos(h).
+inline fn stretch_at(cosine: Int) -> Int {
+  require least_cosine <= cosine <= one + one / 1000
+
+  claim 0 <= result <= one / 100 * 113
+
+  var stretch = 0
+  for term in reverse angle_series { stretch = term + multiply(stretch, one - cosine) }
+  stretch
+}
+
+type Part = Int where -one - 1024 <= it <= one + 1024
+
+inline fn coarse(q: Orientation) -> (Part, Part, Part, Part) {
   shift = turn.dropped_bits
   (q.w >> shift, q.x >> shift, q.y >> shift, q.z >> shift)
 }

@@ -148,3 +148,47 @@ pub proof fn unit_parts_are_bounded(q: Orientation) {
   unfold Orientation.slack
   parts_are_bounded(q.wide(), limit)
 }
+
+spec fn Wide.coarse(self) -> Wide { Wide { w: @w >> 30, x: @x >> 30, y: @y >> 30, z: @z >> 30 } }
+
+proof fn coarse_keeps_length(q: Wide, length: Int) {
+  require q.is_no_longer(length << 30)
+
+  claim q.coarse().is_no_longer(length + 2)
+
+  coarse = q.coarse()
+  scaled = Wide { w: coarse.w << 30, x: coarse.x << 30, y: coarse.y << 30, z: coarse.z << 30 }
+  parts_bound_length(q.minus(scaled), 1 << 30)
+  triangle(q, length << 30, q.minus(scaled), 2 << 30)
+  prove q.minus(q.minus(scaled)) == scaled
+}
+
+// Steering works out the rotation from one orientation to another with only 30 bits.
+pub proof fn coarse_product_is_short(from: Orientation, to: Orientation) {
+  require from.slack() <= max_slack, to.slack() <= max_slack
+
+  a = from.wide().coarse()
+  b = to.wide().coarse()
+  between = Wide { w: a.w, x: -a.x, y: -a.y, z: -a.z }.times(b).coarse()
+  claim a.has_parts_within((1 << 30) + 1024), b.has_parts_within((1 << 30) + 1024)
+  claim between.is_no_longer((1 << 30) + 4096)
+
+  unfold Orientation.slack
+  coarse_keeps_length(from.wide(), (1 << 30) + 1000)
+  coarse_keeps_length(to.wide(), (1 << 30) + 1000)
+  parts_are_bounded(a, (1 << 30) + 1024)
+  parts_are_bounded(b, (1 << 30) + 1024)
+  coarse_lengths_multiply(Wide { w: a.w, x: -a.x, y: -a.y, z: -a.z }, b)
+}
+
+proof fn coarse_lengths_multiply(a: Wide, b: Wide) {
+  require a.is_no_longer((1 << 30) + 1002), b.is_no_longer((1 << 30) + 1002)
+
+  claim a.times(b).coarse().is_no_longer((1 << 30) + 4096)
+
+  lengths_multiply(a, b)
+  norm_is_not_negative(a)
+  norm_is_not_negative(b)
+  prove a.norm() * b.norm() <= (one + (1 << 41)) * (one + (1 << 41))
+  coarse_keeps_length(a.times(b), (1 << 30) + 4094)
+}

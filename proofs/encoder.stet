@@ -40,7 +40,8 @@ spec fn is_target_for(target: Target, tuning: Tuning, pushed: [Pushed], number: 
   0 <= number < pushed.size
     and target.contact == pushed[number].contact
     and target.original == pushed[number].original
-    and 0 <= target.chord <= limit_of(tuning, pushed, number)
+    and steering.is_sane(target)
+    and target.chord <= limit_of(tuning, pushed, number)
 }
 
 // Whether the window after every marker so far ends within this many more samples.
@@ -137,6 +138,7 @@ proof fn oldest_is_next(ahead: Lookahead, tuning: Tuning, pushed: [Pushed]) {
   require is_queue_of(ahead, tuning, pushed), ahead.size > 0
 
   claim is_target_for(ahead.get(0), tuning, pushed, pushed.size - ahead.size)
+  claim every index in 0..ahead.size { steering.is_sane(ahead.get(index)) }
 
   unfold is_queue_of
 }

@@ -71,7 +71,7 @@ pub data Checkpoint { w: i32, x: i32, y: i32, z: i32 }
 pub const checkpoint_error = 1 << 30
 pub const checkpoint_slack = 3 << 30
 
-pub fn Checkpoint.near(orientation: Orientation) -> Checkpoint {
+internal fn Checkpoint.near(orientation: Orientation) -> Checkpoint {
   proved require orientation.slack() <= rotation.fresh_slack
 
   claim result.orientation().is_near(checkpoint_error, orientation)
@@ -130,7 +130,7 @@ pub fn Draft.new(size: PacketSize, first_sample: SampleNumber, checkpoint: Check
 }
 
 // Adds a sample, or returns false if there's no room for it.
-pub inline fn Draft.add(edit self, contact: Contact?, change: Change?) -> Bool {
+internal inline fn Draft.add(edit self, contact: Contact?, change: Change?) -> Bool {
   proved require @end.number < max_recording, turn_after(@end.turn, change) is not none
 
   spec before = old @end

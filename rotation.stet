@@ -51,6 +51,8 @@ const small_square = one >> 8
 
 // Returns 1/n!, -1/(n + 2)!, 1/(n + 4)! and so on, for an n of 0 or 1.
 fn alternating_series(n: Int) -> [Int; 10] {
+  require 0 <= n <= 1
+
   var terms = [one; 10]
   for i in 1..terms.size { terms[i] = -terms[i - 1] / ((2 * i + n - 1) * (2 * i + n)) }
   terms

@@ -137,6 +137,8 @@ fn count_scale(settings: Settings) -> CountScale {
 
 // Returns the whole number and the power of 2 whose product is exactly this positive number.
 fn digits_and_exponent(number: F64) -> (Int, Int) {
+  claim 1 << 52 <= result.0 <= 1 << 53, -1153 <= result.1 <= 1100
+
   (fraction, exponent) = number.frexp()
   digits = (fraction * F64(1 << 53)).to_int(1 << 52, 1 << 53) else panic("it isn't positive")
   (digits, exponent - 53)

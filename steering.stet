@@ -21,7 +21,7 @@ const one = 1 << bits
 
 // Returns a change to `current` that takes the decoded orientation to within the limit of the
 // oldest sample, and that is likely to keep it there for many more.
-pub fn choose_change(decoded: Orientation, current: Turn, ahead: Lookahead) -> Change {
+internal fn choose_change(decoded: Orientation, current: Turn, ahead: Lookahead) -> Change {
   require ahead.size > 0
   proved require decoded.slack() <= rotation.max_slack
   proved require every index in 0..ahead.size { is_sane(ahead.get(index)) }
@@ -44,7 +44,12 @@ pub spec fn is_sane(target: Target) -> Bool {
   target.original.slack() <= rotation.max_slack and 0 <= target.chord <= rotation.one / 8
 }
 
-pub fn meets_limit(decoded: Orientation, current: Turn, change: Change, target: Target) -> Bool {
+internal fn meets_limit(
+  decoded: Orientation,
+  current: Turn,
+  change: Change,
+  target: Target,
+) -> Bool {
   proved require decoded.slack() <= rotation.max_slack
 
   claim never panics

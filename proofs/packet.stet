@@ -4,7 +4,9 @@ part of packet
 
 // A packet that a draft wrote is accepted whatever follows it, and has just that draft's samples.
 pub proof fn reads_back(draft: format.Draft, bytes: [u8], size: Size) {
-  require size <= bytes.size, draft.is_written_as(bytes[..size]), draft.sample_count > 0
+  require size <= bytes.size <= Size.max_items(),
+    draft.is_written_as(bytes[..size]),
+    draft.sample_count > 0
   require draft.checkpoint.orientation().slack() < length_tolerance
 
   claim Packet.read(bytes) returns packet

@@ -149,6 +149,8 @@ proof fn tail_is_small(series: [Int], kept: Int, square: Int) {
 
 // The prover multiplies a polynomial out if it's given five terms at a time.
 spec fn five_terms(series: [Int], square: Int) -> Int {
+  opaque
+
   require series.size >= 5
 
   last = series[3] * (1 << 120) + square * series[4] * one
@@ -160,11 +162,59 @@ proof fn first_five(series: [Int], square: Int) {
   require series.size >= 5
 
   fifth = square * square * square * square * square
+  scale = scale_of(series.size - 5)
   claim polynomial(series, square)
-      == five_terms(series, square) * scale_of(series.size - 5)
-        + fifth * polynomial(series[5..], square) by {
-    unfold polynomial(series, square) 5
-    unfold scale_of(series.size) 5
+    == five_terms(series, square) * scale + fifth * polynomial(series[5..], square)
+
+  prove polynomial(series, square)
+      == nested(series, square, 0, scale, polynomial(series[5..], square)) by {
+    last_terms(series, square, 0)
+  }
+
+  multiplied_out(series, square, scale, polynomial(series[5..], square))
+}
+
+// The terms from `at` to the fifth, and then `rest`.
+spec fn nested(series: [Int], square: Int, at: Int, scale: Int, rest: Int) -> Int {
+  require series.size >= 5, 0 <= at <= 5
+  decreases 5 - at
+
+  if at == 5 { return rest }
+  series[at] * (scale_of(5 - at) * scale) + square * nested(series, square, at + 1, scale, rest)
+}
+
+proof fn last_terms(series: [Int], square: Int, at: Int) {
+  require series.size >= 5, 0 <= at <= 5
+  decreases 5 - at
+
+  scale = scale_of(series.size - 5)
+  rest = polynomial(series[5..], square)
+  claim polynomial(series[at..], square) == nested(series, square, at, scale, rest)
+  claim scale_of(series.size - at) == scale_of(5 - at) * scale
+
+  if at < 5 {
+    last_terms(series, square, at + 1)
+    prove series[at..][1..] == series[at + 1..]
+    prove scale_of(series.size - at) == scale_of(5 - at) * scale
+    same_product(series[at], scale_of(series.size - at), series[at], scale_of(5 - at) * scale)
+    same_product(
+      square,
+      polynomial(series[at + 1..], square),
+      square,
+      nested(series, square, at + 1, scale, rest),
+    )
+  }
+}
+
+proof fn multiplied_out(series: [Int], square: Int, scale: Int, rest: Int) {
+  require series.size >= 5
+
+  fifth = square * square * square * square * square
+  claim nested(series, square, 0, scale, rest)
+      == five_terms(series, square) * scale + fifth * rest by {
+    unfold five_terms
+    unfold nested 6
+    unfold scale_of 6
   }
 }
 
@@ -201,9 +251,8 @@ proof fn twenty_terms(series: [Int], square: Int) {
     five_terms(series[15..], square),
   )
 
-  scales()
-  first_five(series, square)
-  first_five(series[5..], square)
+  known_five(series, square)
+  known_five(series[5..], square)
   ten_terms(series[10..], square)
   prove series[5..][5..] == series[10..] and series[10..][5..] == series[15..]
   last = five_terms(series[10..], square) * (1 << 300) + fifth * five_terms(series[15..], square)
@@ -214,6 +263,18 @@ proof fn twenty_terms(series: [Int], square: Int) {
     fifth,
     five_terms(series[5..], square) * (1 << 600) + fifth * last,
   )
+}
+
+proof fn known_five(series: [Int], square: Int) {
+  require series.size == 15 or series.size == 20
+
+  first = five_terms(series, square)
+  rest = square * square * square * square * square * polynomial(series[5..], square)
+  claim if series.size == 15 { polynomial(series, square) == first * (1 << 600) + rest }
+  claim if series.size == 20 { polynomial(series, square) == first * (1 << 900) + rest }
+
+  scales()
+  first_five(series, square)
 }
 
 spec fn in_fives(fifth: Int, a: Int, b: Int, c: Int, d: Int) -> Int {
@@ -246,6 +307,7 @@ proof fn excess_is_the_difference(square: Int) {
     )
 
   unfold off_circle
+  unfold five_terms
 }
 
 proof fn polynomials_are_on_circle(square: Int) {
@@ -340,9 +402,20 @@ proof fn turn_is_unit(
   claim a.abs() <= 2 * one, b.abs() <= 2 * one, c.abs() <= 2 * one
   claim Wide { w: cosine, x: a, y: b, z: c }.slack() <= step_slack
 
-  squares_are_near(x * sinc, a * one, 2 * one * one, one)
-  squares_are_near(y * sinc, b * one, 2 * one * one, one)
-  squares_are_near(z * sinc, c * one, 2 * one * one, one)
+  axis_is_near(x, sinc)
+  axis_is_near(y, sinc)
+  axis_is_near(z, sinc)
   product_is_bounded(sinc, sinc, 2 * one, 2 * one)
   product_is_bounded(x * x + y * y + z * z - square * one, sinc * sinc, one, 4 * one * one)
+}
+
+proof fn axis_is_near(x: HalfAngle, sinc: Int) {
+  require sinc.abs() <= 2 * one
+
+  rounded = (x * sinc) >> fraction_bits
+  claim rounded.abs() <= 2 * one
+  claim ((x * sinc) * (x * sinc) - (rounded * one) * (rounded * one)).abs() <= 5 << 180
+
+  product_is_bounded(x, sinc, max_half_angle, 2 * one)
+  squares_are_near(x * sinc, rounded * one, 2 * one * one, one)
 }

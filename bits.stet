@@ -131,7 +131,6 @@ pub fn Writer.bytes(self) -> [u8] {
   claim result.size <= @capacity
   claim is_padded(bits_of(result, 0, 8 * result.size), @written())
 
-  proof last_byte_is_padded(@buffer, @bit_count)
   @buffer[..@bit_count.ceil_div(8)]
 }
 
@@ -186,13 +185,6 @@ inline fn Reader.peek(self) -> u64 {
     @bytes[@position / 8..].load_le64_padded(),
     @bytes,
     @position / 8,
-  )
-  proof low_bits.right_shift_matches(
-    @bytes[@position / 8..].load_le64_padded(),
-    @bytes,
-    8 * (@position / 8),
-    64,
-    @position % 8,
   )
   @bytes[@position / 8..].load_le64_padded() >> (@position % 8)
 }

@@ -250,12 +250,10 @@ inline fn Encoder.try_oldest(edit self) -> Bool {
   claim if result { @ahead.size == old @ahead.size - 1 } else { identical(@ahead, old @ahead) }
   claim result or @stream.draft.sample_count == old @stream.draft.sample_count > 0
 
-  proof oldest_is_next(@ahead, @tuning, @pushed)
   is_full = @stream.draft.sample_count == @tuning.packet_samples
   if is_full or not @stream.add(@ahead) { return false }
   @ahead.drop_oldest()
   proof {
-    queue_shrinks(old @ahead, @ahead, @tuning, @pushed)
     one_more_is_faithful(
       received(@sent),
       old @stream.draft,

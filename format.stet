@@ -81,7 +81,6 @@ internal fn Checkpoint.near(orientation: Orientation) -> Checkpoint {
 
   claim never panics
 
-  proof rotation.unit_parts_are_bounded(orientation)
   Orientation { w, x, y, z } = orientation
   Checkpoint { w: round(w), x: round(x), y: round(y), z: round(z) }
 }
@@ -180,7 +179,6 @@ fn write_entry(
   claim if before.size == 0 and entries.capacity >= 64 - overhead { result }
   claim entries.capacity == old entries.capacity
 
-  proof unfold entry_code
   start = entries.bit_count
   var fits = entries.write(u32(gap), gap_order)
     and entries.write(kind_of(contact) + u32(change is none), kind_order)
@@ -223,10 +221,7 @@ fn Draft.write_to(self, edit packet: [u8; max_size]) -> Size {
   end = header_size + entries.size
   packet[..header_size].copy_from(@header(u16(end + checksum_size)))
   packet[header_size..end].copy_from(entries)
-  spec body = packet[..end]
   packet.store_le32(end, crc.crc32(0, packet[..end]))
-  prove packet[..end + checksum_size][..end] == body
-  prove packet[..end + checksum_size][header_size..end] == entries
   end + checksum_size
 }
 

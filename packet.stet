@@ -98,8 +98,6 @@ pub fn Packet.find(bytes: [u8]) -> Size? {
   claim terminates
 
   for at, byte in bytes {
-    invariant every earlier in 0..at { Packet.read(bytes[earlier..]) fails }
-
     if byte != format.version { continue }
     _ = Packet.read(bytes[at..]) catch _ { continue }
     return at

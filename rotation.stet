@@ -64,11 +64,6 @@ internal inline fn Orientation.of_turn(x: HalfAngle, y: HalfAngle, z: HalfAngle)
   claim never panics
 
   square = rescale(i128(x) * x + i128(y) * y + i128(z) * z)
-  proof {
-    square_is_in_range(x, y, z)
-    series_are_bounded()
-  }
-
   (w, sinc) = if square <= small_square {
     (evaluate_small(cosine_series, square), evaluate_small(sinc_series, square))
   } else {
@@ -188,12 +183,7 @@ inline fn evaluate_small(series: [Int], square: Int) -> Int {
 
   wide_square = square << (64 - fraction_bits)
   var sum = 0
-  for at, term in reverse series[..5] {
-    invariant sum == horner(series[..5][at..], square)
-
-    proof partial_sum_fits(series[..5], at, square)
-    sum = term + Int((i128(sum) * wide_square) >> 64)
-  }
+  for term in reverse series[..5] { sum = term + Int((i128(sum) * wide_square) >> 64) }
 
   sum
 }

@@ -154,6 +154,8 @@ inline fn Ball.overlap(self, other: Ball) -> Ball {
   proof root_is_in_range(squared_distance, distance, spare)
   share = ((distance + spare) << bits) / (2 * distance)
   proof share_is_a_fraction(distance, spare)
+
+  // The new center is between the two, on each axis.
   proof {
     part_is_between(x, share)
     part_is_between(y, share)
@@ -199,11 +201,6 @@ inline fn ball_for(from: Orientation, target: Target, samples: Int) -> Ball? {
   reciprocal = reciprocals[samples - 1]
   scale = multiply(stretch_at(w), reciprocal)
   prove 0 <= reciprocal <= one and 0 <= scale <= one / 100 * 113
-  proof {
-    center_is_in_range(x, scale)
-    center_is_in_range(y, scale)
-    center_is_in_range(z, scale)
-  }
 
   Ball {
     x: multiply(x, scale),

@@ -11,9 +11,7 @@ proof fn code_parts(number: u32, order: Order) {
   claim code(number, order)
     == low_bits_of(u64(1) << (digits - order), digits - order + 1) + low_bits_of(low, digits)
 
-  prove every i in 0..digits { has_bit(low, i) == has_bit(biased, i) }
   prove low_bits_of(low, digits) == low_bits_of(biased, digits)
-  unfold code(number, order)
 }
 
 proof fn store_appends(before: [u8], after: [u8], end: Int, bits: u64, count: Int) {
@@ -28,22 +26,6 @@ proof fn store_appends(before: [u8], after: [u8], end: Int, bits: u64, count: In
   (at, used) = (end / 8, end % 8)
   word = u64(before[at]) | (bits <<% used)
   low_bits.stored_word_matches(word, after, at)
-  prove every i in 0..used { Int(has_bit(word, i)) == Int(before[at] >> i) % 2 }
-  prove every i in 0..count { has_bit(word, used + i) == has_bit(bits, i) }
-  prove every i in 0..end { low_bits.bit_at(after, i) == low_bits.bit_at(before, i) } by {
-    if i >= 8 * at {
-      prove Int(has_bit(word, i - 8 * at)) == low_bits.bit_at(after, i)
-    }
-  }
-
-  prove every i in 0..count { low_bits.bit_at(after, end + i) == Int(has_bit(bits, i)) } by {
-    prove Int(has_bit(word, used + i)) == low_bits.bit_at(after, end + i)
-  }
-
-  prove word >> (used + count) == 0
-  prove after[at + (used + count) / 8] == u8.wrap(word >> (8 * ((used + count) / 8))) by {
-    cases (used + count) / 8
-  }
 
   prove u8.wrap(word >> (8 * ((used + count) / 8))) >> ((used + count) % 8) == 0
 }
@@ -63,20 +45,6 @@ proof fn mask_keeps_earlier_bits(before: [u8], after: [u8], end: Int) {
   prove every i in 0..end { low_bits.bit_at(after, i) == low_bits.bit_at(before, i) }
 }
 
-proof fn last_byte_is_padded(buffer: [u8], end: Int) {
-  require 0 <= end, end / 8 < buffer.size, buffer[end / 8] >> (end % 8) == 0
-
-  size = end.ceil_div(8)
-  claim is_padded(bits_of(buffer[..size], 0, 8 * size), bits_of(buffer, 0, end))
-
-  prove every k in end % 8..8 { buffer[end / 8] >> k == 0 }
-  prove every i in 0..8 * size {
-    low_bits.bit_at(buffer[..size], i) == low_bits.bit_at(buffer, i)
-  }
-
-  prove every i in end..8 * size { low_bits.bit_at(buffer, i) == 0 }
-}
-
 proof fn end_is_padding(reader: Reader) {
   claim (reader.bits_left() < 8 and reader.peek() == 0) == is_padded(reader.rest(), [])
 }
@@ -92,16 +60,11 @@ proof fn code_reads_back(reader: Reader, number: u32, order: Order) {
   claim reader.peek().trailing_zeros() == zeros
   claim top | (later.peek() & (top - 1)) == biased
 
-  unfold code(number, order)
-  prove every i in 0..zeros + 1 { has_bit(reader.peek(), i) == has_bit(u64(1) << zeros, i) } by {
-    prove reader.rest()[i] == code(number, order)[i]
-  }
+  prove every i in 0..zeros + 1 { has_bit(reader.peek(), i) == has_bit(u64(1) << zeros, i) }
 
   same_low_bits(reader.peek(), u64(1) << zeros, zeros + 1)
   lowest_one(reader.peek(), zeros)
-  prove every i in 0..digits { has_bit(later.peek(), i) == has_bit(biased, i) } by {
-    prove reader.rest()[zeros + 1 + i] == code(number, order)[zeros + 1 + i]
-  }
+  prove every i in 0..digits { has_bit(later.peek(), i) == has_bit(biased, i) }
 
   same_low_bits(later.peek(), biased, digits)
   prove top | (biased & (top - 1)) == biased
@@ -112,10 +75,7 @@ proof fn same_low_bits(a: u64, b: u64, count: Int) {
 
   claim a & ((u64(1) << count) - 1) == b & ((u64(1) << count) - 1)
 
-  if count > 0 {
-    same_low_bits(a, b, count - 1)
-    prove has_bit(a, count - 1) == has_bit(b, count - 1)
-  }
+  if count > 0 { same_low_bits(a, b, count - 1) }
 }
 
 proof fn lowest_one(word: u64, zeros: Int) {

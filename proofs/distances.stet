@@ -19,14 +19,9 @@ proof fn dot_is_bounded(a: Wide, a_length: Int, b: Wide, b_length: Int) {
   claim a.dot(b).abs() <= a_length * b_length
 
   conjugate = Wide { w: b.w, x: -b.x, y: -b.y, z: -b.z }
-  lengths_multiply(a, conjugate)
-  norm_is_not_negative(a)
-  norm_is_not_negative(b)
   product_is_bounded(a.norm(), b.norm(), a_length * a_length, b_length * b_length)
   parts_are_bounded(a.times(conjugate), a_length * b_length)
 }
-
-proof fn norm_is_not_negative(q: Wide) { claim q.norm() >= 0 }
 
 proof fn triangle(a: Wide, a_length: Int, b: Wide, b_length: Int) {
   require a.is_no_longer(a_length), b.is_no_longer(b_length)
@@ -48,7 +43,6 @@ pub proof fn chords_add(
 
   claim a.is_near(total, c)
 
-  unfold Orientation.is_near
   triangle(a.wide().minus(b.wide()), first, c.wide().minus(b.wide()), second)
   product_is_bounded(first + second, first + second, total, total)
 }
@@ -57,9 +51,6 @@ pub proof fn looser_chord(a: Orientation, chord: Int, b: Orientation, looser: In
   require a.is_near(chord, b), chord <= looser
 
   claim a.is_near(looser, b)
-
-  unfold Orientation.is_near
-  product_is_bounded(chord, chord, looser, looser)
 }
 
 // The same turn takes two orientations at most 3 units further apart.
@@ -69,15 +60,8 @@ pub proof fn turn_keeps_chord(a: Orientation, chord: Int, b: Orientation, step: 
 
   claim a.then(step).is_near(chord + 3, b.then(step))
 
-  unfold Orientation.is_near
-  unfold Orientation.slack
   product_keeps_length(a.wide().minus(b.wide()), chord, step.wide())
-  products_differ(a.wide(), b.wide(), step.wide())
   rescaling_keeps_chord(a.wide().times(step.wide()), chord + 1, b.wide().times(step.wide()))
-}
-
-proof fn products_differ(a: Wide, b: Wide, step: Wide) {
-  claim a.times(step).minus(b.times(step)) == a.minus(b).times(step)
 }
 
 proof fn product_keeps_length(q: Wide, length: Int, step: Wide) {
@@ -85,10 +69,7 @@ proof fn product_keeps_length(q: Wide, length: Int, step: Wide) {
 
   claim q.times(step).is_no_longer((length + 1) * one)
 
-  lengths_multiply(q, step)
-  norm_is_not_negative(q)
   product_is_bounded(q.norm(), step.norm(), length * length, (one + step_slack + 1) * one)
-  prove length * length <= length << 31
 }
 
 proof fn rescaling_keeps_chord(a: Wide, chord: Int, b: Wide) {
@@ -101,15 +82,6 @@ proof fn rescaling_keeps_chord(a: Wide, chord: Int, b: Wide) {
   error = a.minus(b).minus(scaled)
   parts_bound_length(error, one)
   triangle(a.minus(b), chord * one, error, 2 * one)
-  prove a.minus(b).minus(error) == scaled
-  scaling_keeps_length(gap, scaled, chord + 2)
-}
-
-proof fn scaling_keeps_length(q: Wide, scaled: Wide, length: Int) {
-  require scaled == Wide { w: q.w * one, x: q.x * one, y: q.y * one, z: q.z * one }
-  require scaled.is_no_longer(length * one)
-
-  claim q.is_no_longer(length)
 }
 
 proof fn parts_bound_length(q: Wide, limit: Int) {
@@ -126,27 +98,14 @@ pub proof fn rounding_stays_near(rounded: Orientation, q: Orientation) {
 
   claim rounded.is_near(1 << 30, q), rounded.slack() <= 3 << 30
 
-  unfold Orientation.is_near
-  unfold Orientation.slack
   gap = rounded.wide().minus(q.wide())
   parts_bound_length(gap, 1 << 29)
   dot_is_bounded(q.wide(), one + fresh_slack, gap, 1 << 30)
   norm_of_sum(rounded.wide(), q.wide())
-  norm_is_not_negative(gap)
 }
 
 proof fn norm_of_sum(sum: Wide, q: Wide) {
   claim sum.norm() == q.norm() + 2 * q.dot(sum.minus(q)) + sum.minus(q).norm()
-}
-
-pub proof fn unit_parts_are_bounded(q: Orientation) {
-  require q.slack() <= max_slack
-
-  limit = one + max_slack
-  claim q.w.abs() <= limit, q.x.abs() <= limit, q.y.abs() <= limit, q.z.abs() <= limit
-
-  unfold Orientation.slack
-  parts_are_bounded(q.wide(), limit)
 }
 
 spec fn Wide.coarse(self) -> Wide { Wide { w: @w >> 30, x: @x >> 30, y: @y >> 30, z: @z >> 30 } }
@@ -160,7 +119,6 @@ proof fn coarse_keeps_length(q: Wide, length: Int) {
   scaled = Wide { w: coarse.w << 30, x: coarse.x << 30, y: coarse.y << 30, z: coarse.z << 30 }
   parts_bound_length(q.minus(scaled), 1 << 30)
   triangle(q, length << 30, q.minus(scaled), 2 << 30)
-  prove q.minus(q.minus(scaled)) == scaled
 }
 
 // Steering works out the rotation from one orientation to another with only 30 bits.
@@ -173,11 +131,9 @@ pub proof fn coarse_product_is_short(from: Orientation, to: Orientation) {
   claim a.has_parts_within((1 << 30) + 1024), b.has_parts_within((1 << 30) + 1024)
   claim between.is_no_longer((1 << 30) + 4096)
 
-  unfold Orientation.slack
   coarse_keeps_length(from.wide(), (1 << 30) + 1000)
   coarse_keeps_length(to.wide(), (1 << 30) + 1000)
   parts_are_bounded(a, (1 << 30) + 1024)
-  parts_are_bounded(b, (1 << 30) + 1024)
   coarse_lengths_multiply(Wide { w: a.w, x: -a.x, y: -a.y, z: -a.z }, b)
 }
 
@@ -186,9 +142,7 @@ proof fn coarse_lengths_multiply(a: Wide, b: Wide) {
 
   claim a.times(b).coarse().is_no_longer((1 << 30) + 4096)
 
-  lengths_multiply(a, b)
-  norm_is_not_negative(a)
-  norm_is_not_negative(b)
   prove a.norm() * b.norm() <= (one + (1 << 41)) * (one + (1 << 41))
+
   coarse_keeps_length(a.times(b), (1 << 30) + 4094)
 }

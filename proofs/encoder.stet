@@ -75,22 +75,6 @@ proof fn window_moves_on(
   claim covers_windows(after, tuning, pushed + [newest])
   claim limit_of(tuning, pushed + [newest], pushed.size)
     >= (if is_tight { tuning.contact_chord } else { tuning.chord }) - drift
-
-  unfold covers_windows
-  unfold limit_of
-}
-
-// A new sample changes only the limits of those in the window before its marker.
-proof fn limit_after_push(tuning: Tuning, pushed: [Pushed], newest: Pushed, number: Int) {
-  longer = pushed + [newest]
-  claim limit_of(tuning, longer, number)
-    >= tuning.contact_chord - settings.drift_per_sample * (number + 1)
-  claim if newest.contact is none or number < pushed.size - tuning.samples_before_contact {
-    limit_of(tuning, longer, number) == limit_of(tuning, pushed, number)
-  }
-
-  unfold limit_of
-  prove every marked in 0..pushed.size { longer[marked] == pushed[marked] }
 }
 
 proof fn queue_grows(
@@ -115,32 +99,6 @@ proof fn queue_grows(
   }
 
   claim is_queue_of(after, tuning, pushed + [newest])
-
-  unfold is_queue_of
-  prove every index in 0..before.size {
-    is_target_for(after.get(index), tuning, pushed + [newest], pushed.size - before.size + index)
-  } by {
-    prove is_target_for(before.get(index), tuning, pushed, pushed.size - before.size + index)
-    limit_after_push(tuning, pushed, newest, pushed.size - before.size + index)
-  }
-}
-
-proof fn queue_shrinks(before: Lookahead, after: Lookahead, tuning: Tuning, pushed: [Pushed]) {
-  require is_queue_of(before, tuning, pushed), after.size == before.size - 1
-  require every index in 0..after.size { after.get(index) == before.get(index + 1) }
-
-  claim is_queue_of(after, tuning, pushed)
-
-  unfold is_queue_of
-}
-
-proof fn oldest_is_next(ahead: Lookahead, tuning: Tuning, pushed: [Pushed]) {
-  require is_queue_of(ahead, tuning, pushed), ahead.size > 0
-
-  claim is_target_for(ahead.get(0), tuning, pushed, pushed.size - ahead.size)
-  claim every index in 0..ahead.size { steering.is_sane(ahead.get(index)) }
-
-  unfold is_queue_of
 }
 
 // The reader's orientation and the encoder's copy make the same turn.
@@ -156,7 +114,6 @@ proof fn reader_follows(stream: Stream, next: Turn, target: Target) {
   claim seen.is_near(apart + 3, decoded)
   claim seen.is_near(target.chord + header_error, target.original)
 
-  unfold Turn.applied_to
   rotation.turn_keeps_chord(was_seen, apart, stream.decoded, next.rotation())
   rotation.chords_add(
     seen,
@@ -173,13 +130,6 @@ proof fn coded_stay_faithful(coded: [Sample], tuning: Tuning, pushed: [Pushed], 
   require coded.size == 0 or coded.size <= pushed.size - tuning.samples_before_contact
 
   claim are_faithful(coded, tuning, pushed + [newest])
-
-  unfold are_faithful
-  prove every number in 0..coded.size {
-    limit_of(tuning, pushed + [newest], number) == limit_of(tuning, pushed, number)
-  } by {
-    limit_after_push(tuning, pushed, newest, number)
-  }
 }
 
 proof fn one_more_is_faithful(
@@ -199,22 +149,7 @@ proof fn one_more_is_faithful(
   if after.samples().last() is some(sample) {
     limit = limit_of(tuning, pushed, sample.number) + header_error
     rotation.looser_chord(sample.orientation, target.chord + header_error, target.original, limit)
-    append_is_faithful(earlier + before.samples(), sample, tuning, pushed)
-    prove earlier + after.samples() == earlier + before.samples() + [sample]
   }
-}
-
-proof fn append_is_faithful(samples: [Sample], sample: Sample, tuning: Tuning, pushed: [Pushed]) {
-  require are_faithful(samples, tuning, pushed), sample.number == samples.size < pushed.size
-  require sample.contact == pushed[sample.number].contact
-  require sample.orientation.is_near(
-    limit_of(tuning, pushed, sample.number) + header_error,
-    pushed[sample.number].original,
-  )
-
-  claim are_faithful(samples + [sample], tuning, pushed)
-
-  unfold are_faithful
 }
 
 proof fn packet_is_received(sent: [List<u8>], bytes: [u8], draft: Draft, tuning: Tuning) {
@@ -227,9 +162,5 @@ proof fn packet_is_received(sent: [List<u8>], bytes: [u8], draft: Draft, tuning:
   claim are_good_packets(sent + [bytes], tuning)
   claim received(sent + [bytes]) == received(sent) + draft.samples()
 
-  prove bytes[..bytes.size] == bytes
-
   packet.reads_back(draft, bytes, bytes.size)
-  prove packet.samples_in(bytes) == draft.samples() by { unfold packet.samples_in }
-  unfold are_good_packets
 }

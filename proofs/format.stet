@@ -117,8 +117,5 @@ proof fn one_more(start: Position, log: [Added], added: Added) {
 
   claim leads_to(start, log + [added], added.after())
 
-  if log.size > 0 {
-    one_more(log[0].after(), log[1..], added)
-    prove (log + [added])[1..] == log[1..] + [added]
-  }
+  if log.size > 0 { one_more(log[0].after(), log[1..], added) }
 }

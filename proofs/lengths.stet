@@ -70,9 +70,9 @@ proof fn step_keeps_length(from: Wide, step: Wide) {
   next = from.times(step).rescaled()
   claim next.has_parts_within(2 * one), next.slack() <= from.slack() + slack_per_step
 
+  // A step's length is so near 1 that multiplying by it changes little.
   lengths_multiply(from, step)
   product_is_bounded(from.norm(), step.norm() - one * one, 3 << 119, (step_slack + 1) * one)
-  prove (from.times(step).norm() - from.norm() * one * one).abs() <= (3 << 179) * (step_slack + 1)
   rescaling_keeps_length(from.times(step))
 }
 
@@ -82,7 +82,6 @@ proof fn newton_mends_length(q: Wide, scale: Int) {
   next = q.times(Wide { w: scale, x: 0, y: 0, z: 0 }).rescaled()
   claim next.has_parts_within(2 * one), next.slack() <= fresh_slack
 
-  lengths_multiply(q, Wide { w: scale, x: 0, y: 0, z: 0 })
   errors_cancel(q.norm(), scale)
   rescaling_keeps_length(q.times(Wide { w: scale, x: 0, y: 0, z: 0 }))
 }

@@ -16,14 +16,11 @@ pub proof fn reads_back(draft: format.Draft, bytes: [u8], size: Size) {
     and packet.contents() == draft.samples()
 
   end = size - format.checksum_size
-  prove bytes[..size][..end] == bytes[..end]
-  prove bytes[..size][format.header_size..end] == bytes[format.header_size..end]
   prove draft.has_header(bytes, size)
   prove bytes.load_le32(end) == crc.crc32(0, bytes[..end])
   prove read_checkpoint(bytes[format.checkpoint_at..format.header_size]) == draft.checkpoint
   entries = Entries.new(bytes[format.header_size..end], draft.sample_count)
   log_reads_back(entries, draft.first_sample, draft.start(), draft.log, draft.end)
-  unfold Packet.contents
 }
 
 // A packet's samples from `index` on, given its entries from there.
@@ -104,7 +101,6 @@ proof fn log_reads_back(
   if log.size == 0 { return }
   first = log[0]
   prove format.code_of(log) == first.code() + format.code_of(log[1..])
-  prove log.map(added => added.sample) == [first.sample] + log[1..].map(added => added.sample)
   if first.has_entry() {
     entry_reads_back(entries, first_sample, first)
     log_reads_back(entries.after_next(), first_sample, first.after(), log[1..], end)

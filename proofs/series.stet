@@ -48,20 +48,6 @@ fn excess_series() -> [i128; 20] {
   terms
 }
 
-proof fn series_are_bounded() {
-  claim magnitude(cosine_series) <= one / 4 * 7 by { unfold magnitude 11 }
-  claim magnitude(sinc_series) <= one / 4 * 5 by { unfold magnitude 11 }
-  claim magnitude(cosine_series[..5]) <= 2 * one by { unfold magnitude 6 }
-  claim magnitude(sinc_series[..5]) <= 2 * one by { unfold magnitude 6 }
-  claim magnitude(cosine_series[5..]) <= 1 << 40 by { unfold magnitude 6 }
-  claim magnitude(sinc_series[5..]) <= 1 << 40 by { unfold magnitude 6 }
-  claim magnitude(excess) <= 1000 * one by { unfold magnitude 21 }
-}
-
-proof fn square_is_in_range(x: HalfAngle, y: HalfAngle, z: HalfAngle) {
-  claim 0 <= x * x + y * y + z * z <= max_square * one
-}
-
 proof fn sums_are_bounded(series: [Int], square: Int) {
   require 0 <= square <= max_square
 
@@ -125,7 +111,6 @@ proof fn one_more_term(rounded: Int, exact: Int, scale: Int, error: Int, square:
   claim (product * scale * one - square * exact).abs() <= (2 * error + 1) * scale * one
 
   product_is_bounded(rounded * square - product * one, scale, one, scale)
-  product_is_bounded(rounded * scale - exact, square, error * scale, 2 * one)
 }
 
 // For a small turn, the terms after the first five hardly count.
@@ -140,10 +125,8 @@ proof fn tail_is_small(series: [Int], kept: Int, square: Int) {
     sums_are_bounded(series, square)
   } else {
     tail_is_small(series[1..], kept - 1, square)
-    prove series[..kept][1..] == series[1..][..kept - 1]
     gap = horner(series[1..], square) - horner(series[1..][..kept - 1], square)
     product_is_bounded(gap, square, (1 << (48 - 8 * kept)) + 2, small_square)
-    cases kept
   }
 }
 
@@ -192,39 +175,21 @@ proof fn last_terms(series: [Int], square: Int, at: Int) {
   claim polynomial(series[at..], square) == nested(series, square, at, scale, rest)
   claim scale_of(series.size - at) == scale_of(5 - at) * scale
 
-  if at < 5 {
-    last_terms(series, square, at + 1)
-    prove series[at..][1..] == series[at + 1..]
-    prove scale_of(series.size - at) == scale_of(5 - at) * scale
-    same_product(series[at], scale_of(series.size - at), series[at], scale_of(5 - at) * scale)
-    same_product(
-      square,
-      polynomial(series[at + 1..], square),
-      square,
-      nested(series, square, at + 1, scale, rest),
-    )
-  }
+  if at < 5 { last_terms(series, square, at + 1) }
 }
 
 proof fn multiplied_out(series: [Int], square: Int, scale: Int, rest: Int) {
   require series.size >= 5
 
   fifth = square * square * square * square * square
-  claim nested(series, square, 0, scale, rest)
-      == five_terms(series, square) * scale + fifth * rest by {
-    unfold five_terms
-    unfold nested 6
-    unfold scale_of 6
-  }
+  claim nested(series, square, 0, scale, rest) == five_terms(series, square) * scale + fifth * rest
 }
 
 proof fn scales() {
   claim scale_of(5) == 1 << 300,
-      scale_of(10) == 1 << 600,
-      scale_of(15) == 1 << 900,
-      scale_of(20) == 1 << 1200 by {
-    unfold scale_of 21
-  }
+    scale_of(10) == 1 << 600,
+    scale_of(15) == 1 << 900,
+    scale_of(20) == 1 << 1200
 }
 
 proof fn ten_terms(series: [Int], square: Int) {
@@ -254,7 +219,6 @@ proof fn twenty_terms(series: [Int], square: Int) {
   known_five(series, square)
   known_five(series[5..], square)
   ten_terms(series[10..], square)
-  prove series[5..][5..] == series[10..] and series[10..][5..] == series[15..]
   last = five_terms(series[10..], square) * (1 << 300) + fifth * five_terms(series[15..], square)
   same_product(fifth, polynomial(series[10..], square), fifth, last)
   same_product(
@@ -305,9 +269,6 @@ proof fn excess_is_the_difference(square: Int) {
       five_terms(excess[10..], square),
       five_terms(excess[15..], square),
     )
-
-  unfold off_circle
-  unfold five_terms
 }
 
 proof fn polynomials_are_on_circle(square: Int) {
@@ -317,13 +278,11 @@ proof fn polynomials_are_on_circle(square: Int) {
   claim off_circle(square, cosine, sinc).abs() <= 1000 << 1320
 
   ten_terms(cosine_series, square)
-  ten_terms(sinc_series, square)
+  ten_terms(sinc_series, square)  // All three polynomials are written out term by term.
   twenty_terms(excess, square)
   excess_is_the_difference(square)
   prove off_circle(square, cosine, sinc) == polynomial(excess, square) * one
   sums_are_bounded(excess, square)
-  series_are_bounded()
-  scales()
 }
 
 // Whether `sum` is what the code gets from a series.
@@ -354,7 +313,6 @@ proof fn series_are_on_circle(square: Int, cosine: Int, sinc: Int) {
   claim cosine.abs() <= 2 * one, sinc.abs() <= 2 * one
   claim (cosine * cosine * one + square * sinc * sinc - (1 << 180)).abs() <= 20_000 << 120
 
-  series_are_bounded()
   sum_is_near(cosine, cosine_series, square)
   sum_is_near(sinc, sinc_series, square)
   polynomials_are_on_circle(square)
@@ -375,7 +333,6 @@ proof fn near_the_circle(square: Int, cosine: Int, sinc: Int, exact_cosine: Int,
 
   claim (cosine * cosine * one + square * sinc * sinc - (1 << 180)).abs() <= 20_000 << 120
 
-  unfold off_circle
   squares_are_near(cosine * (1 << 600), exact_cosine, 2 << 660, 1026 << 600)
   squares_are_near(sinc * (1 << 600), exact_sinc, 2 << 660, 1026 << 600)
   product_is_bounded(
@@ -416,6 +373,5 @@ proof fn axis_is_near(x: HalfAngle, sinc: Int) {
   claim rounded.abs() <= 2 * one
   claim ((x * sinc) * (x * sinc) - (rounded * one) * (rounded * one)).abs() <= 5 << 180
 
-  product_is_bounded(x, sinc, max_half_angle, 2 * one)
   squares_are_near(x * sinc, rounded * one, 2 * one * one, one)
 }

@@ -26,12 +26,6 @@ spec fn is_near_unit(w: Int, x: Int, y: Int, z: Int) -> Bool {
   w * w + x * x + y * y + z * z <= (one + 4096) * (one + 4096)
 }
 
-proof fn center_is_in_range(sine: Int, scale: Int) {
-  require sine.abs() <= one / 100 * 72, 0 <= scale <= one / 100 * 113
-
-  claim (sine * scale).abs() <= (max_center - 1) << bits
-}
-
 proof fn sine_is_small(w: Int, x: Int, y: Int, z: Int) {
   require w >= least_cosine, is_near_unit(w, x, y, z)
 

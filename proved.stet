@@ -1,5 +1,6 @@
 // This file is only here for its proofs, and the package's users can't import it. A claim about a
-// function that takes a closure needs a call to be checked on, and these make those calls.
+// function that takes a closure needs a call to be checked on, and these make those calls. `record`
+// follows a whole recording, from the readings to the bytes that a reader gets.
 
 import ./encoder as coder
 import ./format
@@ -15,7 +16,7 @@ fn send(bytes: [u8], is_up: Bool) {
   if not is_up or bytes.is_empty() { fail LinkDown {} }
 }
 
-pub fn encode(settings: Settings, inputs: [(Reading, Contact?, Bool)], is_up_at_end: Bool) {
+pub fn encode(settings: Settings, inputs: [(Reading, Contact?, Bool)], ends: [Bool]) {
   require inputs.size <= format.max_recording
 
   claim never panics except [
@@ -33,7 +34,9 @@ pub fn encode(settings: Settings, inputs: [(Reading, Contact?, Bool)], is_up_at_
     encoder.push(reading, contact, bytes => send(bytes, is_up)) catch _ {}
   }
 
-  encoder.finish(bytes => send(bytes, is_up_at_end))
+  for is_up in ends {
+    encoder.finish(bytes => send(bytes, is_up)) catch _ {}
+  }
 }
 
 // `accepted` has the inputs whose `push` succeeded.
@@ -42,7 +45,13 @@ pub type Recording { encoder: Encoder, packets: List<List<u8>>, accepted: List<I
 type Input = (Reading, Contact?)
 
 // Records over a link that may be down at any sample, and keeps the bytes that it was really given.
-pub fn record(settings: Settings, inputs: [(Input, Bool)], is_up_at_end: Bool) -> Recording {
+// For each of `cuts`, it first tries a `finish` that fails once there are that many packets.
+pub fn record(
+  settings: Settings,
+  inputs: [(Input, Bool)],
+  cuts: [Size],
+  is_up_at_end: Bool,
+) -> Recording {
   require inputs.size <= format.max_recording
 
   // Nothing is refused but bad settings, and a push while the link is down.
@@ -85,18 +94,41 @@ pub fn record(settings: Settings, inputs: [(Input, Bool)], is_up_at_end: Bool) -
     accepted.push((reading, contact))
   }
 
-  encoder.finish(bytes => {
-    invariant packets == encoder.sent
+  for cut in cuts {
+    invariant packets == encoder.sent and is_history_of(encoder.pushed, accepted)
 
-    keep(edit packets, bytes, is_up_at_end)
-  })
+    encoder.finish(bytes => keep(edit packets, bytes, packets.size < cut)) catch _ {}
+  }
 
+  encoder.finish(bytes => keep(edit packets, bytes, is_up_at_end))
+
+  // What `finish` claims of the packets that it noted is true of the ones that arrived.
+  prove packets == encoder.sent
+  proof markers_come_back(packets, encoder.sent, encoder.tuning, encoder.pushed, accepted)
   Recording { encoder, packets, accepted }
 }
 
 spec fn is_history_of(pushed: [coder.Pushed], inputs: [Input]) -> Bool {
   pushed.size == inputs.size
     and every number, sample in pushed { (sample.reading, sample.contact) == inputs[number] }
+}
+
+proof fn markers_come_back(
+  packets: [List<u8>],
+  sent: [List<u8>],
+  tuning: settings_file.Tuning,
+  pushed: [coder.Pushed],
+  inputs: [Input],
+) {
+  require packets == sent,
+    coder.are_faithful(coder.received(sent), tuning, pushed),
+    is_history_of(pushed, inputs)
+
+  samples = coder.received(packets)
+  claim coder.are_faithful(samples, tuning, pushed)
+  claim every number, sample in samples {
+    sample.number == number and number < inputs.size and sample.contact == inputs[number].1
+  }
 }
 
 fn keep(edit packets: List<List<u8>>, bytes: [u8], is_up: Bool) {

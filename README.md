@@ -69,15 +69,29 @@ These are from bench/main.stet, on one core of a shared Xeon. The walk is four h
 | Random readings | 0.001° | 0.001° | 68.5 | 410 ns | 200 ns |
 
 ## How sure it is
-**Checked on every call.** The encoder tests the sum of its own turns against each sample's limit, and it's proved that coding a sample succeeds only if that test passed. If even the longest code missed, the encoder would panic and not write it. That it never has to, and that the fixed-point test measures the true angle, are only tested.
+The main claims are in proved.stet, and proofs/ has their lemmas.
 
-**Proved.**
-- No bytes can make `Packet.read` or `Packet.find` panic or loop forever, and `Packet.read` accepts a packet only if its checksum is right.
-- Encoding and decoding never allocate, and always end, apart from what your own closures do.
-- When a marker is pushed, it's queued with its own sample, and that sample and the queued ones in the window before it get the contact limit.
+**Proved,** for any settings, readings and markers, and a `send` that may fail at any packet and be tried again:
+- Every packet that's sent is accepted by `Packet.read`, by itself, and keeps to `packet_size` and `packet_samples`.
+- Once `finish` succeeds, the packets give back every sample that was pushed, once and in order, with its own number and marker. A `push` that fails records nothing.
+- A packet gives back exactly the turns that were put in it, whatever bytes follow it.
+- Each orientation that comes out of a packet is within its limit of the encoder's fixed-point sum of the readings. That's the contact limit in the windows before and after every marker. The limits here are the encoder's fixed-point ones, plus about 10^-7 degrees for the header's rounding.
+- No bytes can make `Packet.read`, `Packet.find`, a packet's `samples()` or `decode` panic. `Packet.read` accepts a packet only if its checksum is right.
+- `Packet.find` returns the first place where `Packet.read` would succeed, and none only if there isn't one.
+- `push` and `finish` can't overflow. They panic only in the two checks below, or if you push after `finish` or past 2^40 samples.
+- Encoding and decoding never allocate, and always end.
 
-**Only tested,** against plain floating-point rotations, on generated movements and settings, on full-scale shaking and on a four-hour race:
-- The samples that come out of the packets are within their limits, including the window after a marker. So is the sum of their turns.
-- Every sample and marker comes back once, at its own number, even if `send` fails and is tried again.
-- Packets keep to their size, decode by themselves, and are refused if they're cut short or have a flipped bit.
-- Decoding a packet that was accepted doesn't panic.
+The proofs don't cover what your own closures do. Those about `send` are made with closures that stand in for a radio.
+
+**Checked on every call.** The proof of the limit rests on the encoder trying each turn before it writes it. It would panic, and not write the sample, if a movement were out of steering's reach or if even the longest code missed.
+
+**Only tested:**
+- That those two panics never happen, so no movement is too violent to record. It's tried on generated movements, on full-scale shaking and at the end of the longest recording.
+- That the fixed-point limits and sum stand for the true angles, so that the limits hold in degrees. Decoded samples are compared with floating point, on those movements, a four-hour race and turns of five million samples in one direction.
+- That rounding in the sum of the readings stays below what the encoder allows for it. It's measured in 128-bit arithmetic over short runs, since no test can run for years.
+- That the sum of the decoded turns is within the limits too, and that `degrees_from`, `quaternion` and `degrees` are right.
+- That `Encoder.new` refuses just the settings that are out of range, and never panics.
+- That `decode` visits every sample, and stops at a packet that's lost or repeated.
+- That a packet which is cut short or has a flipped bit is refused, and costs only its own samples. Random damage gets past a CRC-32 about once in four billion times.
+
+`stet add` still reports some panics and guards, since it counts them without using the claims. The claims above rule out all but steering's two checks, the two misuses of `push`, and the conversions in `Encoder.new`.

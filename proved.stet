@@ -97,10 +97,20 @@ pub fn record(
   for cut in cuts {
     invariant packets == encoder.sent and is_history_of(encoder.pushed, accepted)
 
-    encoder.finish(bytes => keep(edit packets, bytes, packets.size < cut)) catch _ {}
+    encoder.finish(bytes => {
+      // The packets that the encoder has noted as sent are the ones that arrived.
+      invariant packets == encoder.sent
+
+      keep(edit packets, bytes, packets.size < cut)
+    }) catch _ {}
   }
 
-  encoder.finish(bytes => keep(edit packets, bytes, is_up_at_end))
+  encoder.finish(bytes => {
+    // That holds between any two packets.
+    invariant packets == encoder.sent
+
+    keep(edit packets, bytes, is_up_at_end)
+  })
 
   // What `finish` claims of the packets that it noted is true of the ones that arrived.
   prove packets == encoder.sent

@@ -318,12 +318,31 @@ test "damage costs only the packet that it's in" (place: u16, flip: u8, is_dropp
   if is_dropped { _ = bytes.remove(at) } else { bytes[at] ^= max(flip, 1) }
   while at >= packets[hit].size { (at, hit) = (at - packets[hit].size, hit + 1) }
 
-  var saved = List<Sample>(), rest = bytes[..]
+  expect salvage_all(bytes) == whole.filter(sample => sample.number / 10 != hit)
+}
+
+// Carries on past damage in the way that README.md says to.
+fn salvage_all(bytes: [u8]) -> List<Sample> {
+  var saved = List<Sample>(), rest = bytes
   while Packet.find(rest) is some(start) {
     checked = Packet.read(rest[start..])
     saved.append(checked.samples().list())
     rest = rest[start + checked.size..]
   }
 
-  expect saved == whole.filter(sample => sample.number / 10 != hit)
+  saved
+}
+
+// Returns two packets in a row, of which the first ends with the byte that starts every packet.
+fn lookalike_pair() -> (List<u8>, List<u8>) {
+  packets = encode(Settings { ..usual, packet_samples: 1 }, shaking(1000))
+  at = packets.find_where(bytes => bytes.last() == format.version) else panic("no packet ends so")
+  (packets[at], packets[at + 1])
+}
+
+test "a packet that loses its last byte doesn't cost the next one" {
+  (a, b) = lookalike_pair()
+  saved = salvage_all(a[..a.size - 1] + b)
+  expect saved.map(sample => sample.number) == decode_all(a + b).map(sample => sample.number)
+  expect saved == decode_all(a + b)
 }

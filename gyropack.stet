@@ -21,6 +21,7 @@ pub type Encoder = encoder.Encoder
 
 pub type Packet = packet.Packet
 pub type Damaged = packet.Damaged
+pub type Salvage = packet.Salvage
 pub type Samples = packet.Samples
 pub type Sample = format.Sample
 pub type SampleNumber = format.SampleNumber

@@ -321,15 +321,9 @@ test "damage costs only the packet that it's in" (place: u16, flip: u8, is_dropp
   expect salvage_all(bytes) == whole.filter(sample => sample.number / 10 != hit)
 }
 
-// Carries on past damage in the way that README.md says to.
 fn salvage_all(bytes: [u8]) -> List<Sample> {
-  var saved = List<Sample>(), rest = bytes
-  while Packet.find(rest) is some(start) {
-    checked = Packet.read(rest[start..])
-    saved.append(checked.samples().list())
-    rest = rest[start + checked.size..]
-  }
-
+  var saved = List<Sample>()
+  for checked in Packet.salvage(bytes) { saved.append(checked.samples().list()) }
   saved
 }
 

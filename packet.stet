@@ -106,6 +106,46 @@ pub fn Packet.find(bytes: [u8]) -> Size? {
   none
 }
 
+// The good packets in bytes that may be damaged, which are found one at a time as a `for` asks for
+// them.
+pub type Salvage { bytes: [u8], from: Size = 0 } where from <= bytes.size
+
+// Gives every good packet, in the order that they're stored, and passes over anything else. A loss
+// shows only as a gap in the samples' numbers.
+pub fn Packet.salvage(bytes: [u8]) -> Salvage { Salvage { bytes } }
+
+pub Salvage is Iterator {
+  fn next(edit self) -> Packet? {
+    claim @bytes == old @bytes
+    claim if result is none { @from == @bytes.size } else { @from > old @from }
+
+    // No good packet is passed over, wherever it starts, and none is made up.
+    claim every at in old @from..@from {
+      if Packet.read(@bytes[at..]) returns good { result == good }
+    }
+
+    claim if result is some(given) {
+      any at in old @from..@from { Packet.read(@bytes[at..]) returns good and given == good }
+    }
+
+    claim never panics
+    claim never allocates
+    claim terminates
+
+    while @from < @bytes.size {
+      found = Packet.read(@bytes[@from..]) catch _ {
+        @from += 1
+        continue
+      }
+
+      @from += found.size
+      return found
+    }
+
+    none
+  }
+}
+
 fn read_checkpoint(bytes: [u8]) -> Checkpoint {
   require bytes.size == 16
 

@@ -336,7 +336,5 @@ fn lookalike_pair() -> (List<u8>, List<u8>) {
 
 test "a packet that loses its last byte doesn't cost the next one" {
   (a, b) = lookalike_pair()
-  saved = salvage_all(a[..a.size - 1] + b)
-  expect saved.map(sample => sample.number) == decode_all(a + b).map(sample => sample.number)
-  expect saved == decode_all(a + b)
+  expect salvage_all(a[..a.size - 1] + b) == decode_all(a + b)
 }

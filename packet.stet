@@ -86,7 +86,8 @@ pub fn Packet.read(bytes: [u8]) -> Packet fails Damaged {
   Packet { size, first_sample, sample_count, start, entries }
 }
 
-// Returns where the first good packet starts, so that a reader can pick up again after damage.
+// Returns where the first good packet starts. To get all that follow it too, use Packet.salvage,
+// since going on by each one's size can miss a good packet after damage.
 pub fn Packet.find(bytes: [u8]) -> Size? {
   claim if result is some(start) { start < bytes.size and Packet.read(bytes[start..]) succeeds }
 
@@ -108,7 +109,8 @@ pub fn Packet.find(bytes: [u8]) -> Size? {
 
 // The good packets in bytes that may be damaged, which are found one at a time as a `for` asks for
 // them.
-pub type Salvage { bytes: [u8], from: Size = 0 } where from <= bytes.size
+pub type Salvage { internal readonly bytes: [u8], internal readonly from: Size = 0 }
+  where from <= bytes.size
 
 // Gives every good packet, in the order that they're stored, and passes over anything else. A loss
 // shows only as a gap in the samples' numbers.
@@ -132,14 +134,12 @@ pub Salvage is Iterator {
     claim never allocates
     claim terminates
 
+    // Every byte is tried, even inside a good packet. One that has lost its end can still be good,
+    // if the next packet starts with the same bytes, and then the two overlap.
     while @from < @bytes.size {
-      found = Packet.read(@bytes[@from..]) catch _ {
-        @from += 1
-        continue
-      }
-
-      @from += found.size
-      return found
+      rest = @bytes[@from..]
+      @from += 1
+      return Packet.read(rest) catch _ { continue }
     }
 
     none

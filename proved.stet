@@ -168,3 +168,32 @@ pub fn decode(bytes: [u8]) {
 
   gyropack.decode(bytes, _ => {})
 }
+
+// What Salvage claims of each step holds for a whole loop.
+pub fn salvage(bytes: [u8]) -> List<Packet> {
+  claim every at in 0..bytes.size {
+    if Packet.read(bytes[at..]) returns good { result.has(good) }
+  }
+
+  claim every given in result {
+    any at in 0..bytes.size { Packet.read(bytes[at..]) returns good and given == good }
+  }
+
+  claim never panics
+
+  var packets = List<Packet>()
+  for found in Packet.salvage(bytes) {
+    invariant _rest.bytes == bytes
+    invariant every at in 0.._rest.from {
+      if Packet.read(bytes[at..]) returns good { packets.has(good) }
+    }
+
+    invariant every given in packets {
+      any at in 0..bytes.size { Packet.read(bytes[at..]) returns good and given == good }
+    }
+
+    packets.push(found)
+  }
+
+  packets
+}

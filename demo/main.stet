@@ -26,10 +26,9 @@ fn record() -> List<List<u8>> {
 }
 
 // This is the coach's side. For each time on the ground, it prints how far the foot rolled over.
-fn report(packets: [List<u8>]) {
+fn report(bytes: [u8]) {
   var landing: gyropack.Sample? = none, next_sample = 0
-  for bytes in packets {
-    packet = Packet.read(bytes)
+  for packet in Packet.salvage(bytes) {
     if packet.first_sample != next_sample {
       Console.print("samples {next_sample} to {packet.first_sample - 1} were lost")
       landing = none
@@ -53,5 +52,5 @@ fn main() {
   Console.print("{6 * samples} bytes of readings became {size}, in {packets.size} packets")
 
   _ = packets.remove(2)
-  report(packets.first_items(4))
+  report(packets.first_items(4).join([]))
 }

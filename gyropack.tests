@@ -338,3 +338,26 @@ test "a packet that loses its last byte doesn't cost the next one" {
   (a, b) = lookalike_pair()
   expect salvage_all(a[..a.size - 1] + b) == decode_all(a + b)
 }
+
+test "a send that fails after its bytes have gone out doesn't repeat any samples" {
+  inputs = shaking(300)
+  var coder = Encoder.new(usual), received = List<u8>()
+  for (reading, contact) in inputs {
+    coder.push(reading, contact, bytes => send_unacknowledged(edit received, bytes)) catch _ {
+      coder.push(reading, contact, bytes => received.extend(bytes))
+    }
+  }
+
+  coder.finish(bytes => send_unacknowledged(edit received, bytes)) catch _ {
+    coder.finish(bytes => received.extend(bytes))
+  }
+
+  saved = salvage_all(received)
+  expect saved.size == inputs.size
+  expect saved == decode_all(encode(usual, inputs).join([]))
+}
+
+fn send_unacknowledged(edit received: List<u8>, bytes: [u8]) {
+  received.extend(bytes)
+  fail Busy {}
+}

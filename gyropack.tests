@@ -327,15 +327,17 @@ fn salvage_all(bytes: [u8]) -> List<Sample> {
   saved
 }
 
-// Returns two packets in a row, of which the first ends with the byte that starts every packet.
-fn lookalike_pair() -> (List<u8>, List<u8>) {
-  packets = encode(Settings { ..usual, packet_samples: 1 }, shaking(1000))
-  at = packets.find_where(bytes => bytes.last() == format.version) else panic("no packet ends so")
-  (packets[at], packets[at + 1])
+const lookalikes = find_lookalikes()
+
+// Returns four packets in a row. The second ends with the byte that starts every packet.
+fn find_lookalikes() -> List<List<u8>> {
+  packets = encode(Settings { ..usual, packet_samples: 2 }, shaking(3000))
+  at = packets[1..].find_where(bytes => bytes.last() == format.version) else panic("none ends so")
+  packets[at..at + 4]
 }
 
 test "a packet that loses its last byte doesn't cost the next one" {
-  (a, b) = lookalike_pair()
+  (a, b) = (lookalikes[1], lookalikes[2])
   expect salvage_all(a[..a.size - 1] + b) == decode_all(a + b)
 }
 
@@ -360,4 +362,39 @@ test "a send that fails after its bytes have gone out doesn't repeat any samples
 fn send_unacknowledged(edit received: List<u8>, bytes: [u8]) {
   received.extend(bytes)
   fail Busy {}
+}
+
+// What arrives from one try at sending a packet.
+type Arrival = whole | without_end(u8) | without_start(u8) | flipped(u8) | junk(u8)
+
+fn Arrival.of(self, bytes: [u8]) -> List<u8> {
+  match self {
+    :whole => bytes
+    :without_end(count) => bytes.first_items(max(bytes.size - 1 - count, 0))
+    :without_start(count) => bytes.last_items(max(bytes.size - 1 - count, 0))
+    :flipped(place) => {
+      var damaged = copy bytes
+      damaged[Int(place) % bytes.size] ^= u8(1) << (place % 8)
+      damaged
+    }
+    :junk(byte) => [byte]
+  }
+}
+
+// A packet with no tries is lost.
+type Tries = List<Arrival> where it.size <= 3
+
+fn received_after(tries: [Tries; 4]) -> List<u8> {
+  var received = List<u8>()
+  for at, bytes in lookalikes {
+    for arrival in tries[at] { received.extend(arrival.of(bytes)) }
+  }
+
+  received
+}
+
+test "whatever a link does, each packet that arrives whole is salvaged once" (tries: [Tries; 4]) {
+  received = received_after(tries)
+  expected = lookalikes.filter(bytes => received.contains(bytes)).map(bytes => Packet.read(bytes))
+  expect Packet.salvage(received).list() == expected
 }

@@ -179,6 +179,9 @@ pub fn salvage(bytes: [u8]) -> List<Packet> {
     any at in 0..bytes.size { Packet.read(bytes[at..]) returns good and given == good }
   }
 
+  // A packet that was sent again comes back only once.
+  claim every at in 1..result.size { result[at] != result[at - 1] }
+
   claim never panics
 
   var packets = List<Packet>()

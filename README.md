@@ -40,7 +40,7 @@ This prints `landed at sample 299, pitched 30°`. demo/main.stet records a longe
 | `push(reading, contact, send)` | Records a sample, and calls `send` if a packet is full. If `send` fails, make the same call again. |
 | `finish(send)` | Ends the recording, and sends the rest. |
 | `decode(bytes, visit)` | Visits the samples of a run of packets. It fails at one that's damaged or out of sequence. |
-| `Packet.salvage(bytes)` | Gives every good packet to a `for`, and passes over any damage. A loss shows only as a gap in the samples' numbers. |
+| `Packet.salvage(bytes)` | Gives every good packet to a `for`, and passes over any damage, and over a packet that was sent twice in a row. A loss shows only as a gap in the samples' numbers. |
 | `Packet.read(bytes)` | Checks the first packet, which has a `size` and `samples()` to loop over. |
 | `Packet.find(bytes)` | Returns where the first good packet starts. |
 
@@ -79,7 +79,7 @@ The main claims are in proved.stet, and proofs/ has their lemmas.
 - Each orientation that comes out of a packet is within its limit of the encoder's fixed-point sum of the readings. That's the contact limit in the windows before and after every marker. The limits here are the encoder's fixed-point ones, plus about 10^-7 degrees for the header's rounding.
 - No bytes can make `Packet.read`, `Packet.find`, `Packet.salvage`, a packet's `samples()` or `decode` panic. `Packet.read` accepts a packet only if its checksum is right.
 - `Packet.find` returns the first place where `Packet.read` would succeed, and none only if there isn't one.
-- `Packet.salvage` gives every packet that `Packet.read` would accept, wherever it starts and whatever is around it, and nothing else.
+- `Packet.salvage` gives every packet that `Packet.read` would accept, wherever it starts and whatever is around it, and nothing else. It never gives the same one twice in a row.
 - `push` and `finish` can't overflow. They panic only in the two checks below, or if you push after `finish` or past 2^40 samples.
 - Encoding and decoding never allocate, and always end.
 
@@ -94,6 +94,7 @@ The proofs don't cover what your own closures do. Those about `send` are made wi
 - That the sum of the decoded turns is within the limits too, and that `degrees_from`, `quaternion` and `degrees` are right.
 - That `Encoder.new` refuses just the settings that are out of range, and never panics.
 - That `decode` visits every sample, and stops at a packet that's lost or repeated.
+- That a packet which is sent again has the same bytes, and that `Packet.salvage` keeps the packets' order.
 - That a packet which is cut short or has a flipped bit is refused, unless the bytes after it happen to be just the ones that it lost. Random damage gets past a CRC-32 about once in four billion times.
 
 `stet add` still reports some panics and guards, since it counts them without using the claims. The claims above rule out all but steering's two checks, the two misuses of `push`, and the conversions in `Encoder.new`.

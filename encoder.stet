@@ -119,7 +119,7 @@ pub fn Encoder.new(settings: Settings) -> Encoder fails BadSetting {
 // only for that call.
 //
 // If `send` fails, the sample hasn't been recorded and the packet isn't lost, so the same call can
-// be tried again.
+// be tried again. That sends the same bytes.
 pub fn Encoder.push<E>(edit self, reading: Reading, contact: Contact?, send: fn([u8]) fails E)
     fails E {
   require not @is_finished, @sample_count < format.max_recording

@@ -109,21 +109,29 @@ pub fn Packet.find(bytes: [u8]) -> Size? {
 
 // The good packets in bytes that may be damaged, which are found one at a time as a `for` asks for
 // them.
-pub type Salvage { internal readonly bytes: [u8], internal readonly from: Size = 0 }
-  where from <= bytes.size
+pub type Salvage {
+  internal readonly bytes: [u8],
+  internal readonly from: Size = 0,
+  internal readonly latest: Packet? = none,
+} where from <= bytes.size
 
 // Gives every good packet, in the order that they're stored, and passes over anything else. A loss
-// shows only as a gap in the samples' numbers.
+// shows only as a gap in the samples' numbers. A packet that's the same as the good one before it
+// isn't given again, since a send can fail after its bytes have gone out, and then be repeated.
 pub fn Packet.salvage(bytes: [u8]) -> Salvage { Salvage { bytes } }
 
 pub Salvage is Iterator {
   fn next(edit self) -> Packet? {
     claim @bytes == old @bytes
-    claim if result is none { @from == @bytes.size } else { @from > old @from }
+    claim if result is none {
+      @from == @bytes.size and @latest == old @latest
+    } else {
+      @from > old @from and @latest == result and result != old @latest
+    }
 
-    // No good packet is passed over, wherever it starts, and none is made up.
+    // No good packet is passed over, wherever it starts, unless it's a repeat. None is made up.
     claim every at in old @from..@from {
-      if Packet.read(@bytes[at..]) returns good { result == good }
+      if Packet.read(@bytes[at..]) returns good { result == good or old @latest == good }
     }
 
     claim if result is some(given) {
@@ -139,7 +147,10 @@ pub Salvage is Iterator {
     while @from < @bytes.size {
       rest = @bytes[@from..]
       @from += 1
-      return Packet.read(rest) catch _ { continue }
+      found = Packet.read(rest) catch _ { continue }
+      if @latest == found { continue }
+      @latest = found
+      return found
     }
 
     none

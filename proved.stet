@@ -186,7 +186,7 @@ pub fn salvage(bytes: [u8]) -> List<Packet> {
 
   var packets = List<Packet>()
   for found in Packet.salvage(bytes) {
-    invariant _rest.bytes == bytes
+    invariant _rest.bytes == bytes and _rest.latest == packets.last()
     invariant every at in 0.._rest.from {
       if Packet.read(bytes[at..]) returns good { packets.has(good) }
     }

@@ -49,8 +49,9 @@ BadRecording is Shown {
 }
 
 // Calls `visit` with each sample of a run of packets, which may start anywhere in a recording. It
-// stops at a packet that's damaged, or that doesn't follow on from the one before, so no loss goes
-// unnoticed. To carry on past a loss, use Packet.salvage.
+// stops at a packet that's damaged, or whose numbers don't follow on from the one before. It can't
+// tell that packets are missing before the first or after the last. To carry on past a loss, use
+// Packet.salvage.
 pub fn decode<E>(bytes: [u8], visit: fn(Sample) fails E) fails BadRecording | E {
   var at: Size = 0, next_sample: Int? = none
   while at < bytes.size {

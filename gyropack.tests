@@ -398,3 +398,50 @@ test "whatever a link does, each packet that arrives whole is salvaged once" (tr
   expected = lookalikes.filter(bytes => received.contains(bytes)).map(bytes => Packet.read(bytes))
   expect Packet.salvage(received).list() == expected
 }
+
+test "whatever a link does, decode stops at just the first fault" (tries: [Tries; 4], whole: u8) {
+  // A fault is likelier to come late if some packets are sure to arrive.
+  var lucky = copy tries
+  for at in 0..whole % 5 { lucky[at] = [:whole] }
+  received = received_after(lucky)
+
+  var expected = List<Sample>(), at = 0, next: Int? = none, stray: Int? = none
+  while lookalikes.find_where(bytes => received[at..].starts_with(bytes)) is some(found) {
+    if found != (next else found) {
+      stray = found
+      break
+    }
+
+    expected.append(Packet.read(lookalikes[found]).samples().list())
+    (at, next) = (at + lookalikes[found].size, found + 1)
+  }
+
+  var visited = List<Sample>()
+  if stray is some(found) {
+    wanted = expected[expected.size - 1].number + 1
+    problem = BadRecording.out_of_sequence(at, wanted, Packet.read(lookalikes[found]).first_sample)
+    expect problem_with(received, edit visited) == problem
+  } else if at < received.size {
+    expect problem_with(received, edit visited) is some(:damaged(place, _)) and place == at
+  } else {
+    expect problem_with(received, edit visited) is none
+  }
+
+  expect visited == expected
+}
+
+fn problem_with(bytes: [u8], edit visited: List<Sample>) -> BadRecording? {
+  decode(bytes, sample => visited.push(sample)) catch problem { return problem }
+  none
+}
+
+test "a visitor's failure stops the decoding, and reaches the caller" {
+  (last, received) = (each(1..=8), lookalikes.join([]))
+  var visits = 0
+  expect decode(received, _ => {
+    visits += 1
+    if visits == last { fail Busy {} }
+  }) fails Busy {}
+
+  expect visits == last
+}

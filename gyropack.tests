@@ -1,3 +1,4 @@
+import codec
 import random
 import sim
 import tasks
@@ -294,6 +295,25 @@ test "decoding can start at any packet, and gives the same samples" {
   for first, bytes in packets {
     expect decode_all(packets[first..].join([])) == whole[Packet.read(bytes).first_sample..]
   }
+}
+
+// Coaches keep their recordings, so these bytes have to go on meaning the same. The expected values
+// are from a separate decoder, which was written from the layout in format.stet.
+test "a stored recording still decodes to the same samples" {
+  first =
+    "d12d0000000000001e0000000040000000000000000000000000111aa234ad860b0ac25a2fe6674a01cac3b416"
+  second =
+    "d12f001e000000001e005c299f3f2c24d6042b6505034cc907fc13029c400f9891124646d02953d5e56a004138a560"
+  samples = decode_all(codec.from_hex(first + second) else panic("the hex is mistyped"))
+  expect samples.size == 60 and samples.count(sample => sample.contact is not none) == 2
+  expect samples[20].contact == :landing and samples[45].contact == :takeoff
+  expect samples[30].turn == Turn { x: 0, y: 0, z: 0 }
+  expect samples[59].turn == Turn { x: -5_177_344, y: 6_651_904, z: -2_916_352 }
+
+  middle = [0.9940894508263356, 0.07557014782833399, 0.047204296064263934, -0.06202476074983188]
+  end = [0.9741189209508663, 0.010552693870817174, 0.19822779536008067, -0.10810508475269516]
+  expect plain.degrees_between(samples[29].orientation.quaternion(), middle) < 1e-12
+  expect plain.degrees_between(samples[59].orientation.quaternion(), end) < 1e-12
 }
 
 test "a packet that's lost, repeated or damaged is reported" {

@@ -111,6 +111,9 @@ pub fn Encoder.new(settings: Settings) -> Encoder fails BadSetting {
     result.pushed == [] and result.sent == [] and not result.is_finished
   }
 
+  // The sum of the readings starts from no rotation, and `push` says how it goes on.
+  claim if succeeds { result.original == rotation.unrotated }
+
   tuning = Tuning.of_settings(settings)
   Encoder { tuning, stream: Stream.new(tuning, 0, rotation.unrotated) }
 }

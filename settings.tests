@@ -59,6 +59,20 @@ test "the contact limit can't be the looser one, or start before the lookahead d
   }) fails :samples_after_contact
 }
 
+test "a full-scale reading may turn exactly 45 degrees, and no more" {
+  most = Settings { ..usual, degrees_per_second_per_count: 45.0 / 32768.0, samples_per_second: 1.0 }
+  expect Tuning.of_settings(most) succeeds
+
+  slower = Settings { ..most, samples_per_second: 1.0 - F64.epsilon() }
+  expect Tuning.of_settings(slower) fails :turns_too_large
+}
+
+// A larger packet wouldn't fit in one Bluetooth LE notification.
+test "the defaults are the ones that README.md gives" {
+  expect (usual.samples_before_contact, usual.samples_after_contact) == (20, 40)
+  expect (usual.packet_size, usual.packet_samples) == (244, 4096)
+}
+
 test "no settings cause a panic" (settings: Settings) {
   _ = Tuning.of_settings(settings) catch _ {}
 }

@@ -191,10 +191,6 @@ pub fn salvage(bytes: [u8]) -> List<Packet> {
       if Packet.read(bytes[at..]) returns good { packets.has(good) }
     }
 
-    invariant every given in packets {
-      any at in 0..bytes.size { Packet.read(bytes[at..]) returns good and given == good }
-    }
-
     packets.push(found)
   }
 

@@ -153,10 +153,10 @@ inline fn Ball.overlap(self, other: Ball) -> Ball {
   distance = squared_distance.isqrt()
   proof root_is_in_range(squared_distance, distance, spare)
   share = ((distance + spare) << bits) / (2 * distance)
-  proof share_is_a_fraction(distance, spare)
 
-  // The new center is between the two, on each axis.
+  // The share is from 0 to 1, so the new center is between the two, on each axis.
   proof {
+    share_is_a_fraction(distance, spare)
     part_is_between(x, share)
     part_is_between(y, share)
     part_is_between(z, share)

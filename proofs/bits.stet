@@ -60,6 +60,7 @@ proof fn code_reads_back(reader: Reader, number: u32, order: Order) {
   claim reader.peek().trailing_zeros() == zeros
   claim top | (later.peek() & (top - 1)) == biased
 
+  // The code starts with that many zeros, and then a 1.
   prove every i in 0..zeros + 1 { has_bit(reader.peek(), i) == has_bit(u64(1) << zeros, i) }
 
   same_low_bits(reader.peek(), u64(1) << zeros, zeros + 1)

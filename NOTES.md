@@ -6,6 +6,9 @@ SPEC.md is a short brief. These are the readings that were chosen, and the owner
 - **What do the extra bits around contact buy?** A second, tighter angle, which holds from a chosen number of samples before each marker to a chosen number after it.
 - **What is "restartable"?** Decoding can start at any packet, with nothing from the others. An encoder that loses power starts a new recording.
 - **How are the original readings added up?** Each is taken as a steady turn about the sensor's own axes for one sample, starting from no rotation. The sensor's bias isn't removed.
+- **Should a recording mark its end?** It doesn't, so one that has lost its last packets decodes as a shorter walk, with no failure. Only the caller's own count of samples shows that. A mark would need a new version of the format.
+- **Should `decode` notice a packet from another shoe or recording?** It compares only the samples' numbers, so it accepts one whose numbers happen to follow on, as they do when packets fill up by `packet_samples`. It could also check that each header's orientation follows on, or the format could carry an id.
+- **Should `decode` pass over a packet that was sent twice?** It stops there, as at any other fault, and only `Packet.salvage` carries on.
 
 ## Rules that must always hold
 1. At every sample, the decoded foot angle is within my chosen angle of the one from the original readings, however long the recording is.
@@ -22,6 +25,7 @@ SPEC.md is a short brief. These are the readings that were chosen, and the owner
 - Once `finish` has been called, even if it failed, `push` panics. A recording with no samples has no packets.
 - A recording can have 2^40 samples, which is 34 years at 1,000 a second. `push` panics after that, and `finish` still sends them all.
 - To allow for rounding, each limit is tightened by 0.1%, and by a further 8 × 10^-16 degrees for each sample so far. After 2^40 samples that's 0.00087 degrees, so the smallest limits take more bits after some years.
-- An orientation that's decoded from a packet can differ from the sum of all the turns so far by about 10^-7 degrees, since the header is rounded. That doesn't build up, and both are within the limit. A sum that you make yourself also has your own rounding.
+- An orientation that's decoded from a packet can differ from the sum of all the turns so far by about 10^-7 degrees, since the header is rounded. That doesn't build up, and both are within the limit. The fixed-point sum's rounding does, by up to 6 × 10^-16 degrees a sample, and a sum that you make yourself also has your own.
 - The decoded orientation uses the whole limit, so it can wander that far even while the foot is still.
+- `Packet.salvage` doesn't sort packets. It passes over a repeat only if no other good packet came between the two.
 - A packet doesn't say which shoe or recording it's from, or what the sample rate was. The caller keeps those.

@@ -83,7 +83,7 @@ The main claims are in proved.stet, and proofs/ has their lemmas.
 - `push` and `finish` can't overflow. They panic only in the two checks below, or if you push after `finish` or past 2^40 samples.
 - Encoding and decoding never allocate, and always end.
 
-The proofs don't cover what your own closures do. Those about `send` are made with closures that stand in for a radio.
+The proofs don't cover what your own closures do. Those about `send` are made with closures that stand in for a radio, and deliver nothing when they fail.
 
 **Checked on every call.** The proof of the limit rests on the encoder trying each turn before it writes it. It would panic, and not write the sample, if a movement were out of steering's reach or if even the longest code missed.
 

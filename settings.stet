@@ -54,7 +54,7 @@ const min_limit_degrees = 0.001
 const usable_share = 0.999
 
 // Rounding takes the encoder's sum of the readings away from their exact sum, by a chord of less
-// than this for each sample. The most that has been measured is 5. The encoder holds that much more
+// than this for each sample. The most that has been measured is 6. The encoder holds that much more
 // of the limit back as it goes, which comes to 0.00087 degrees in the longest recording.
 pub const drift_per_sample = 8
 

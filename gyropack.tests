@@ -465,3 +465,55 @@ test "a visitor's failure stops the decoding, and reaches the caller" {
 
   expect visits == last
 }
+
+// These are README.md's settings, with short packets.
+const by_hundreds = Settings { ..usual, contact_limit_degrees: 0.1, packet_samples: 100 }
+
+fn steady(samples: Size, x: i16, y: i16, z: i16) -> List<Input> {
+  List.filled(samples, (Reading { x, y, z }, none))
+}
+
+fn three_packets(inputs: [Input]) -> [List<u8>; 3] {
+  [a, b, c] = encode(by_hundreds, inputs)[..] else panic("there should be three packets")
+  [a, b, c]
+}
+
+fn left_shoe() -> [List<u8>; 3] {
+  var inputs = steady(300, 0, 1638, 0)
+  inputs[150].1 = :landing
+  inputs[250].1 = :takeoff
+  three_packets(inputs)
+}
+
+fn right_shoe() -> [List<u8>; 3] { three_packets(steady(300, 1638, 0, 0)) }
+
+test "decode passes over a packet that was sent again" {
+  [a, b, c] = left_shoe()
+  expect (a.size, b.size, c.size) == (35, 39, 42)
+
+  whole = decode_all(a + b + c)
+  expect whole.map(sample => sample.number) == List.filled_by(300, number => number)
+  expect whole.count(sample => sample.contact is not none) == 2
+  expect whole[150].contact == :landing and whole[250].contact == :takeoff
+
+  expect decode_all(a + b + b + c) == whole
+  expect decode_all(a + a + a + b + c + c) == whole
+  expect decode_all(b + b + c) == whole[100..]
+}
+
+test "a repeat hides no loss or damage, and only the packet just before can be repeated" {
+  ([a, b, c], [_, y, _]) = (left_shoe(), right_shoe())
+  var flipped = copy b
+  flipped[b.size - 1] ^= 1
+
+  (received, problem, count) = each<(List<u8>, BadRecording, Size)>(
+    (a + a + c, :out_of_sequence(70, 100, 200), 100),
+    (a + b + a + c, :out_of_sequence(74, 200, 0), 200),
+    (a + b + y + c, :out_of_sequence(74, 200, 100), 200),
+    (a + b + flipped + c, :damaged(74, :bad_checksum), 200),
+  )
+
+  var visited = List<Sample>()
+  expect problem_with(received, edit visited) == problem
+  expect visited == decode_all(a + b + c)[..count]
+}

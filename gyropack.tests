@@ -1,4 +1,5 @@
 import codec
+import crc
 import random
 import sim
 import tasks
@@ -384,6 +385,39 @@ fn send_unacknowledged(edit received: List<u8>, bytes: [u8]) {
   fail Busy {}
 }
 
+// Delivers every packet, but fails at the calls whose acknowledgement is lost.
+type Radio { is_lost: List<Bool>, calls: Size = 0, received: List<u8> = [] }
+
+fn Radio.send(edit self, bytes: [u8]) {
+  @received.extend(bytes)
+  @calls += 1
+  if @is_lost.get(@calls - 1) == true { fail Busy {} }
+}
+
+test "any recording decodes whole, however often its packets are sent again" (
+  choices: Choices,
+  stretches: Stretches,
+  is_lost: List<Bool>,
+) {
+  (settings, inputs) = (choices.settings(), inputs_of(stretches))
+  var coder = Encoder.new(settings), radio = Radio { is_lost }
+  for (reading, contact) in inputs {
+    loop {
+      coder.push(reading, contact, bytes => radio.send(bytes)) catch _ { continue }
+      break
+    }
+  }
+
+  loop {
+    coder.finish(bytes => radio.send(bytes)) catch _ { continue }
+    break
+  }
+
+  samples = decode_all(radio.received)
+  expect samples.size == inputs.size
+  expect samples == encode(settings, inputs).flat_map(bytes => Packet.read(bytes).samples().list())
+}
+
 // What arrives from one try at sending a packet.
 type Arrival = whole | without_end(u8) | without_start(u8) | flipped(u8) | junk(u8)
 
@@ -420,19 +454,23 @@ test "whatever a link does, each packet that arrives whole is salvaged once" (tr
 }
 
 test "whatever a link does, decode stops at just the first fault" (tries: [Tries; 4], whole: u8) {
-  // A fault is likelier to come late if some packets are sure to arrive.
+  // A fault is likelier to come late if some packets are sure to arrive, up to three times each.
   var lucky = copy tries
-  for at in 0..whole % 5 { lucky[at] = [:whole] }
+  for at in 0..whole % 5 {
+    lucky[at] = List.filled(max(tries[at].size, 1), Arrival.whole)
+  }
+
   received = received_after(lucky)
 
   var expected = List<Sample>(), at = 0, next: Int? = none, stray: Int? = none
   while lookalikes.find_where(bytes => received[at..].starts_with(bytes)) is some(found) {
-    if found != (next else found) {
+    if found == (next else found) {
+      expected.append(Packet.read(lookalikes[found]).samples().list())
+    } else if next != found + 1 {
       stray = found
       break
     }
 
-    expected.append(Packet.read(lookalikes[found]).samples().list())
     (at, next) = (at + lookalikes[found].size, found + 1)
   }
 
@@ -516,4 +554,19 @@ test "a repeat hides no loss or damage, and only the packet just before can be r
   var visited = List<Sample>()
   expect problem_with(received, edit visited) == problem
   expect visited == decode_all(a + b + c)[..count]
+}
+
+fn with_checksum_mended(take bytes: List<u8>) -> List<u8> {
+  end = bytes.size - 4
+  bytes.store_le32(end, crc.crc32(0, bytes[..end]))
+  bytes
+}
+
+test "a packet that differs from the one before in any bit isn't taken for a repeat" {
+  [_, b, _] = left_shoe()
+  for bit in 0..8 * (b.size - 4) {
+    var other = copy b
+    other[bit / 8] ^= u8(1) << (bit % 8)
+    expect decode_all(b + with_checksum_mended(other)) fails BadRecording(_)
+  }
 }

@@ -32,7 +32,7 @@ pub type Axis = turn.Axis
 pub type Orientation = rotation.Orientation
 pub type Component = rotation.Component
 
-// Each case has the offset of the packet that stopped the decoding.
+// Each case has the offset of the packet that stopped the decoding, which counts any repeats.
 pub type BadRecording =
   | damaged(at: Size, problem: Damaged)
   | out_of_sequence(at: Size, expected: Int, found: SampleNumber)
@@ -49,21 +49,28 @@ BadRecording is Shown {
 }
 
 // Calls `visit` with each sample of a run of packets, which may start anywhere in a recording. It
-// stops at a packet that's damaged, or whose numbers don't follow on from the one before. It can't
-// tell that packets are missing before the first or after the last. To carry on past a loss, use
-// Packet.salvage.
+// passes over a packet that's the same as the one just before, since a send can fail after its
+// bytes have gone out, and then be repeated. It stops at any other that's damaged, or whose numbers
+// don't follow on. It can't tell that packets are missing before the first or after the last. To
+// carry on past a loss, use Packet.salvage.
 pub fn decode<E>(bytes: [u8], visit: fn(Sample) fails E) fails BadRecording | E {
-  var at: Size = 0, next_sample: Int? = none
+  var at: Size = 0, previous: Packet? = none
   while at < bytes.size {
     decreases bytes.size - at
 
     checked = Packet.read(bytes[at..]) catch problem { fail BadRecording.damaged(at, problem) }
-    if next_sample is some(expected) and checked.first_sample != expected {
-      fail BadRecording.out_of_sequence(at, expected, checked.first_sample)
+    if previous != checked {
+      if previous is some(before) {
+        expected = before.first_sample + before.sample_count
+        if checked.first_sample != expected {
+          fail BadRecording.out_of_sequence(at, expected, checked.first_sample)
+        }
+      }
+
+      for sample in checked.samples() { visit(sample) }
     }
 
-    for sample in checked.samples() { visit(sample) }
-    next_sample = checked.first_sample + checked.sample_count
+    previous = checked
     at += checked.size
   }
 }

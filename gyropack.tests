@@ -317,13 +317,13 @@ test "a stored recording still decodes to the same samples" {
   expect plain.degrees_between(samples[59].orientation.quaternion(), end) < 1e-12
 }
 
-test "a packet that's lost, repeated or damaged is reported" {
+test "a packet that's lost, out of order or damaged is reported" {
   [a, b, c] = encode(Settings { ..usual, packet_samples: 10 }, shaking(30))[..] else {
     panic("there should be three packets")
   }
 
   expect decode_all(a + c) fails BadRecording.out_of_sequence(a.size, 10, 20)
-  expect decode_all(a + a) fails BadRecording.out_of_sequence(a.size, 10, 0)
+  expect decode_all(a + b + a) fails BadRecording.out_of_sequence(a.size + b.size, 20, 0)
   expect decode_all(a + b[..40]) fails BadRecording.damaged(a.size, :truncated)
 
   problem = BadRecording.damaged(7, :bad_checksum)

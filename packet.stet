@@ -22,7 +22,8 @@ Damaged is Shown {
   }
 }
 
-// A packet that has passed every check. It borrows the bytes that it was read from.
+// A packet that has passed every check. It borrows the bytes that it was read from. Its fields
+// leave out nothing that can vary, so two packets are equal just when their bytes are.
 pub type Packet {
   pub readonly size: Size,
   pub readonly first_sample: SampleNumber,

@@ -570,3 +570,39 @@ test "a packet that differs from the one before in any bit isn't taken for a rep
     expect decode_all(b + with_checksum_mended(other)) fails BadRecording(_)
   }
 }
+
+test "decode stops at another shoe's packet" {
+  ([a, b, c], [_, y, z]) = (left_shoe(), right_shoe())
+  (received, at, count) = each((a + y + c, 35, 100), (a + b + b + z, 113, 200))
+
+  var visited = List<Sample>()
+  problem = problem_with(received, edit visited) else panic("the packet was accepted")
+  expect "{problem}" == "at byte {at}, the foot angle doesn't follow on"
+  expect visited == decode_all(a + b + c)[..count]
+}
+
+test "decode stops at a shoe that's only a count faster" {
+  settings = Settings { ..by_hundreds, limit_degrees: 0.001, contact_limit_degrees: 0.001 }
+  mine = encode(settings, steady(200, 0, 1638, 0))[0]
+  other = encode(settings, steady(200, 0, 1639, 0))[1]
+
+  var visited = List<Sample>()
+  problem = problem_with(mine + other, edit visited) else panic("the packet was accepted")
+  expect "{problem}" == "at byte {mine.size}, the foot angle doesn't follow on"
+  expect visited.size == 100 and visited == decode_all(mine)
+}
+
+test "a packet whose numbers and angle are both wrong fails for its numbers" {
+  ([a, _, _], [_, _, z]) = (left_shoe(), right_shoe())
+  expect decode_all(a + z) fails BadRecording.out_of_sequence(35, 100, 200)
+}
+
+// README.md gives these two limits.
+test "another shoe's packet gets past salvage, and past decode if both have stood still" {
+  ([a, _, c], [_, y, _]) = (left_shoe(), right_shoe())
+  expect Packet.salvage(a + y + c).list() == [Packet.read(a), Packet.read(y), Packet.read(c)]
+
+  [still, _, _] = three_packets(steady(300, 0, 0, 0))
+  [_, second, third] = three_packets(steady(200, 0, 0, 0) + steady(100, 1638, 0, 0))
+  expect decode_all(still + second + third).size == 300
+}

@@ -36,6 +36,7 @@ pub type Component = rotation.Component
 pub type BadRecording =
   | damaged(at: Size, problem: Damaged)
   | out_of_sequence(at: Size, expected: Int, found: SampleNumber)
+  | angle_jump(at: Size)
 
 BadRecording is Shown {
   fn text(self) -> Text {
@@ -44,6 +45,7 @@ BadRecording is Shown {
       :out_of_sequence(at, expected, found) => {
         "the packet at byte {at} starts with sample {found}, where {expected} was expected"
       }
+      :angle_jump(at) => "at byte {at}, the foot angle doesn't follow on"
     }
   }
 }

@@ -1,3 +1,4 @@
+import arrays
 import codec
 import crc
 import random
@@ -605,4 +606,95 @@ test "another shoe's packet gets past salvage, and past decode if both have stoo
   [still, _, _] = three_packets(steady(300, 0, 0, 0))
   [_, second, third] = three_packets(steady(200, 0, 0, 0) + steady(100, 1638, 0, 0))
   expect decode_all(still + second + third).size == 300
+}
+
+// The orientation that's in a packet's header.
+fn start_of(bytes: [u8]) -> plain.Quaternion {
+  arrays.map([10, 14, 18, 22], at => F64(i32.wrap(bytes.load_le32(at))) / F64(1 << 30))
+}
+
+fn with_start(take bytes: List<u8>, start: plain.Quaternion) -> List<u8> {
+  for i, part in start {
+    rounded = (part * F64(1 << 30)).round().to_int() else panic("the part isn't finite")
+    bytes.store_le32(10 + 4 * i, u32.wrap(rounded))
+  }
+
+  with_checksum_mended(bytes)
+}
+
+// Checks what decode makes of some good packets against the rules, in floating point.
+fn expect_to_follow_on(arrivals: [List<u8>]) {
+  var expected = List<Sample>(), problem: BadRecording? = none, at = 0
+  for index, bytes in arrivals {
+    if index == 0 or bytes != arrivals[index - 1] {
+      samples = Packet.read(bytes).samples().list()
+      if expected.last() is some(last) {
+        jump = plain.degrees_between(start_of(bytes), last.orientation.quaternion())
+        if samples[0].number != last.number + 1 {
+          problem = :out_of_sequence(at, last.number + 1, samples[0].number)
+        } else if jump > 0.0001 {
+          problem = :angle_jump(at)
+        } else if jump > 0.0001 - 1e-9 {
+          return  // So near the limit, rounding may refuse a packet.
+        }
+      }
+
+      if problem is not none { break }
+      expected.append(samples)
+    }
+
+    at += bytes.size
+  }
+
+  var visited = List<Sample>()
+  expect problem_with(arrivals.join([]), edit visited) == problem
+  expect visited == expected
+}
+
+// A packet from one of two shoes, and how far on it is from the last to arrive.
+data Pick { is_left: Bool, step: Int where -1 <= it <= 2 }
+
+test "however two shoes' packets are mixed, decode stops at the first that doesn't follow on" (
+  limit: Limit,
+  left: [Reading; 8],
+  right: [Reading; 8],
+  picks: List<Pick>,
+) {
+  settings = Choices { rate: :common, limit, packet_size: 244, packet_samples: 2 }.settings()
+  lefts = encode(settings, left.map(reading => (reading, none)))
+  rights = encode(settings, right.map(reading => (reading, none)))
+
+  var arrivals = [lefts[0]].list(), index = 0
+  for pick in picks {
+    index = (index + pick.step).floor_mod(4)
+    arrivals.push(if pick.is_left { lefts[index] } else { rights[index] })
+  }
+
+  expect_to_follow_on(arrivals)
+}
+
+// This is in ten-millionths of a degree, so the limit is at 1,000.
+type Nudge = Int where -1200 <= it <= 1200
+
+// A quaternion and its negation are the same orientation.
+test "a packet may start up to 0.0001 degrees away, about any axis and with either sign" (
+  reading: Reading,
+  nudge: [Nudge; 3],
+  is_negated: Bool,
+) {
+  [a, b, _] = three_packets(steady(300, reading.x, reading.y, reading.z))
+  start = plain.turned(start_of(b), arrays.map(nudge, part => F64(part) * 1e-7))
+  sign = if is_negated { -1.0 } else { 1.0 }
+  expect_to_follow_on([a, with_start(b, arrays.map(start, part => sign * part))])
+}
+
+// A header's part of 937 is 0.0000999983 degrees, and one of 938 is 0.000100105.
+test "the limit on a jump is as exact as a header is" {
+  [a, b, _] = three_packets(steady(300, 0, 0, 0))
+  (w, axis, unit) = (each(1.0, -1.0), each(1..=3), each(1.0, -1.0) / F64(1 << 30))
+  var start = [w, 0.0, 0.0, 0.0]
+  start[axis] = 937.0 * unit
+  expect decode_all(a + with_start(b, start)).size == 200
+  start[axis] = 938.0 * unit
+  expect decode_all(a + with_start(b, start)) fails BadRecording.angle_jump(a.size)
 }

@@ -7,7 +7,6 @@ SPEC.md is a short brief. These are the readings that were chosen, and the owner
 - **What is "restartable"?** Decoding can start at any packet, with nothing from the others. An encoder that loses power starts a new recording.
 - **How are the original readings added up?** Each is taken as a steady turn about the sensor's own axes for one sample, starting from no rotation. The sensor's bias isn't removed.
 - **Should a recording mark its end?** It doesn't, so one that has lost its last packets decodes as a shorter walk, with no failure. Only the caller's own count of samples shows that. A mark would need a new version of the format.
-- **Should `decode` notice a packet from another shoe or recording?** It compares only the samples' numbers, so it accepts one whose numbers happen to follow on, as they do when packets fill up by `packet_samples`. It could also check that each header's orientation follows on, or the format could carry an id.
 
 ## Rules that must always hold
 1. At every sample, the decoded foot angle is within my chosen angle of the one from the original readings, however long the recording is.
@@ -17,6 +16,7 @@ SPEC.md is a short brief. These are the readings that were chosen, and the owner
 5. A lost or damaged packet costs me only its own samples, and is never passed off as good data.
 6. Recording and decoding take the same memory however long the walk is, and no packet is larger than I asked for.
 7. If all of a recording's packets arrive whole and in order, `decode` succeeds and gives me every sample once, however often each packet was resent. That's so for any settings and any movement.
+8. `decode` never gives me a packet that starts more than 0.0001° from where the one before it ended.
 
 ## Other rules
 - Samples are numbered from 0, and sample 0's orientation already includes its own reading.
@@ -28,5 +28,6 @@ SPEC.md is a short brief. These are the readings that were chosen, and the owner
 - An orientation that's decoded from a packet can differ from the sum of all the turns so far by about 10^-7 degrees, since the header is rounded. That doesn't build up, and both are within the limit. The fixed-point sum's rounding does, by up to 6 × 10^-16 degrees a sample, and a sum that you make yourself also has your own.
 - The decoded orientation uses the whole limit, so it can wander that far even while the foot is still.
 - To `decode`, a repeat has exactly the bytes of the packet just before it. An older packet that comes again, or a different one with the same numbers, is out of sequence, and a damaged repeat is damage. The offset in a failure counts every byte given, repeats included.
+- If a packet's numbers and its angle are both wrong, `decode` fails for the numbers. The first packet given has nothing to follow. Rounding may refuse a jump that's within 10^-9 degrees of the 0.0001° limit, but never lets a larger one through.
 - `Packet.salvage` doesn't sort packets. It passes over a repeat only if no other good packet came between the two.
 - A packet doesn't say which shoe or recording it's from, or what the sample rate was. The caller keeps those.

@@ -39,10 +39,12 @@ This prints `landed at sample 299, pitched 30°`. demo/main.stet records a longe
 | `Encoder.new(settings)` | Starts a recording, or fails with the setting that's out of range. |
 | `push(reading, contact, send)` | Records a sample, and calls `send` if a packet is full. If `send` fails, make the same call again. |
 | `finish(send)` | Ends the recording, and sends the rest. |
-| `decode(bytes, visit)` | Visits the samples of a run of packets, and passes over a packet that's the same as the one just before. It fails at any other that's damaged or out of sequence, but can't tell if the first or last packets are missing. |
+| `decode(bytes, visit)` | Visits the samples of a run of packets, and passes over a packet that's the same as the one just before. It fails at any other that's `:damaged`, is `:out_of_sequence`, or has an `:angle_jump` of more than 0.0001° from the sample before, and visits none of that packet's samples. It can't tell if the first or last packets are missing. |
 | `Packet.salvage(bytes)` | Gives every good packet to a `for`, and passes over any damage, and over a packet that was sent twice in a row. A loss shows only as a gap in the samples' numbers. |
 | `Packet.read(bytes)` | Checks the first packet, which has a `size` and `samples()` to loop over. |
 | `Packet.find(bytes)` | Returns where the first good packet starts. |
+
+Keep each shoe's packets apart, since a packet doesn't say which shoe it's from. `decode` fails at another shoe's because its foot angle doesn't follow on, but it can't catch two shoes that are at the same angle where their packets meet, as when both have stood still. `Packet.salvage` makes no such check at all.
 
 A `Sample` has its `number`, its `contact`, its `turn` and the `orientation` so far. `turn.degrees()` is that sample's rotation about the sensor's axes, if you'd rather add them up yourself. The promise is about angles and not rates: a turn is held steady for many samples and then jumps, so don't read peak speeds from it.
 
@@ -93,7 +95,7 @@ The proofs don't cover what your own closures do. Those about `send` are made wi
 - That rounding in the sum of the readings stays below what the encoder allows for it. It's measured in 128-bit arithmetic over short runs, since no test can run for years.
 - That the sum of the decoded turns is within the limits too, and that `degrees_from`, `quaternion` and `degrees` are right.
 - That `Encoder.new` refuses just the settings that are out of range, and never panics.
-- That `decode` visits every sample once, however often its packet was resent, and stops at the first packet that's damaged or out of sequence.
+- That `decode` visits every sample once, however often its packet was resent, and stops at the first packet that's damaged, out of sequence or more than 0.0001° from the sample before.
 - That a packet which is sent again has the same bytes, and that `Packet.salvage` keeps the packets' order.
 - That a packet which is cut short or has a flipped bit is refused, unless the bytes after it happen to be just the ones that it lost. Random damage gets past a CRC-32 about once in four billion times.
 

@@ -52,11 +52,12 @@ BadRecording is Shown {
 
 // Calls `visit` with each sample of a run of packets, which may start anywhere in a recording. It
 // passes over a packet that's the same as the one just before, since a send can fail after its
-// bytes have gone out, and then be repeated. It stops at any other that's damaged, or whose numbers
-// don't follow on. It can't tell that packets are missing before the first or after the last. To
-// carry on past a loss, use Packet.salvage.
+// bytes have gone out, and then be repeated. It stops at any other that's damaged, whose numbers
+// don't follow on, or that starts more than 0.0001 degrees from the last sample, as another shoe's
+// usually does. It can't tell that packets are missing before the first or after the last. To carry
+// on past a loss, use Packet.salvage.
 pub fn decode<E>(bytes: [u8], visit: fn(Sample) fails E) fails BadRecording | E {
-  var at: Size = 0, previous: Packet? = none
+  var at: Size = 0, previous: Packet? = none, end = rotation.unrotated
   while at < bytes.size {
     decreases bytes.size - at
 
@@ -67,9 +68,14 @@ pub fn decode<E>(bytes: [u8], visit: fn(Sample) fails E) fails BadRecording | E 
         if checked.first_sample != expected {
           fail BadRecording.out_of_sequence(at, expected, checked.first_sample)
         }
+
+        if not checked.starts_at(end) { fail BadRecording.angle_jump(at) }
       }
 
-      for sample in checked.samples() { visit(sample) }
+      for sample in checked.samples() {
+        visit(sample)
+        end = sample.orientation
+      }
     }
 
     previous = checked

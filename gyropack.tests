@@ -698,3 +698,16 @@ test "the limit on a jump is as exact as a header is" {
   start[axis] = 938.0 * unit
   expect decode_all(a + with_start(b, start)) fails BadRecording.angle_jump(a.size)
 }
+
+// Rounding has longest to build up in the longest packets, and most headers to round in the
+// shortest.
+test "a fast turn follows on from packet to packet, whatever their length" {
+  (samples, packet_samples) = each((200_000, 65_535), (3000, 1))
+  limits = Settings { ..usual, limit_degrees: 10.0, contact_limit_degrees: 10.0 }
+  settings = Settings { ..limits, packet_size: 4096, packet_samples }
+  packets = encode(settings, steady(samples, 30_000, -20_000, 9000))
+
+  whole = decode_all(packets.join([]))
+  expect whole.size == samples
+  expect decode_all(packets.flat_map(bytes => bytes + bytes)) == whole
+}

@@ -87,6 +87,15 @@ pub fn Packet.read(bytes: [u8]) -> Packet fails Damaged {
   Packet { size, first_sample, sample_count, start, entries }
 }
 
+// The chord for 0.0001 degrees, less enough to allow for lengths that are a little under 1.
+const max_jump = 1_006_113_800_000
+
+// Whether the orientation before this packet's first turn is within 0.0001 degrees of `end`. A
+// quaternion's negation is the same orientation, so either may be the one that's near.
+internal fn Packet.starts_at(self, end: Orientation) -> Bool {
+  @start.is_within(max_jump, end) or @start.negated().is_within(max_jump, end)
+}
+
 // Returns where the first good packet starts. To get all that follow it too, use Packet.salvage,
 // since going on by each one's size can miss a good packet after damage.
 pub fn Packet.find(bytes: [u8]) -> Size? {
@@ -119,6 +128,7 @@ pub type Salvage {
 // Gives every good packet, in the order that they're stored, and passes over anything else. A loss
 // shows only as a gap in the samples' numbers. A packet that's the same as the good one before it
 // isn't given again, since a send can fail after its bytes have gone out, and then be repeated.
+// Nothing checks that a packet follows on, so the caller has to keep each shoe's packets apart.
 pub fn Packet.salvage(bytes: [u8]) -> Salvage { Salvage { bytes } }
 
 pub Salvage is Iterator {

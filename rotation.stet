@@ -118,6 +118,10 @@ internal spec fn Orientation.is_near(self, chord: Int, other: Orientation) -> Bo
   @wide().minus(other.wide()).is_no_longer(chord)
 }
 
+internal fn Orientation.negated(self) -> Orientation {
+  Orientation { w: -@w, x: -@x, y: -@y, z: -@z }
+}
+
 // This is `one`, apart from rounding. One from a bad packet can be too large for an Int.
 internal fn Orientation.squared_length(self) -> i128 {
   claim result == @wide().norm() >> fraction_bits

@@ -1,12 +1,7 @@
 # Notes
 
 ## Open questions
-SPEC.md is a short brief. These are the readings that were chosen, and the owner may want others.
-- **Who finds ground contact?** The caller does, and marks the sample as a landing or a takeoff. The package doesn't detect contact from the gyroscope.
-- **What do the extra bits around contact buy?** A second, tighter angle, which holds from a chosen number of samples before each marker to a chosen number after it.
-- **What is "restartable"?** Decoding can start at any packet, with nothing from the others. An encoder that loses power starts a new recording.
-- **How are the original readings added up?** Each is taken as a steady turn about the sensor's own axes for one sample, starting from no rotation. The sensor's bias isn't removed.
-- **Should a recording mark its end?** It doesn't, so one that has lost its last packets decodes as a shorter walk, with no failure. Only the caller's own count of samples shows that. A mark would need a new version of the format.
+There are none.
 
 ## Rules that must always hold
 1. At every sample, the decoded foot angle is within my chosen angle of the one from the original readings, however long the recording is.
@@ -19,6 +14,11 @@ SPEC.md is a short brief. These are the readings that were chosen, and the owner
 8. `decode` never gives me a packet that starts more than 0.0001° from where the one before it ended.
 
 ## Other rules
+- The caller marks ground contact, as a landing or a takeoff. The package doesn't detect it from the gyroscope.
+- The extra bits around contact buy a second, tighter angle, which holds from a chosen number of samples before each marker to a chosen number after it.
+- "Restartable" means that decoding can start at any packet, with nothing from the others. An encoder that loses power starts a new recording.
+- The original orientation is the sum of the readings, starting from no rotation. Each is a steady turn about the sensor's own axes for one sample, and the sensor's bias is left in.
+- A recording doesn't mark its end, since one that's still arriving has to decode as far as it goes. So one that has lost its last packets decodes as a shorter walk, with no failure.
 - Samples are numbered from 0, and sample 0's orientation already includes its own reading.
 - A sample has at most one marker. Landings and takeoffs get the same window, and needn't alternate.
 - The newest 256 samples, and the packet that's being filled, aren't sent until more samples come or the recording is finished.

@@ -6,6 +6,7 @@
 
 pub module
 
+import ./decoder
 import ./encoder
 import ./format
 import ./packet
@@ -21,6 +22,7 @@ pub type Encoder = encoder.Encoder
 
 pub type Packet = packet.Packet
 pub type Damaged = packet.Damaged
+pub type BadRecording = decoder.BadRecording
 pub type Salvage = packet.Salvage
 pub type Samples = packet.Samples
 pub type Sample = format.Sample
@@ -32,24 +34,6 @@ pub type Axis = turn.Axis
 pub type Orientation = rotation.Orientation
 pub type Component = rotation.Component
 
-// Each case has the offset of the packet that stopped the decoding, which counts any repeats.
-pub type BadRecording =
-  | damaged(at: Size, problem: Damaged)
-  | out_of_sequence(at: Size, expected: Int, found: SampleNumber)
-  | angle_jump(at: Size)
-
-BadRecording is Shown {
-  fn text(self) -> Text {
-    match self {
-      :damaged(at, problem) => "at byte {at}, {problem}"
-      :out_of_sequence(at, expected, found) => {
-        "the packet at byte {at} starts with sample {found}, where {expected} was expected"
-      }
-      :angle_jump(at) => "at byte {at}, the foot angle doesn't follow on"
-    }
-  }
-}
-
 // Calls `visit` with each sample of a run of packets, which may start anywhere in a recording. It
 // passes over a packet that's the same as the one just before, since a send can fail after its
 // bytes have gone out, and then be repeated. It stops at any other that's damaged, whose numbers
@@ -57,28 +41,5 @@ BadRecording is Shown {
 // usually does. It can't tell that packets are missing before the first or after the last. To carry
 // on past a loss, use Packet.salvage.
 pub fn decode<E>(bytes: [u8], visit: fn(Sample) fails E) fails BadRecording | E {
-  var at: Size = 0, previous: Packet? = none, end = rotation.unrotated
-  while at < bytes.size {
-    decreases bytes.size - at
-
-    checked = Packet.read(bytes[at..]) catch problem { fail BadRecording.damaged(at, problem) }
-    if previous != checked {
-      if previous is some(before) {
-        expected = before.first_sample + before.sample_count
-        if checked.first_sample != expected {
-          fail BadRecording.out_of_sequence(at, expected, checked.first_sample)
-        }
-
-        if not checked.starts_at(end) { fail BadRecording.angle_jump(at) }
-      }
-
-      for sample in checked.samples() {
-        visit(sample)
-        end = sample.orientation
-      }
-    }
-
-    previous = checked
-    at += checked.size
-  }
+  decoder.decode(bytes, visit)
 }

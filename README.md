@@ -80,6 +80,7 @@ The main claims are in proved.stet, and proofs/ has their lemmas.
 - A packet gives back exactly the turns that were put in it, whatever bytes follow it.
 - Each orientation that comes out of a packet is within its limit of the encoder's fixed-point sum of the readings. That's the contact limit in the windows before and after every marker. The limits here are the encoder's fixed-point ones, plus about 10^-7 degrees for the header's rounding.
 - No bytes can make `Packet.read`, `Packet.find`, `Packet.salvage`, a packet's `samples()` or `decode` panic. `Packet.read` accepts a packet only if its checksum is right.
+- On any bytes, `decode` visits the samples of each packet in turn, apart from a repeat of the one just before. It fails at just the first packet that's damaged, or whose numbers or angle don't follow on, and visits nothing from there on. The limit on the angle here is the fixed-point one for 0.0001°.
 - `Packet.find` returns the first place where `Packet.read` would succeed, and none only if there isn't one.
 - `Packet.salvage` gives every packet that `Packet.read` would accept, wherever it starts and whatever is around it, and nothing else. It never gives the same one twice in a row.
 - `push` and `finish` can't overflow. They panic only in the two checks below, or if you push after `finish` or past 2^40 samples.
@@ -95,7 +96,8 @@ The proofs don't cover what your own closures do. Those about `send` are made wi
 - That rounding in the sum of the readings stays below what the encoder allows for it. It's measured in 128-bit arithmetic over short runs, since no test can run for years.
 - That the sum of the decoded turns is within the limits too, and that `degrees_from`, `quaternion` and `degrees` are right.
 - That `Encoder.new` refuses just the settings that are out of range, and never panics.
-- That `decode` visits every sample once, however often its packet was resent, and stops at the first packet that's damaged, out of sequence or more than 0.0001° from the sample before.
+- That a recording's own packets always follow on from each other.
+- That `decode`'s fixed-point limit stands for 0.0001°, that only the same bytes count as a repeat, and that a failure has the right case and offset.
 - That a packet which is sent again has the same bytes, and that `Packet.salvage` keeps the packets' order.
 - That a packet which is cut short or has a flipped bit is refused, unless the bytes after it happen to be just the ones that it lost. Random damage gets past a CRC-32 about once in four billion times.
 

@@ -22,12 +22,68 @@ BadRecording is Shown {
   }
 }
 
-internal fn decode<E>(bytes: [u8], visit: fn(Sample) fails E) fails BadRecording | E {
+// The good packets at the start of `bytes`, up to any damage.
+internal spec fn packets_in(bytes: [u8]) -> List<Packet> {
+  decreases bytes.size
+
+  if bytes.size > Size.max_items() { return [] }
+  first = Packet.read(bytes) catch _ { return [] }
+  [first] + packets_in(bytes[first.size..])
+}
+
+internal spec fn is_undamaged(bytes: [u8]) -> Bool {
+  packets_in(bytes).sum(good => good.size) == bytes.size
+}
+
+// Whether each packet is a repeat of the one before, or follows on from it.
+internal spec fn is_unbroken(packets: [Packet]) -> Bool {
+  every at in 1..packets.size {
+    packets[at] == packets[at - 1] or packets[at].follows(packets[at - 1])
+  }
+}
+
+// The packets' samples, apart from those of a repeat.
+internal spec fn once_each(packets: [Packet]) -> List<Sample> {
+  packets.deduped().flat_map(good => good.contents())
+}
+
+// For proofs, these are the packets that were accepted, repeats included, and the samples that were
+// visited.
+internal data History {
+  accepted: ProofOnly<List<Packet>> = proof_only([]),
+  visited: ProofOnly<List<Sample>> = proof_only([]),
+}
+
+internal inline fn decode<E>(bytes: [u8], edit history: History, visit: fn(Sample) fails E)
+    fails BadRecording | E {
+  proved require history.accepted == [] and history.visited == []
+
+  spec all = packets_in(bytes)
+  claim history.accepted.is_prefix_of(all) and is_unbroken(history.accepted)
+  claim if succeeds or fails BadRecording(_) { history.visited == once_each(history.accepted) }
+
+  // Unless `visit` fails, it stops at just the first fault.
+  claim if succeeds { history.accepted == all and is_undamaged(bytes) }
+  claim if fails BadRecording(_) {
+    if history.accepted == all {
+      not is_undamaged(bytes)
+    } else {
+      not is_unbroken(all[..history.accepted.size + 1])
+    }
+  }
+
   var at: Size = 0, previous: Packet? = none, end = rotation.unrotated
   while at < bytes.size {
+    invariant at <= bytes.size and history.accepted + packets_in(bytes[at..]) == all
+    invariant is_undamaged(bytes[at..]) == is_undamaged(bytes)
+    invariant is_unbroken(history.accepted) and history.visited == once_each(history.accepted)
+    invariant previous == history.accepted.last()
+    invariant if previous is some(before) { end == before.end() }
     decreases bytes.size - at
 
     checked = Packet.read(bytes[at..]) catch problem { fail BadRecording.damaged(at, problem) }
+    prove packets_in(bytes[at..]) == [checked] + packets_in(bytes[at + checked.size..])
+    prove all[history.accepted.size] == checked
     if previous != checked {
       if previous is some(before) {
         expected = before.first_sample + before.sample_count
@@ -39,11 +95,18 @@ internal fn decode<E>(bytes: [u8], visit: fn(Sample) fails E) fails BadRecording
       }
 
       for sample in checked.samples() {
+        spec left = _rest.remaining()
+
+        invariant history.visited + left == once_each(history.accepted) + checked.contents()
+        invariant (left.last()?.orientation else end) == checked.end()
+
         visit(sample)
         end = sample.orientation
+        history.visited = proof_only(history.visited + [sample])
       }
     }
 
+    history.accepted = proof_only(history.accepted + [checked])
     previous = checked
     at += checked.size
   }

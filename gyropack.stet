@@ -41,5 +41,6 @@ pub type Component = rotation.Component
 // usually does. It can't tell that packets are missing before the first or after the last. To carry
 // on past a loss, use Packet.salvage.
 pub fn decode<E>(bytes: [u8], visit: fn(Sample) fails E) fails BadRecording | E {
-  decoder.decode(bytes, visit)
+  var history = decoder.History {}
+  decoder.decode(bytes, edit history, visit)
 }

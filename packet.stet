@@ -32,14 +32,26 @@ pub type Packet {
   entries: [u8],
 }
   claim @start.slack() <= start_slack
-  claim @first_sample + @sample_count <= format.max_recording
+  claim @sample_count > 0 and @first_sample + @sample_count <= format.max_recording
   claim Entries.new(@entries, @sample_count).remaining() is not none
 
 // The samples that `samples` gives.
 pub spec fn Packet.contents(self) -> List<Sample> {
   opaque
+
+  claim result.size == @sample_count
+
   entries = Entries.new(@entries, @sample_count).remaining() else []
   samples_from(entries, @first_sample, 0, @sample_count, turn.still, @start)
+}
+
+// The orientation of the last sample.
+internal spec fn Packet.end(self) -> Orientation { @contents().last()?.orientation else @start }
+
+// Whether this packet's numbers and its angle both carry on from another's.
+internal spec fn Packet.follows(self, before: Packet) -> Bool {
+  @first_sample == before.first_sample + before.sample_count
+    and (@start.is_near(max_jump, before.end()) or @start.negated().is_near(max_jump, before.end()))
 }
 
 // The samples of the packet that's all of `bytes`, or none if they aren't one.

@@ -2,6 +2,7 @@
 // function that takes a closure needs a call to be checked on, and these make those calls. `record`
 // follows a whole recording, from the readings to the bytes that a reader gets.
 
+import ./decoder
 import ./encoder as coder
 import ./format
 import ./gyropack { Contact, Encoder, Packet, Reading, Sample, Settings }
@@ -167,6 +168,32 @@ pub fn decode(bytes: [u8]) {
   claim terminates
 
   gyropack.decode(bytes, _ => {})
+}
+
+// The samples that the decoder notes are the ones that a caller really gets. It returns those, and
+// whether the decoding succeeded.
+pub fn decode_all(bytes: [u8]) -> (List<Sample>, Bool) {
+  spec all = decoder.packets_in(bytes)
+  claim result.1 == (decoder.is_undamaged(bytes) and decoder.is_unbroken(all))
+  claim if result.1 { result.0 == decoder.once_each(all) }
+
+  // Even if it fails, nothing comes from a packet that doesn't follow on.
+  claim any count in 0..=all.size {
+    decoder.is_unbroken(all[..count]) and result.0 == decoder.once_each(all[..count])
+  }
+
+  var samples = List<Sample>(), history = decoder.History {}, has_succeeded = true
+  decoder.decode(bytes, edit history, sample => {
+    // That holds between any two samples.
+    invariant samples == history.visited
+
+    samples.push(sample)
+  }) catch _ {
+    has_succeeded = false
+  }
+
+  prove all[..history.accepted.size] == history.accepted
+  (samples, has_succeeded)
 }
 
 // What Salvage claims of each step holds for a whole loop.

@@ -34,6 +34,10 @@ spec fn samples_from(
 ) -> List<Sample> {
   decreases count - index
 
+  claim if 0 <= index <= count <= format.max_recording - first_sample {
+    result.size == count - index
+  }
+
   if not (0 <= index < count <= format.max_recording - first_sample) { return [] }
   has_entry = entries.size > 0 and entries[0].index == index
   next = if has_entry { entries[0].turn } else { current }

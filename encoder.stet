@@ -49,6 +49,10 @@ pub type Encoder {
   claim @stream.draft.sample_count <= @tuning.packet_samples
   claim if @has_sent_last { @is_finished and @ahead.size == 0 }
 
+  // Each packet starts where the one before it ended, and so will the one that's being filled.
+  claim are_joined(@sent)
+  claim @has_sent_last or comes_next(@stream.draft.first_sample, @stream.draft.checkpoint, @sent)
+
   // No sample leaves while a marker could still tighten its limit.
   claim @is_finished or @stream.draft.end.number == 0 or @ahead.size >= lookahead.capacity - 1
 
@@ -86,6 +90,16 @@ internal spec fn are_good_packets(packets: [List<u8>], tuning: Tuning) -> Bool {
     bytes.size <= tuning.packet_size
       and packet.samples_in(bytes) is some(samples)
       and 1 <= samples.size <= tuning.packet_samples
+  }
+}
+
+// Whether each packet follows on from the one before, as `decode` asks.
+internal spec fn are_joined(packets: [List<u8>]) -> Bool {
+  opaque
+  every at in 1..packets.size {
+    packet.packet_in(packets[at - 1]) is some(before)
+      and packet.packet_in(packets[at]) is some(next)
+      and next.follows(before)
   }
 }
 
@@ -204,7 +218,7 @@ inline fn Encoder.queue(edit self, reading: Reading, contact: Contact?) {
 // `send` fails, calling this again carries on with the same packet.
 pub fn Encoder.finish<E>(edit self, send: fn([u8]) fails E) fails E {
   claim @is_finished and @pushed == old @pushed and @tuning == old @tuning
-  claim are_good_packets(@sent, @tuning)
+  claim are_good_packets(@sent, @tuning) and are_joined(@sent)
 
   // Every sample has been sent.
   claim if succeeds {
@@ -221,6 +235,7 @@ pub fn Encoder.finish<E>(edit self, send: fn([u8]) fails E) fails E {
   if not @has_sent_last and @stream.draft.sample_count > 0 {
     bytes = @stream.draft.seal(send)
     proof packet_is_received(@sent, bytes, @stream.draft, @tuning)
+    proof packet_is_joined(@sent, bytes, @stream.draft)
     @sent = proof_only(@sent + [bytes])
   }
 
@@ -280,12 +295,14 @@ fn Encoder.start_packet(edit self, last: ProofOnly<List<u8>>) {
   claim @original == (old @original).normalized()
 
   proof packet_is_received(@sent, last, @stream.draft, @tuning)
+  proof packet_is_joined(@sent, last, @stream.draft)
   @sent = proof_only(@sent + [last])
 
   // Left alone for years, the two lengths could drift far enough apart to use up a small limit.
   @original = @original.normalized()
   next = @stream.draft.first_sample + @stream.draft.sample_count
   @stream = Stream.new(@tuning, next, @stream.decoded.normalized())
+  proof header_is_near_end(old @stream, @stream.draft.checkpoint.orientation())
 }
 
 // The packet that's being filled, and what the turns that have been written add up to.
@@ -309,6 +326,7 @@ fn Stream.new(tuning: Tuning, first_sample: SampleNumber, decoded: Orientation) 
 
   claim result.draft.first_sample == first_sample and result.draft.sample_count == 0
   claim result.draft.size_limit() == tuning.packet_size
+  claim result.draft.checkpoint.orientation().is_near(checkpoint_error, decoded)
 
   Stream { draft: Draft.new(tuning.packet_size, first_sample, Checkpoint.near(decoded)), decoded }
 }

@@ -108,6 +108,7 @@ pub type Draft {
   claim @log.size == @sample_count and leads_to(@start(), @log, @end)
   claim @end.number == @first_sample + @sample_count and @end.number <= max_recording
   claim @end.gap == @gap and @end.coarseness == @coarseness
+  claim if @log.last() is some(added) { added.sample.orientation == @end.orientation }
   claim @entries.written() == code_of(@log)
 
 // The samples that a reader should get from this packet.

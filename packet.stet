@@ -54,12 +54,18 @@ internal spec fn Packet.follows(self, before: Packet) -> Bool {
     and (@start.is_near(max_jump, before.end()) or @start.negated().is_near(max_jump, before.end()))
 }
 
-// The samples of the packet that's all of `bytes`, or none if they aren't one.
-pub spec fn samples_in(bytes: [u8]) -> List<Sample>? {
+// The packet that's all of `bytes`, or none if they aren't one.
+internal spec fn packet_in(bytes: [u8]) -> Packet? {
   opaque
   if bytes.size > format.max_size { return none }
   packet = Packet.read(bytes) catch _ { return none }
-  if packet.size == bytes.size { packet.contents() } else { none }
+  if packet.size == bytes.size { packet } else { none }
+}
+
+// That packet's samples.
+pub spec fn samples_in(bytes: [u8]) -> List<Sample>? {
+  opaque
+  packet_in(bytes)?.contents()
 }
 
 // A checkpoint's rounding leaves its squared length within 2^-29 of 1.
@@ -100,7 +106,7 @@ pub fn Packet.read(bytes: [u8]) -> Packet fails Damaged {
 }
 
 // The chord for 0.0001 degrees, less enough to allow for lengths that are a little under 1.
-const max_jump = 1_006_113_800_000
+internal const max_jump = 1_006_113_800_000
 
 // Whether the orientation before this packet's first turn is within 0.0001 degrees of `end`. A
 // quaternion's negation is the same orientation, so either may be the one that's near.

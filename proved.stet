@@ -70,6 +70,9 @@ pub fn record(
     }
   }
 
+  // Each packet starts where the one before it ended.
+  claim if succeeds { coder.are_joined(result.packets) }
+
   // Every sample comes back once and in order, with its own marker.
   claim if succeeds {
     samples = coder.received(result.packets)

@@ -135,6 +135,7 @@ internal fn Orientation.normalized(self) -> Orientation {
   proved require @slack() <= max_slack
 
   claim result.slack() <= fresh_slack
+  claim result.is_near(2 * @slack() + 16, self) by { scaling_stays_near(self, result) }
   claim never panics
 
   scale = Int((3 * one - @squared_length()) / 2)

@@ -53,6 +53,12 @@ pub proof fn looser_chord(a: Orientation, chord: Int, b: Orientation, looser: In
   claim a.is_near(looser, b)
 }
 
+pub proof fn chord_is_symmetric(a: Orientation, chord: Int, b: Orientation) {
+  require a.is_near(chord, b)
+
+  claim b.is_near(chord, a)
+}
+
 // The same turn takes two orientations at most 3 units further apart.
 pub proof fn turn_keeps_chord(a: Orientation, chord: Int, b: Orientation, step: Orientation) {
   require a.slack() <= max_slack, b.slack() <= max_slack, step.slack() <= step_slack
@@ -106,6 +112,24 @@ pub proof fn rounding_stays_near(rounded: Orientation, q: Orientation) {
 
 proof fn norm_of_sum(sum: Wide, q: Wide) {
   claim sum.norm() == q.norm() + 2 * q.dot(sum.minus(q)) + sum.minus(q).norm()
+}
+
+// Bringing a length back to 1 moves an orientation about as far as that length was off.
+proof fn scaling_stays_near(q: Orientation, scaled: Orientation) {
+  scale = (3 * one - (q.wide().norm() >> 60)) / 2
+
+  require q.slack() <= max_slack
+  require scaled.wide() == q.wide().times(Wide { w: scale, x: 0, y: 0, z: 0 }).rescaled()
+
+  claim scaled.is_near(2 * q.slack() + 16, q)
+
+  gap = q.slack() / 2 + 2
+  prove (scale - one).abs() <= gap
+  product_is_bounded(q.w, scale - one, 2 * one, gap)
+  product_is_bounded(q.x, scale - one, 2 * one, gap)
+  product_is_bounded(q.y, scale - one, 2 * one, gap)
+  product_is_bounded(q.z, scale - one, 2 * one, gap)
+  parts_bound_length(scaled.wide().minus(q.wide()), q.slack() + 8)
 }
 
 spec fn Wide.coarse(self) -> Wide { Wide { w: @w >> 30, x: @x >> 30, y: @y >> 30, z: @z >> 30 } }

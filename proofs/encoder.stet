@@ -10,7 +10,9 @@ spec fn Encoder.coded(self) -> List<Sample> {
 spec fn slack_after(steps: Int) -> Int { rotation.fresh_slack + steps * rotation.slack_per_step }
 
 spec fn is_same_packet(before: Draft, after: Draft) -> Bool {
-  after.first_sample == before.first_sample and after.size_limit() == before.size_limit()
+  after.first_sample == before.first_sample
+    and after.checkpoint == before.checkpoint
+    and after.size_limit() == before.size_limit()
 }
 
 // Whether `after` has one more sample, which has the target's marker and is close enough to it.
@@ -163,4 +165,42 @@ proof fn packet_is_received(sent: [List<u8>], bytes: [u8], draft: Draft, tuning:
   claim received(sent + [bytes]) == received(sent) + draft.samples()
 
   packet.reads_back(draft, bytes, bytes.size)
+}
+
+// Whether a packet with this header would follow on from the last that was sent.
+spec fn comes_next(first_sample: Int, checkpoint: Checkpoint, sent: [List<u8>]) -> Bool {
+  opaque
+  bytes = sent.last() else return true
+  packet.packet_in(bytes) is some(before)
+    and first_sample == before.first_sample + before.sample_count
+    and checkpoint.orientation().is_near(packet.max_jump, before.end())
+}
+
+proof fn packet_is_joined(sent: [List<u8>], bytes: [u8], draft: Draft) {
+  require are_joined(sent), comes_next(draft.first_sample, draft.checkpoint, sent)
+  require draft.is_written_as(bytes), draft.sample_count > 0
+  require draft.checkpoint.orientation().slack() <= checkpoint_slack
+
+  claim are_joined(sent + [bytes])
+  claim packet.packet_in(bytes) is some(sealed)
+    and sealed.first_sample == draft.first_sample
+    and sealed.sample_count == draft.sample_count
+    and sealed.end() == draft.end.orientation
+
+  packet.reads_back(draft, bytes, bytes.size)
+}
+
+// The way from the next header to a reader's last sample undoes that header's rounding and the
+// mending of its length, and then adds the rounding of the header before.
+proof fn header_is_near_end(stream: Stream, header: Orientation) {
+  require header.is_near(checkpoint_error, stream.decoded.normalized())
+
+  end = stream.draft.end.orientation
+  claim header.is_near(packet.max_jump, end)
+
+  (decoded, mended) = (stream.decoded, stream.decoded.normalized())
+  rotation.chords_add(header, checkpoint_error, mended, 2 * decoded.slack() + 16, decoded, 1 << 35)
+  apart = checkpoint_error + 3 * stream.draft.sample_count
+  rotation.chord_is_symmetric(end, apart, decoded)
+  rotation.chords_add(header, 1 << 35, decoded, apart, end, packet.max_jump)
 }

@@ -13,6 +13,7 @@ pub proof fn reads_back(draft: format.Draft, bytes: [u8], size: Size) {
     and packet.size == size
     and packet.first_sample == draft.first_sample
     and packet.sample_count == draft.sample_count
+    and packet.start == draft.checkpoint.orientation()
     and packet.contents() == draft.samples()
 
   end = size - format.checksum_size

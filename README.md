@@ -77,7 +77,7 @@ The main claims are in proved.stet, and proofs/ has their lemmas.
 **Proved,** for any settings, readings and markers, and a `send` that may fail at any packet and be tried again:
 - Every packet that's sent is accepted by `Packet.read`, by itself, and keeps to `packet_size` and `packet_samples`.
 - Once `finish` succeeds, the packets give back every sample that was pushed, once and in order, with its own number and marker. A `push` that fails records nothing.
-- Each packet that's sent follows on from the one before, in its numbers and its angle.
+- If all of those packets arrive whole and in order, `decode` succeeds and gives each of those samples once, however often each packet arrives in a row.
 - A packet gives back exactly the turns that were put in it, whatever bytes follow it.
 - Each orientation that comes out of a packet is within its limit of the encoder's fixed-point sum of the readings. That's the contact limit in the windows before and after every marker. The limits here are the encoder's fixed-point ones, plus about 10^-7 degrees for the header's rounding.
 - No bytes can make `Packet.read`, `Packet.find`, `Packet.salvage`, a packet's `samples()` or `decode` panic. `Packet.read` accepts a packet only if its checksum is right.
@@ -97,7 +97,6 @@ The proofs don't cover what your own closures do. Those about `send` are made wi
 - That rounding in the sum of the readings stays below what the encoder allows for it. It's measured in 128-bit arithmetic over short runs, since no test can run for years.
 - That the sum of the decoded turns is within the limits too, and that `degrees_from`, `quaternion` and `degrees` are right.
 - That `Encoder.new` refuses just the settings that are out of range, and never panics.
-- That `decode` gives back a whole recording, however often its packets were resent.
 - That `decode`'s fixed-point limit stands for 0.0001°, that only the same bytes count as a repeat, and that a failure has the right case and offset.
 - That a packet which is sent again has the same bytes, and that `Packet.salvage` keeps the packets' order.
 - That a packet which is cut short or has a flipped bit is refused, unless the bytes after it happen to be just the ones that it lost. Random damage gets past a CRC-32 about once in four billion times.

@@ -10,6 +10,8 @@ import ./packet
 import ./settings as settings_file
 import ./steering
 
+part proofs/proved
+
 data LinkDown {}
 
 // Stands in for a radio, which may fail.
@@ -197,6 +199,27 @@ pub fn decode_all(bytes: [u8]) -> (List<Sample>, Bool) {
 
   prove all[..history.accepted.size] == history.accepted
   (samples, has_succeeded)
+}
+
+// `arrivals` has each of a recording's packets in order, once or more. They decode to the samples
+// that `record` makes its claims about.
+pub proof fn resent_recording_decodes(
+  settings: Settings,
+  inputs: [(Input, Bool)],
+  cuts: [Size],
+  arrivals: [List<u8>],
+  bytes: [u8],
+) {
+  require inputs.size <= format.max_recording
+  require bytes.size <= Size.max_items(), bytes == arrivals.flat_map(arrival => arrival)
+
+  claim if record(settings, inputs, cuts, true) returns made
+      and arrivals.deduped() == made.packets {
+    decode_all(bytes) == (coder.received(made.packets), true)
+  } by {
+    each_arrival_is_read(arrivals, bytes)
+    repeats_are_dropped(arrivals, decoder.packets_in(bytes))
+  }
 }
 
 // What Salvage claims of each step holds for a whole loop.

@@ -24,6 +24,13 @@ pub proof fn reads_back(draft: format.Draft, bytes: [u8], size: Size) {
   log_reads_back(entries, draft.first_sample, draft.start(), draft.log, draft.end)
 }
 
+pub proof fn later_bytes_are_ignored(alone: [u8], bytes: [u8]) {
+  require packet_in(alone) is not none, alone.is_prefix_of(bytes), bytes.size <= Size.max_items()
+
+  claim Packet.read(bytes) returns packet and packet_in(alone) == packet
+  claim packet_in(alone)?.size == alone.size
+}
+
 // A packet's samples from `index` on, given its entries from there.
 spec fn samples_from(
   entries: [Entry],

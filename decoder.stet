@@ -83,7 +83,6 @@ internal inline fn decode<E>(bytes: [u8], edit history: History, visit: fn(Sampl
 
     checked = Packet.read(bytes[at..]) catch problem { fail BadRecording.damaged(at, problem) }
     prove packets_in(bytes[at..]) == [checked] + packets_in(bytes[at + checked.size..])
-    prove all[history.accepted.size] == checked
     if previous != checked {
       if previous is some(before) {
         expected = before.first_sample + before.sample_count

@@ -151,6 +151,8 @@ inline fn Ball.overlap(self, other: Ball) -> Ball {
   }
 
   distance = squared_distance.isqrt()
+
+  // The root is positive and at least as large as `spare`, so the division is safe.
   proof root_is_in_range(squared_distance, distance, spare)
   share = ((distance + spare) << bits) / (2 * distance)
 

@@ -53,12 +53,6 @@ pub proof fn looser_chord(a: Orientation, chord: Int, b: Orientation, looser: In
   claim a.is_near(looser, b)
 }
 
-pub proof fn chord_is_symmetric(a: Orientation, chord: Int, b: Orientation) {
-  require a.is_near(chord, b)
-
-  claim b.is_near(chord, a)
-}
-
 // The same turn takes two orientations at most 3 units further apart.
 pub proof fn turn_keeps_chord(a: Orientation, chord: Int, b: Orientation, step: Orientation) {
   require a.slack() <= max_slack, b.slack() <= max_slack, step.slack() <= step_slack
@@ -124,7 +118,6 @@ proof fn scaling_stays_near(q: Orientation, scaled: Orientation) {
   claim scaled.is_near(2 * q.slack() + 16, q)
 
   gap = q.slack() / 2 + 2
-  prove (scale - one).abs() <= gap
   product_is_bounded(q.w, scale - one, 2 * one, gap)
   product_is_bounded(q.x, scale - one, 2 * one, gap)
   product_is_bounded(q.y, scale - one, 2 * one, gap)

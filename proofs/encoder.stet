@@ -201,6 +201,5 @@ proof fn header_is_near_end(stream: Stream, header: Orientation) {
   (decoded, mended) = (stream.decoded, stream.decoded.normalized())
   rotation.chords_add(header, checkpoint_error, mended, 2 * decoded.slack() + 16, decoded, 1 << 35)
   apart = checkpoint_error + 3 * stream.draft.sample_count
-  rotation.chord_is_symmetric(end, apart, decoded)
   rotation.chords_add(header, 1 << 35, decoded, apart, end, packet.max_jump)
 }

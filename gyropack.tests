@@ -1,4 +1,3 @@
-import arrays
 import codec
 import crc
 import random
@@ -610,7 +609,12 @@ test "another shoe's packet gets past salvage, and past decode if both have stoo
 
 // The orientation that's in a packet's header.
 fn start_of(bytes: [u8]) -> plain.Quaternion {
-  arrays.map([10, 14, 18, 22], at => F64(i32.wrap(bytes.load_le32(at))) / F64(1 << 30))
+  var start = plain.unrotated
+  for i in 0..4 {
+    start[i] = F64(i32.wrap(bytes.load_le32(10 + 4 * i))) / F64(1 << 30)
+  }
+
+  start
 }
 
 fn with_start(take bytes: List<u8>, start: plain.Quaternion) -> List<u8> {
@@ -683,9 +687,13 @@ test "a packet may start up to 0.0001 degrees away, about any axis and with eith
   is_negated: Bool,
 ) {
   [a, b, _] = three_packets(steady(300, reading.x, reading.y, reading.z))
-  start = plain.turned(start_of(b), arrays.map(nudge, part => F64(part) * 1e-7))
-  sign = if is_negated { -1.0 } else { 1.0 }
-  expect_to_follow_on([a, with_start(b, arrays.map(start, part => sign * part))])
+  [x, y, z] = nudge
+  var start = plain.turned(start_of(b), [F64(x) * 1e-7, F64(y) * 1e-7, F64(z) * 1e-7])
+  if is_negated {
+    for edit part in start { part = -part }
+  }
+
+  expect_to_follow_on([a, with_start(b, start)])
 }
 
 // A header's part of 937 is 0.0000999983 degrees, and one of 938 is 0.000100105.

@@ -12,6 +12,9 @@ There are none.
 6. Recording and decoding take the same memory however long the walk is, and no packet is larger than I asked for.
 7. If all of a recording's packets arrive whole and in order, `decode` succeeds and gives me every sample once, however often each packet was resent. That's so for any settings and any movement.
 8. `decode` never gives me a packet that starts more than 0.0001° from where the one before it ended.
+9. However long the walk, each roll in a step report is within my two limits, added together, of what the original readings give for the same samples. So is each pitch, with half as much again, if that roll is within ±45°.
+10. Until a report fails, every step whose samples all arrived is reported once, and nothing is measured across a gap.
+11. A report takes the same memory however long the walk or a contact is.
 
 ## Other rules
 - The caller marks ground contact, as a landing or a takeoff. The package doesn't detect it from the gyroscope.
@@ -31,3 +34,9 @@ There are none.
 - If a packet's numbers and its angle are both wrong, `decode` fails for the numbers. The first packet given has nothing to follow. Rounding may refuse a jump that's within 10^-9 degrees of the 0.0001° limit, but never lets a larger one through.
 - `Packet.salvage` doesn't sort packets. It passes over a repeat only if no other good packet came between the two.
 - A packet doesn't say which shoe or recording it's from, or what the sample rate was. The caller keeps those.
+- A step is a landing whose next marker is a takeoff, with no sample missing between them. Its stride time runs from the previous step's landing, and is absent unless the marker just before its own landing is that step's takeoff, with no sample missing between them.
+- A step's flat sample is halfway, rounded down, between the two samples a span apart, from its landing to its takeoff, whose decoded orientations are closest. Any pair within 0.00001° of the closest will do. A step that's shorter than a span, or longer than 2 seconds, has no flat sample and no angles.
+- Pitch is atan2(f, u) and roll is asin(l), where f, l and u are the parts, along the shoe's forward, left and up at the marker, of the direction in which its up pointed at the flat sample. Pitches are compared round the circle, so 179° and -179° are 2° apart.
+- A report passes over damage and repeats as `Packet.salvage` does, and gives a gap where the numbers skip forward between two good packets. It fails as `decode` does where they go back, or follow on while the angle doesn't, once it has given every step that ended before that packet.
+- A report's forward and up may be up to 10^-12 degrees short of the 10° that they need from parallel, so that rounding doesn't refuse an exact 10°.
+- If several of a report's settings are wrong, it names the first of the sample rate, forward, up, the angle between those two, and the span.

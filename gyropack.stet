@@ -2,7 +2,7 @@
 // strays from the original by more than a chosen angle.
 //
 // An Encoder takes readings and gives packets. Packet.read checks one, and its `samples` decodes
-// it.
+// it. `report_steps` measures the steps in a shoe's packets.
 
 pub module
 
@@ -10,8 +10,10 @@ import ./decoder
 import ./encoder
 import ./format
 import ./packet
+import ./report
 import ./rotation
 import ./settings
+import ./steps
 import ./turn
 
 pub type Settings = settings.Settings
@@ -34,6 +36,11 @@ pub type Axis = turn.Axis
 pub type Orientation = rotation.Orientation
 pub type Component = rotation.Component
 
+pub type ReportSettings = report.ReportSettings
+pub type BadReportSetting = report.BadReportSetting
+pub type Finding = report.Finding
+pub type Step = steps.Step
+
 // Calls `visit` with each sample of a run of packets, which may start anywhere in a recording. It
 // passes over a packet that's the same as the one just before, since a send can fail after its
 // bytes have gone out, and then be repeated. It stops at any other that's damaged, whose numbers
@@ -43,4 +50,11 @@ pub type Component = rotation.Component
 pub fn decode<E>(bytes: [u8], visit: fn(Sample) fails E) fails BadRecording | E {
   var history = decoder.History {}
   decoder.decode(bytes, edit history, visit)
+}
+
+// Calls `visit` with each step in one shoe's packets, and with each gap in their samples, in order.
+// It passes over damage and repeats as Packet.salvage does.
+pub fn report_steps<E>(bytes: [u8], options: ReportSettings, visit: fn(Finding) fails E)
+    fails BadReportSetting | E {
+  report.report(bytes, options, visit)
 }

@@ -144,7 +144,7 @@ fn digits_and_exponent(number: F64) -> (Int, Int) {
   (digits, exponent - 53)
 }
 
-fn is_positive(number: F64) -> Bool { number.is_finite() and number > 0.0 }
+internal fn is_positive(number: F64) -> Bool { number.is_finite() and number > 0.0 }
 
 fn chord_for(limit_degrees: F64) -> Chord {
   chord = 2.0 * ((usable_share * limit_degrees).to_radians() / 4.0).sin()

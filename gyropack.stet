@@ -53,8 +53,9 @@ pub fn decode<E>(bytes: [u8], visit: fn(Sample) fails E) fails BadRecording | E 
 }
 
 // Calls `visit` with each step in one shoe's packets, and with each gap in their samples, in order.
-// It passes over damage and repeats as Packet.salvage does.
+// It passes over damage and repeats as Packet.salvage does. It stops at a packet whose numbers go
+// back, or follow on while its angle doesn't. It can't tell another shoe's packet just after a gap.
 pub fn report_steps<E>(bytes: [u8], options: ReportSettings, visit: fn(Finding) fails E)
-    fails BadReportSetting | E {
+    fails BadReportSetting | BadRecording | E {
   report.report(bytes, options, visit)
 }

@@ -186,6 +186,13 @@ pub Salvage is Iterator {
   }
 }
 
+// Where the packet that `next` has just given starts.
+internal fn Salvage.latest_offset(self) -> Size {
+  require @from > 0
+
+  @from - 1
+}
+
 fn read_checkpoint(bytes: [u8]) -> Checkpoint {
   require bytes.size == 16
 

@@ -1,6 +1,7 @@
 // Reports the steps in one shoe's packets, and the samples that are missing between them.
 
-import ./format { SampleNumber }
+import ./decoder { BadRecording }
+import ./format { Sample, SampleNumber }
 import ./packet { Packet }
 import ./settings as settings_file
 import ./steps { Finder, Step }
@@ -24,11 +25,18 @@ fn finder_for(settings: ReportSettings) -> Finder fails BadReportSetting {
 }
 
 internal inline fn report<E>(bytes: [u8], settings: ReportSettings, visit: fn(Finding) fails E)
-    fails BadReportSetting | E {
-  var finder = finder_for(settings), latest: format.Sample? = none
-  for good in Packet.salvage(bytes) {
-    if latest is some(end) and good.first_sample > end.number + 1 {
-      visit(:gap(end.number + 1, good.first_sample - 1))
+    fails BadReportSetting | BadRecording | E {
+  var finder = finder_for(settings), packets = Packet.salvage(bytes), latest: Sample? = none
+  while packets.next() is some(good) {
+    if latest is some(end) {
+      (at, expected) = (packets.latest_offset(), end.number + 1)
+      if good.first_sample > expected {
+        visit(:gap(expected, good.first_sample - 1))
+      } else if good.first_sample < expected {
+        fail BadRecording.out_of_sequence(at, expected, good.first_sample)
+      } else if not good.starts_at(end.orientation) {
+        fail BadRecording.angle_jump(at)
+      }
     }
 
     for sample in good.samples() {

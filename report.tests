@@ -113,6 +113,46 @@ test "there's no gap before the first packet or after the last" {
     == ["99 to 399, contact 0.3", "699 to 999, contact 0.3, stride 0.6"]
 }
 
+// What a report gives, and what stops it.
+fn outcome_of(bytes: [u8], settings: ReportSettings = usual) -> (List<Finding>, BadRecording?) {
+  var findings = List<Finding>()
+  gyropack.report_steps(
+    bytes,
+    settings,
+    finding => findings.push(finding),
+  ) catch BadRecording(problem) {
+    return (findings, problem)
+  }
+
+  (findings, none)
+}
+
+fn other_shoe() -> List<List<u8>> { encode(steady(1800, 1000, 0, 0)) }
+
+test "a packet that goes back, or is another shoe's, stops the report after the steps before it" {
+  packets = walk()
+  (before, stray, after, problem) = each<(Size, List<u8>, Size, BadRecording)>(
+    (5, packets[0], 5, :out_of_sequence(176, 500, 0)),
+    (8, other_shoe()[8], 9, :angle_jump(284)),
+  )
+
+  received = packets[..before].join([]) + stray + packets[after..].join([])
+  expect outcome_of(received) == (findings_in(packets)[..1].list(), problem)
+}
+
+test "a failure's offset counts damage and repeats" {
+  packets = walk()
+  before = concat(["junk", packets[0], packets[1], packets[1], packets[2][..20]])
+  expect outcome_of(before + packets[0]).1 == :out_of_sequence(before.size, 200, 0)
+  expect outcome_of(before + other_shoe()[2]).1 == :angle_jump(before.size)
+}
+
+// README.md gives this limit.
+test "another shoe's packet gets past the report just after a gap" {
+  expect outline(findings_in(walk()[..7] + other_shoe()[8..]))
+    == ["99 to 399, contact 0.3", "gap 700 to 799"]
+}
+
 test "a sample rate has to be finite and above 0, even with no bytes" {
   samples_per_second = each(0.0, -1.0, F64.infinity(), F64.nan())
   expect findings_in([], ReportSettings { samples_per_second }) fails BadReportSetting.sample_rate

@@ -40,6 +40,7 @@ pub type ReportSettings = report.ReportSettings
 pub type BadReportSetting = report.BadReportSetting
 pub type Finding = report.Finding
 pub type Step = steps.Step
+pub type FootAngles = steps.FootAngles
 
 // Calls `visit` with each sample of a run of packets, which may start anywhere in a recording. It
 // passes over a packet that's the same as the one just before, since a send can fail after its

@@ -6,10 +6,16 @@ import ./packet { Packet }
 import ./settings as settings_file
 import ./steps { Finder, Step }
 
-pub data ReportSettings { samples_per_second: F64 }
+pub data ReportSettings {
+  samples_per_second: F64,
+
+  // The foot's stillness is judged between samples that are this far apart.
+  span: Int = 40,
+}
 
 pub table BadReportSetting | problem: Str {
   sample_rate              | "samples_per_second has to be a positive number"
+  span                     | "span has to be from 2 to 250"
 }
 
 BadReportSetting is Shown {
@@ -21,7 +27,8 @@ pub type Finding = step(Step) | gap(first: SampleNumber, last: SampleNumber)
 
 fn finder_for(settings: ReportSettings) -> Finder fails BadReportSetting {
   if not settings_file.is_positive(settings.samples_per_second) { fail :sample_rate }
-  Finder.new(settings.samples_per_second)
+  span = steps.Span.of(settings.span) else fail :span
+  Finder.new(settings.samples_per_second, span)
 }
 
 internal inline fn report<E>(bytes: [u8], settings: ReportSettings, visit: fn(Finding) fails E)

@@ -90,6 +90,43 @@ test "a stray marker makes no step, and breaks the stride" {
   ]
 }
 
+fn steps_in(packets: [List<u8>], settings: ReportSettings = usual) -> List<Step> {
+  findings_in(packets, settings).map(finding => {
+    :step(step) = finding else panic("no samples should be missing")
+    step
+  })
+}
+
+test "the flat sample is where the foot was still" {
+  step = steps_in(walk())[each(0..3)]
+  expect step.angles is some(angles)
+    and 120 <= angles.flat_sample - step.landing <= 180
+    and angles.flat_degrees <= 0.03
+}
+
+test "only a step that lasts from a span to 2 seconds has a flat sample" {
+  found = steps_in(shuffle())
+  expect found.map(step => step.angles is not none) == [true, false, true, true, false]
+  expect found[2].angles?.flat_sample == 1020
+}
+
+// A count is a ten-thousandth of a degree a sample, so the slowest samples turn 0.1° each.
+test "the closest pair can be the first or the last, and an odd span is rounded down" {
+  (span, is_first) = (each(2, 3, 249, 250), each(true, false))
+  (slow, fast) = (steady(span, 0, 0, 1000), steady(300, 0, 0, 4000))
+  down = if is_first { slow + fast } else { fast + slow }
+
+  // The foot is stiller before the landing and after the takeoff, and that mustn't count.
+  inputs = marked(steady(301, 0, 0, 0) + down + steady(300, 0, 0, 0), [300], [600 + span])
+  [step] = steps_in(encode(inputs), ReportSettings { ..usual, span })[..] else {
+    panic("there should be one step")
+  }
+
+  expect step.angles is some(angles)
+    and angles.flat_sample == (if is_first { 300 } else { 600 }) + span / 2
+    and angles.flat_degrees.is_near(0.1 * F64(span), 0.02)
+}
+
 test "a packet that's lost or damaged while the foot is down costs that step" {
   var packets = walk()
   if each(true, false) { _ = packets.remove(8) } else { packets[8][each(0, 12, 29)] ^= 4 }
@@ -156,6 +193,12 @@ test "another shoe's packet gets past the report just after a gap" {
 test "a sample rate has to be finite and above 0, even with no bytes" {
   samples_per_second = each(0.0, -1.0, F64.infinity(), F64.nan())
   expect findings_in([], ReportSettings { samples_per_second }) fails BadReportSetting.sample_rate
+}
+
+test "a span has to be from 2 to 250, even with no bytes" {
+  expect findings_in([], ReportSettings { ..usual, span: each(2, 250) }).is_empty()
+  span = each(Int.min_value(), 0, 1, 251, Int.max_value())
+  expect findings_in([], ReportSettings { ..usual, span }) fails BadReportSetting.span
 }
 
 data Busy {}

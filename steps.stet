@@ -1,6 +1,7 @@
 // Picks the steps out of one shoe's samples as they go by, and measures each.
 
 import ./format { Sample, SampleNumber }
+import ./rotation { Orientation }
 
 // A landing whose next marker is a takeoff, with no sample missing between them.
 pub data Step {
@@ -11,23 +12,64 @@ pub data Step {
   // The time since the previous step's landing. It's none if another marker or a gap came between
   // the two steps.
   stride_seconds: F64?,
+
+  // This is none if the foot was down for less than a span, or for more than 2 seconds.
+  angles: FootAngles?,
 }
 
-// A foot that has landed. `stride_start` is the landing of the step that led straight to this one.
-type Stance { landing: SampleNumber, stride_start: SampleNumber? }
+pub data FootAngles {
+  // The foot is taken to lie flat halfway between the two samples, a span apart, whose orientations
+  // are closest. `flat_degrees` is the angle between those, which shows how still it was.
+  flat_sample: SampleNumber,
+  flat_degrees: F64,
+}
+
+const max_contact_seconds = 2.0
+const max_span = 250
+
+pub type Span = Int where 2 <= it <= max_span
+
+// The sample halfway between two that are a span apart, and the angle between those two.
+type Flat { number: SampleNumber, degrees: F64 }
+
+// A foot that has landed. `stride_start` is the landing of the step that led straight to this one,
+// and `flat` is from the closest pair so far.
+type Stance { landing: SampleNumber, stride_start: SampleNumber?, flat: Flat? = none }
 
 // The foot is :swinging from a step's takeoff, which had this landing, until the next marker.
 type Phase = unknown | down(Stance) | swinging(landing: SampleNumber)
 
-pub type Finder { samples_per_second: F64, next_number: Int = 0, phase: Phase = :unknown }
+// This is a power of two, and has room for both ends of the longest span.
+const ring_size = 256
 
-pub fn Finder.new(samples_per_second: F64) -> Finder { Finder { samples_per_second } }
+pub type Finder {
+  samples_per_second: F64,
+  span: Span,
+  next_number: Int = 0,
+  phase: Phase = :unknown,
+
+  // The latest orientations, each at its sample's number modulo the size.
+  ring: [Orientation; ring_size] = [rotation.unrotated; ring_size],
+}
+
+pub fn Finder.new(samples_per_second: F64, span: Span) -> Finder {
+  Finder { samples_per_second, span }
+}
 
 // Takes the next sample that arrived, and returns the step that it ends.
 pub fn Finder.add(edit self, sample: Sample) -> Step? {
   // The missing samples may have had markers.
   if sample.number != @next_number { @phase = :unknown }
   @next_number = sample.number + 1
+  @ring[sample.number % ring_size] = sample.orientation
+
+  first = sample.number - @span
+  if edit @phase is :down(stance) and first >= stance.landing {
+    degrees = sample.orientation.degrees_from(@ring[first % ring_size])
+    if stance.flat is not some(best) or degrees < best.degrees {
+      stance.flat = Flat { number: first + @span / 2, degrees }
+    }
+  }
 
   match try sample.contact {
     :landing => {
@@ -51,5 +93,15 @@ fn Finder.measure(self, stance: Stance, takeoff: Sample) -> Step {
     stride_seconds: stance.stride_start.map(start => {
       F64(stance.landing - start) / @samples_per_second
     }),
+    angles: @angles(stance, takeoff),
   }
+}
+
+fn Finder.angles(self, stance: Stance, takeoff: Sample) -> FootAngles? {
+  if F64(takeoff.number - stance.landing) > max_contact_seconds * @samples_per_second {
+    return none
+  }
+
+  flat = try stance.flat
+  FootAngles { flat_sample: flat.number, flat_degrees: flat.degrees }
 }

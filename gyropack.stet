@@ -9,6 +9,7 @@ pub module
 import ./decoder
 import ./encoder
 import ./format
+import ./mounting
 import ./packet
 import ./report
 import ./rotation
@@ -41,6 +42,7 @@ pub type BadReportSetting = report.BadReportSetting
 pub type Finding = report.Finding
 pub type Step = steps.Step
 pub type FootAngles = steps.FootAngles
+pub type Tilt = mounting.Tilt
 
 // Calls `visit` with each sample of a run of packets, which may start anywhere in a recording. It
 // passes over a packet that's the same as the one just before, since a send can fail after its

@@ -2,6 +2,7 @@
 
 import ./decoder { BadRecording }
 import ./format { Sample, SampleNumber }
+import ./mounting { Direction, Mounting }
 import ./packet { Packet }
 import ./settings as settings_file
 import ./steps { Finder, Step }
@@ -9,12 +10,20 @@ import ./steps { Finder, Step }
 pub data ReportSettings {
   samples_per_second: F64,
 
+  // The shoe's directions along the sensor's axes, of any length but zero. Up is taken as given,
+  // and forward is squared to it.
+  forward: [F64; 3] = [1.0, 0.0, 0.0],
+  up: [F64; 3] = [0.0, 0.0, 1.0],
+
   // The foot's stillness is judged between samples that are this far apart.
   span: Int = 40,
 }
 
 pub table BadReportSetting | problem: Str {
   sample_rate              | "samples_per_second has to be a positive number"
+  forward                  | "forward has to be three finite numbers that aren't all zero"
+  up                       | "up has to be three finite numbers that aren't all zero"
+  forward_along_up         | "forward and up have to be at least 10 degrees from parallel or opposite"
   span                     | "span has to be from 2 to 250"
 }
 
@@ -27,8 +36,11 @@ pub type Finding = step(Step) | gap(first: SampleNumber, last: SampleNumber)
 
 fn finder_for(settings: ReportSettings) -> Finder fails BadReportSetting {
   if not settings_file.is_positive(settings.samples_per_second) { fail :sample_rate }
+  forward = Direction.of_vector(settings.forward) else fail :forward
+  up = Direction.of_vector(settings.up) else fail :up
+  shoe = Mounting.of_directions(forward, up) else fail :forward_along_up
   span = steps.Span.of(settings.span) else fail :span
-  Finder.new(settings.samples_per_second, span)
+  Finder.new(settings.samples_per_second, shoe, span)
 }
 
 internal inline fn report<E>(bytes: [u8], settings: ReportSettings, visit: fn(Finding) fails E)

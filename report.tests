@@ -1,4 +1,4 @@
-import ./gyropack { Contact, Encoder, Reading, Settings }
+import ./gyropack { Contact, Encoder, FootAngles, Reading, Settings }
 
 const recorded = Settings {
   degrees_per_second_per_count: 0.1,
@@ -127,6 +127,57 @@ test "the closest pair can be the first or the last, and an odd span is rounded 
     and angles.flat_degrees.is_near(0.1 * F64(span), 0.02)
 }
 
+// `expected` has the pitch and roll at the landing, and then at the takeoff.
+fn expect_tilts(step: Step, expected: [F64; 4], tolerance: F64 = 0.03) {
+  FootAngles { at_landing, at_takeoff, .. } = step.angles else panic("the step has no angles")
+  for i, degrees in [at_landing.pitch, at_landing.roll, at_takeoff.pitch, at_takeoff.roll] {
+    expect degrees.is_near(expected[i], tolerance)
+  }
+}
+
+test "the walk lands with the toe up, and takes off with it down" {
+  expect_tilts(steps_in(walk())[each(0..3)], [20.0, 0.0, -60.0, 0.0])
+}
+
+test "the sensor can be mounted any way round" {
+  (forward, up, expected) = each(
+    ([3.0, 0.0, 3.0], [0.0, 0.0, 2.0], [20.0, 0.0, -60.0, 0.0]),
+    ([-1.0, 0.0, 0.0], [0.0, 0.0, 1.0], [-20.0, 0.0, 60.0, 0.0]),
+    ([0.0, 1.0, 0.0], [0.0, 0.0, 1.0], [0.0, -20.0, 0.0, 60.0]),
+    ([1.0, 0.0, 0.0], [0.0, 1.0, 1.0], [14.0, 1.73, -39.23, 14.48]),
+  )
+
+  expect_tilts(steps_in(walk(), ReportSettings { ..usual, forward, up })[each(0..3)], expected)
+}
+
+test "a direction's length doesn't matter, to the ends of a float's range" {
+  (a, b) = (each(5e-324, 1e-200, F64.max_value()), each(5e-324, 1e200, F64.max_value()))
+  settings = ReportSettings { ..usual, forward: [a, a, a], up: [0.0, b, b] }
+  expect_tilts(steps_in(walk(), settings)[0], [14.0, 1.73, -39.23, 14.48])
+}
+
+test "a foot can roll, and pitch past the vertical" {
+  flat = steady(100, -500, 0, 0) + steady(100, 500, 0, 0) + steady(100, 0, 0, 0)
+  found =
+    steps_in(encode(marked(flat + steady(50, 2000, 0, 0) + steady(50, 0, 20_000, 0), [99], [399])))
+  expect found.size == 1
+  expect_tilts(found[0], [0.0, -5.0, -100.0, 10.0])
+}
+
+test "a still foot has angles of 0" { expect_tilts(steps_in(shuffle())[each(0, 2, 3)], [0.0; 4]) }
+
+test "the sensor's bias doesn't build up from step to step" {
+  biased: List<Input> = stride().map(((reading, contact)) => {
+    (Reading { x: reading.x + 3, y: reading.y + 3, z: reading.z + 3 }, contact)
+  })
+
+  limits = Settings { ..recorded, limit_degrees: 0.5, contact_limit_degrees: 0.1 }
+  packets = encode(List.filled(1000, biased).join([]), Settings { ..limits, packet_samples: 4096 })
+  found = steps_in(packets)
+  expect found.size == 1000
+  for step in found { expect_tilts(step, [20.0, 0.0, -60.0, 0.0], tolerance: 1.0) }
+}
+
 test "a packet that's lost or damaged while the foot is down costs that step" {
   var packets = walk()
   if each(true, false) { _ = packets.remove(8) } else { packets[8][each(0, 12, 29)] ^= 4 }
@@ -199,6 +250,52 @@ test "a span has to be from 2 to 250, even with no bytes" {
   expect findings_in([], ReportSettings { ..usual, span: each(2, 250) }).is_empty()
   span = each(Int.min_value(), 0, 1, 251, Int.max_value())
   expect findings_in([], ReportSettings { ..usual, span }) fails BadReportSetting.span
+}
+
+test "a direction has to be finite and not zero, even with no bytes" {
+  var bad = [1.0; 3]
+  bad[each(0..3)] = each(F64.nan(), F64.infinity(), -F64.infinity())
+  for vector in [bad, [0.0, 0.0, 0.0], [-0.0, 0.0, -0.0]] {
+    expect findings_in([], ReportSettings {
+      ..usual,
+      forward: vector,
+    }) fails BadReportSetting.forward
+
+    expect findings_in([], ReportSettings { ..usual, up: vector }) fails BadReportSetting.up
+  }
+}
+
+fn leaning(degrees: F64) -> [F64; 3] {
+  [degrees.to_radians().sin(), 0.0, degrees.to_radians().cos()]
+}
+
+test "forward has to be at least 10° from up and from down, even with no bytes" {
+  for forward in [[1.0, 0.0, 5.0], leaning(10.0), leaning(170.0), leaning(-10.0)] {
+    expect findings_in([], ReportSettings { ..usual, forward }).is_empty()
+  }
+
+  for forward in [
+    [0.0, 0.0, -1.0],
+    [1.0, 0.0, 6.0],
+    leaning(10.0 - 1e-12),
+    leaning(170.0 + 1e-12),
+  ] {
+    expect findings_in([], ReportSettings {
+      ..usual,
+      forward,
+    }) fails BadReportSetting.forward_along_up
+  }
+}
+
+test "a bad setting is refused before any step, and says what's wrong" {
+  gyropack.report_steps(walk().join([]), ReportSettings { ..usual, span: 1 }, _ => {
+    panic("nothing should be reported")
+  }) catch BadReportSetting(problem) {
+    expect "{problem}" == "span has to be from 2 to 250"
+    return
+  }
+
+  panic("the span should be refused")
 }
 
 data Busy {}

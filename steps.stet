@@ -1,6 +1,7 @@
 // Picks the steps out of one shoe's samples as they go by, and measures each.
 
 import ./format { Sample, SampleNumber }
+import ./mounting { Mounting, Tilt }
 import ./rotation { Orientation }
 
 // A landing whose next marker is a takeoff, with no sample missing between them.
@@ -22,6 +23,8 @@ pub data FootAngles {
   // are closest. `flat_degrees` is the angle between those, which shows how still it was.
   flat_sample: SampleNumber,
   flat_degrees: F64,
+  at_landing: Tilt,
+  at_takeoff: Tilt,
 }
 
 const max_contact_seconds = 2.0
@@ -30,11 +33,11 @@ const max_span = 250
 pub type Span = Int where 2 <= it <= max_span
 
 // The sample halfway between two that are a span apart, and the angle between those two.
-type Flat { number: SampleNumber, degrees: F64 }
+type Flat { number: SampleNumber, orientation: Orientation, degrees: F64 }
 
 // A foot that has landed. `stride_start` is the landing of the step that led straight to this one,
 // and `flat` is from the closest pair so far.
-type Stance { landing: SampleNumber, stride_start: SampleNumber?, flat: Flat? = none }
+type Stance { landing: Sample, stride_start: SampleNumber?, flat: Flat? = none }
 
 // The foot is :swinging from a step's takeoff, which had this landing, until the next marker.
 type Phase = unknown | down(Stance) | swinging(landing: SampleNumber)
@@ -44,6 +47,7 @@ const ring_size = 256
 
 pub type Finder {
   samples_per_second: F64,
+  mounting: Mounting,
   span: Span,
   next_number: Int = 0,
   phase: Phase = :unknown,
@@ -52,8 +56,8 @@ pub type Finder {
   ring: [Orientation; ring_size] = [rotation.unrotated; ring_size],
 }
 
-pub fn Finder.new(samples_per_second: F64, span: Span) -> Finder {
-  Finder { samples_per_second, span }
+pub fn Finder.new(samples_per_second: F64, mounting: Mounting, span: Span) -> Finder {
+  Finder { samples_per_second, mounting, span }
 }
 
 // Takes the next sample that arrived, and returns the step that it ends.
@@ -64,44 +68,49 @@ pub fn Finder.add(edit self, sample: Sample) -> Step? {
   @ring[sample.number % ring_size] = sample.orientation
 
   first = sample.number - @span
-  if edit @phase is :down(stance) and first >= stance.landing {
+  if edit @phase is :down(stance) and first >= stance.landing.number {
     degrees = sample.orientation.degrees_from(@ring[first % ring_size])
     if stance.flat is not some(best) or degrees < best.degrees {
-      stance.flat = Flat { number: first + @span / 2, degrees }
+      middle = first + @span / 2
+      stance.flat = Flat { number: middle, orientation: @ring[middle % ring_size], degrees }
     }
   }
 
   match try sample.contact {
     :landing => {
       stride_start: SampleNumber? = if @phase is :swinging(landing) { landing } else { none }
-      @phase = :down(Stance { landing: sample.number, stride_start })
+      @phase = :down(Stance { landing: sample, stride_start })
       none
     }
     :takeoff => {
       :down(stance) = replace(edit @phase, :unknown) else return none
-      @phase = :swinging(stance.landing)
+      @phase = :swinging(stance.landing.number)
       @measure(stance, sample)
     }
   }
 }
 
 fn Finder.measure(self, stance: Stance, takeoff: Sample) -> Step {
+  landing = stance.landing.number
   Step {
-    landing: stance.landing,
+    landing,
     takeoff: takeoff.number,
-    contact_seconds: F64(takeoff.number - stance.landing) / @samples_per_second,
-    stride_seconds: stance.stride_start.map(start => {
-      F64(stance.landing - start) / @samples_per_second
-    }),
+    contact_seconds: F64(takeoff.number - landing) / @samples_per_second,
+    stride_seconds: stance.stride_start.map(start => F64(landing - start) / @samples_per_second),
     angles: @angles(stance, takeoff),
   }
 }
 
 fn Finder.angles(self, stance: Stance, takeoff: Sample) -> FootAngles? {
-  if F64(takeoff.number - stance.landing) > max_contact_seconds * @samples_per_second {
+  if F64(takeoff.number - stance.landing.number) > max_contact_seconds * @samples_per_second {
     return none
   }
 
   flat = try stance.flat
-  FootAngles { flat_sample: flat.number, flat_degrees: flat.degrees }
+  FootAngles {
+    flat_sample: flat.number,
+    flat_degrees: flat.degrees,
+    at_landing: @mounting.tilt(stance.landing.orientation, flat.orientation),
+    at_takeoff: @mounting.tilt(takeoff.orientation, flat.orientation),
+  }
 }

@@ -30,3 +30,33 @@ fn product(a: Quaternion, b: Quaternion) -> Quaternion {
     a[0] * b[3] + a[3] * b[0] + a[1] * b[2] - a[2] * b[1],
   ]
 }
+
+pub type Vector = [F64; 3]
+
+// Returns the shoe's pitch and roll in one orientation, given another in which it lay flat.
+pub fn tilt(forward: Vector, up: Vector, now: Quaternion, flat: Quaternion) -> (F64, F64) {
+  z = unit(up)
+  along = dot(forward, z)
+  x = unit([forward[0] - along * z[0], forward[1] - along * z[1], forward[2] - along * z[2]])
+  [_, y0, y1, y2] = product([0.0, z[0], z[1], z[2]], [0.0, x[0], x[1], x[2]])
+
+  back = product(inverse(now), flat)
+  [_, v0, v1, v2] = product(product(back, [0.0, z[0], z[1], z[2]]), inverse(back))
+  vertical = unit([v0, v1, v2])
+
+  // Rounding can take the sine just past 1.
+  sine = dot(vertical, [y0, y1, y2]).clamp(-1.0, 1.0)
+  (dot(vertical, x).atan2(dot(vertical, z)).to_degrees(), sine.asin().to_degrees())
+}
+
+// The difference between two angles, the short way round the circle.
+pub fn degrees_apart(a: F64, b: F64) -> F64 { ((a - b + 180.0).floor_mod(360.0) - 180.0).abs() }
+
+fn inverse(q: Quaternion) -> Quaternion { [q[0], -q[1], -q[2], -q[3]] }
+
+fn dot(a: Vector, b: Vector) -> F64 { a[0] * b[0] + a[1] * b[1] + a[2] * b[2] }
+
+fn unit(v: Vector) -> Vector {
+  size = dot(v, v).sqrt()
+  [v[0] / size, v[1] / size, v[2] / size]
+}

@@ -1,4 +1,6 @@
-import ./gyropack { Contact, Encoder, FootAngles, Reading, Settings }
+import random
+import ./gyropack { Contact, Encoder, FootAngles, Reading, Settings, Tilt }
+import ./plain
 
 const recorded = Settings {
   degrees_per_second_per_count: 0.1,
@@ -309,4 +311,198 @@ test "a visitor's failure stops the report, and reaches the caller" {
   }) fails Busy {}
 
   expect visits == last
+}
+
+// Whether these are the indexes of a step's landing and takeoff, among the samples that arrived.
+fn is_step(samples: [Sample], from: Int, to: Int) -> Bool {
+  samples[from].contact == :landing
+    and samples[to].contact == :takeoff
+    and samples[to].number - samples[from].number == to - from
+    and samples[from + 1..to].all(sample => sample.contact is none)
+}
+
+fn marker_before(samples: [Sample], at: Size) -> Size? {
+  samples[..at].find_last_where(sample => sample.contact is not none)
+}
+
+// The gaps and steps that the rules call for, apart from the steps' angles.
+fn plain_findings(samples: [Sample], rate: F64) -> List<Finding> {
+  var findings = List<Finding>()
+  for to, sample in samples {
+    if to > 0 and sample.number != samples[to - 1].number + 1 {
+      findings.push(:gap(samples[to - 1].number + 1, sample.number - 1))
+    }
+
+    from = marker_before(samples, to) else continue
+    if not is_step(samples, from, to) { continue }
+
+    var stride_seconds: F64? = none
+    if marker_before(samples, from) is some(left)
+        and marker_before(samples, left) is some(landed)
+        and is_step(samples, landed, left)
+        and samples[from].number - samples[left].number == from - left {
+      stride_seconds = F64(from - landed) / rate
+    }
+
+    (landing, takeoff) = (samples[from].number, sample.number)
+    contact_seconds = F64(to - from) / rate
+    findings.push(:step(Step { landing, takeoff, contact_seconds, stride_seconds, angles: none }))
+  }
+
+  findings
+}
+
+// `down` has the orientations from the step's landing to its takeoff.
+fn expect_plain_angles(step: Step, down: [plain.Quaternion], settings: ReportSettings) {
+  span = settings.span
+  expect (step.angles is none) == (down.size <= span or step.contact_seconds > 2.0)
+  angles = step.angles else return
+
+  pairs = List.filled_by(down.size - span, at => plain.degrees_between(down[at], down[at + span]))
+  flat_at = angles.flat_sample - step.landing
+  expect angles.flat_degrees.is_near(pairs[flat_at - span / 2], 1e-9)
+  expect pairs.all(degrees => angles.flat_degrees <= degrees + 0.00001)
+
+  for (tilt, now) in [(angles.at_landing, down[0]), (angles.at_takeoff, down[down.size - 1])] {
+    (pitch, roll) = plain.tilt(settings.forward, settings.up, now, down[flat_at])
+    expect plain.degrees_apart(tilt.pitch, pitch) < 1e-6 and tilt.pitch.abs() <= 180.0
+    expect tilt.roll.is_near(roll, 1e-6)
+  }
+}
+
+// Stretches of steady readings, from still to violent, with a marker about once in `spacing`.
+fn drawn_inputs(edit rng: random.Rng, samples: Size, spacing: Int) -> List<Input> {
+  var inputs = List<Input>(), reading = Reading { x: 0, y: 0, z: 0 }, is_down = false
+  for _ in 0..samples {
+    if rng.chance(0.2) {
+      divisor = [1, 1, 100, 40_000][rng.below(4)]
+      [x, y, z] = List.filled_by(3, _ => i16((rng.below(65_536) - 32_768) / divisor))[..] else never
+      reading = Reading { x, y, z }
+    }
+
+    var contact: Contact? = none
+    if rng.below(spacing) == 0 {
+      if rng.chance(0.8) { is_down = not is_down }
+      contact = if is_down { :landing } else { :takeoff }
+    }
+
+    inputs.push((reading, contact))
+  }
+
+  inputs
+}
+
+// The two directions are always more than 10° apart, and seldom square.
+fn drawn_settings(edit rng: random.Rng, samples_per_second: F64, span: Int) -> ReportSettings {
+  var forward = [0.0; 3], up = [0.0; 3]
+  for i in 0..3 { (forward[i], up[i]) = (rng.float() - 0.5, rng.float() - 0.5) }
+  axis = rng.below(3)
+  forward[axis] = if rng.chance(0.5) { 1.0 } else { -1.0 }
+  up[(axis + 1 + rng.below(2)) % 3] = if rng.chance(0.5) { 2.0 } else { -2.0 }
+  ReportSettings { samples_per_second, forward, up, span }
+}
+
+// The indexes of the packets that a link delivers. It loses and repeats some, and now and then goes
+// back to an older one.
+fn drawn_order(edit rng: random.Rng, count: Size) -> List<Int> {
+  var order = List<Int>()
+  for index in 0..count {
+    if rng.chance(0.1) { continue }
+    order.grow_by(1 + rng.below(2), index)
+    if rng.chance(0.005) { order.push(rng.below(index + 1)) }
+  }
+
+  order
+}
+
+test "whatever the movement and the link, the report agrees with a plain one" (seed: u64) {
+  var rng = random.new(seed)
+  settings = drawn_settings(edit rng, [2.5, 4.0, 1000.0][rng.below(3)], 2 + rng.below(5))
+  packing = Settings { ..recorded, samples_per_second: 100.0, packet_samples: 1 + rng.below(12) }
+  packets = encode(drawn_inputs(edit rng, 300, 1 + rng.below(8)), packing)
+
+  var received = List<u8>(), samples = List<Sample>(), problem: BadRecording? = none, last = -1
+  for index in drawn_order(edit rng, packets.size) {
+    bytes = packets[index]
+    received.extend(bytes[if rng.chance(0.1) { 1 + rng.below(bytes.size) } else { 0 }..])
+
+    // A packet that has lost its start is still whole if the bytes before it happen to be the same.
+    if not received.ends_with(bytes) { continue }
+
+    good = Packet.read(bytes)
+    if problem is none and index < last {
+      expected = samples[samples.size - 1].number + 1
+      problem = :out_of_sequence(received.size - bytes.size, expected, good.first_sample)
+    } else if problem is none and index > last {
+      samples.append(good.samples().list())
+    }
+
+    last = index
+  }
+
+  var (findings, stopped_by) = outcome_of(received, settings)
+  for edit finding in findings {
+    if edit finding is :step(step) {
+      down = samples.filter(sample => step.landing <= sample.number <= step.takeoff)
+      expect_plain_angles(step, down.map(sample => sample.orientation.quaternion()), settings)
+      step.angles = none
+    }
+  }
+
+  expect findings == plain_findings(samples, settings.samples_per_second)
+  expect stopped_by == problem
+}
+
+// Checks each step's angles against the readings as they add up in floating point. Returns how many
+// steps had any.
+fn expect_near_original(inputs: [Input], packing: Settings, settings: ReportSettings) -> Int {
+  unit = packing.degrees_per_second_per_count / packing.samples_per_second
+  var originals = List<plain.Quaternion>(), sum = plain.unrotated
+  for (reading, _) in inputs {
+    sum = plain.turned(sum, [F64(reading.x) * unit, F64(reading.y) * unit, F64(reading.z) * unit])
+    originals.push(sum)
+  }
+
+  allowed = packing.limit_degrees + packing.contact_limit_degrees
+  found = steps_in(encode(inputs, packing), settings)
+  for step in found {
+    angles = step.angles else continue
+    flat = originals[angles.flat_sample]
+    for (tilt, number) in [(angles.at_landing, step.landing), (angles.at_takeoff, step.takeoff)] {
+      (pitch, roll) = plain.tilt(settings.forward, settings.up, originals[number], flat)
+      expect tilt.roll.is_near(roll, allowed)
+      if min(roll.abs(), tilt.roll.abs()) <= 45.0 {
+        expect plain.degrees_apart(tilt.pitch, pitch) <= 1.5 * allowed
+      }
+    }
+  }
+
+  found.count(step => step.angles is not none)
+}
+
+test "whatever the movement, the angles are within the limits of the original readings'" (
+  seed: u64,
+) {
+  var rng = random.new(seed)
+  (a, b) = ([0.001, 0.5, 10.0][rng.below(3)], [0.001, 0.5, 10.0][rng.below(3)])
+  packing = Settings {
+    ..recorded,
+    samples_per_second: [100.0, 1000.0][rng.below(2)],
+    limit_degrees: max(a, b),
+    contact_limit_degrees: min(a, b),
+    samples_before_contact: 0,
+    samples_after_contact: 0,
+  }
+
+  settings = drawn_settings(edit rng, packing.samples_per_second, 2 + rng.below(9))
+  expect expect_near_original(drawn_inputs(edit rng, 1000, 12), packing, settings) > 0
+}
+
+// A header's rounding changes a quaternion's length, and here asin would turn that into 0.003°.
+test "a shoe that's on its side or upside down is within the smallest limits" {
+  (x, y) = each<(i16, i16)>((9000, 0), (-9000, 0), (0, 18_000), (0, -18_000))
+  contact = marked(steady(60, 0, 0, 0) + steady(100, x, y, 0), [0], [159])
+  inputs = List.filled(20, steady(7, 3000, -5000, 7000) + contact).join([])
+  packing = Settings { ..recorded, limit_degrees: 0.001, contact_limit_degrees: 0.001 }
+  expect expect_near_original(inputs, packing, usual) == 20
 }

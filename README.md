@@ -40,6 +40,7 @@ This prints `landed at sample 299, pitched 30°`. demo/main.stet records a longe
 | `push(reading, contact, send)` | Records a sample, and calls `send` if a packet is full. If `send` fails, make the same call again. |
 | `finish(send)` | Ends the recording, and sends the rest. |
 | `decode(bytes, visit)` | Visits the samples of a run of packets, and passes over a packet that's the same as the one just before. It fails at any other that's `:damaged`, is `:out_of_sequence`, or has an `:angle_jump` of more than 0.0001° from the sample before, and visits none of that packet's samples. It can't tell if the first or last packets are missing. |
+| `report_steps(bytes, settings, visit)` | Visits each step in one shoe's packets, and each gap. See [Reporting steps](#reporting-steps). |
 | `Packet.salvage(bytes)` | Gives every good packet to a `for`, and passes over any damage, and over a packet that was sent twice in a row. A loss shows only as a gap in the samples' numbers. |
 | `Packet.read(bytes)` | Checks the first packet, which has a `size` and `samples()` to loop over. |
 | `Packet.find(bytes)` | Returns where the first good packet starts. |
@@ -57,6 +58,83 @@ A `Sample` has its `number`, its `contact`, its `turn` and the `orientation` so 
 | `samples_after_contact` | 0 or more | 40 |
 | `packet_size` | 64 to 4,096 bytes, of which 30 are overhead | 244 |
 | `packet_samples` | 1 to 65,535 | 4,096 |
+
+## Reporting steps
+`report_steps` gives each step's times and foot angles. It measures a step against its own moment of lying flat, so the sensor's bias doesn't build up from step to step.
+
+```stet
+import scope/gyropack { Encoder, Reading, ReportSettings, Settings }
+
+fn main() {
+  var encoder = Encoder.new(Settings {
+    degrees_per_second_per_count: 0.1,
+    samples_per_second: 1000.0,
+    limit_degrees: 0.01,
+    contact_limit_degrees: 0.01,
+    packet_samples: 100,
+  })
+
+  // In each of three strides, the heel lands, the foot lies flat, and the toe pushes off.
+  pitch_rates: [i16; 6] = [-2000, 2000, 0, 6000, -3000, -3000]
+  var packets = List<List<u8>>()
+  for number in 0..1800 {
+    contact: gyropack.Contact? = match number % 600 {
+      99 => :landing
+      399 => :takeoff
+      else => none
+    }
+
+    reading = Reading { x: 0, y: pitch_rates[number % 600 / 100], z: 0 }
+    encoder.push(reading, contact, packet => packets.push(packet))
+  }
+
+  encoder.finish(packet => packets.push(packet))
+  _ = packets.remove(8)  // This packet is lost on the way.
+
+  options = ReportSettings { samples_per_second: 1000.0 }
+  gyropack.report_steps(packets.join([]), options, finding => match finding {
+    :step(step) => {
+      Console.print("down from sample {step.landing} to {step.takeoff}, for {step.contact_seconds} s")
+      if step.angles is some(angles) {
+        (landing, takeoff) = (angles.at_landing.pitch, angles.at_takeoff.pitch)
+        Console.print("  pitched {landing.to_fixed(0)}°, and then {takeoff.to_fixed(0)}°")
+      }
+    }
+    :gap(first, last) => Console.print("samples {first} to {last} are missing")
+  })
+}
+```
+This prints:
+```text
+down from sample 99 to 399, for 0.3 s
+  pitched 20°, and then -60°
+samples 800 to 899 are missing
+down from sample 1299 to 1599, for 0.3 s
+  pitched 20°, and then -60°
+```
+
+A `Step` is a landing whose next marker is a takeoff, with no sample missing between them.
+
+| Field | What it is |
+|-|-|
+| `landing`, `takeoff` | The two samples' numbers. |
+| `contact_seconds` | The time between them. |
+| `stride_seconds` | The time since the previous step's landing. It's none if another marker or a gap came between the two steps. |
+| `angles` | It has the fields below, and is none if the foot was down for less than a span, or for more than 2 seconds. |
+| `flat_sample`, `flat_degrees` | Of the pairs of samples a span apart while the foot was down, take the one whose orientations are closest. These are the sample halfway between the two, and the angle between them, which shows how still the foot was. |
+| `at_landing`, `at_takeoff` | Each has a `pitch` and a `roll`, in degrees from how the shoe lay at the flat sample. Pitch is from -180 to 180, and positive with the toe raised. Roll is positive with the left edge raised. |
+
+Each roll is within `limit_degrees + contact_limit_degrees` of what the original readings give for the same samples. So is each pitch, with half as much again, if that roll is within ±45°.
+
+| Setting | Range | Default |
+|-|-|-|
+| `samples_per_second` | Finite, and above 0 | |
+| `forward`, `up` | The shoe's directions along the sensor's axes. Each is three finite numbers, of any length but zero, and they're at least 10° from parallel or opposite. Forward is squared to up, and left completes the right-handed set. | x and z |
+| `span` | 2 to 250 samples | 40 |
+
+Anything else fails before the report starts, with a `BadReportSetting` that says which is wrong.
+
+The report passes over damage and resent packets, as `Packet.salvage` does. Where the numbers skip forward it gives a `:gap`, and carries on. There's no gap before the first good packet or after the last. It fails as `decode` does at a packet whose numbers go back (`:out_of_sequence`), or follow on while its angle doesn't (`:angle_jump`), and by then you have every step that ended before that packet. **It can't tell another shoe's packet just after a gap,** since there's no angle for that packet to follow on from.
 
 ## How it works
 The encoder adds up both the original readings and its own output, as fixed-point quaternions. It repeats the last turn, which takes no bits, until that would break the limit. Then it looks up to 256 samples ahead, and sends the coarsest change that brings the two orientations together and keeps them so. If a coarse change misses, it uses a finer and longer one. steering.stet has the search, and format.stet the packet's layout.

@@ -39,7 +39,7 @@ pub type Component = rotation.Component
 
 pub type ReportSettings = report.ReportSettings
 pub type BadReportSetting = report.BadReportSetting
-pub type Finding = report.Finding
+pub type Finding = steps.Finding
 pub type Step = steps.Step
 pub type FootAngles = steps.FootAngles
 pub type Tilt = mounting.Tilt

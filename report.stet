@@ -1,11 +1,11 @@
 // Reports the steps in one shoe's packets, and the samples that are missing between them.
 
 import ./decoder { BadRecording }
-import ./format { Sample, SampleNumber }
+import ./format { Sample }
 import ./mounting { Direction, Mounting }
 import ./packet { Packet }
 import ./settings as settings_file
-import ./steps { Finder, Step }
+import ./steps { Finder, Finding, Gauge }
 
 pub data ReportSettings {
   samples_per_second: F64,
@@ -31,35 +31,33 @@ BadReportSetting is Shown {
   fn text(self) -> Text { @problem }
 }
 
-// A gap has the first and last samples that are missing.
-pub type Finding = step(Step) | gap(first: SampleNumber, last: SampleNumber)
-
-fn finder_for(settings: ReportSettings) -> Finder fails BadReportSetting {
+internal fn gauge_for(settings: ReportSettings) -> Gauge fails BadReportSetting {
   if not settings_file.is_positive(settings.samples_per_second) { fail :sample_rate }
   forward = Direction.of_vector(settings.forward) else fail :forward
   up = Direction.of_vector(settings.up) else fail :up
   shoe = Mounting.of_directions(forward, up) else fail :forward_along_up
   span = steps.Span.of(settings.span) else fail :span
-  Finder.new(settings.samples_per_second, shoe, span)
+  Gauge { samples_per_second: settings.samples_per_second, mounting: shoe, span }
 }
 
 internal inline fn report<E>(bytes: [u8], settings: ReportSettings, visit: fn(Finding) fails E)
     fails BadReportSetting | BadRecording | E {
-  var finder = finder_for(settings), packets = Packet.salvage(bytes), latest: Sample? = none
+  var finder = Finder.new(gauge_for(settings))
+  var packets = Packet.salvage(bytes), latest: Sample? = none
   while packets.next() is some(good) {
     if latest is some(end) {
       (at, expected) = (packets.latest_offset(), end.number + 1)
-      if good.first_sample > expected {
-        visit(:gap(expected, good.first_sample - 1))
-      } else if good.first_sample < expected {
+      if good.first_sample < expected {
         fail BadRecording.out_of_sequence(at, expected, good.first_sample)
-      } else if not good.starts_at(end.orientation) {
+      }
+
+      if good.first_sample == expected and not good.starts_at(end.orientation) {
         fail BadRecording.angle_jump(at)
       }
     }
 
     for sample in good.samples() {
-      if finder.add(sample) is some(step) { visit(:step(step)) }
+      if finder.add(sample) is some(finding) { visit(finding) }
       latest = sample
     }
   }

@@ -1,5 +1,5 @@
 import random
-import ./gyropack { Contact, Encoder, FootAngles, Reading, Settings, Tilt }
+import ./gyropack { Contact, Encoder, FootAngles, Reading, Settings, Step }
 import ./plain
 
 const recorded = Settings {

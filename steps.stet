@@ -1,4 +1,4 @@
-// Picks the steps out of one shoe's samples as they go by, and measures each.
+// Picks the steps and gaps out of one shoe's samples as they go by, and measures each step.
 
 import ./format { Sample, SampleNumber }
 import ./mounting { Mounting, Tilt }
@@ -27,10 +27,16 @@ pub data FootAngles {
   at_takeoff: Tilt,
 }
 
+// A gap has the first and last samples that are missing.
+pub type Finding = step(Step) | gap(first: SampleNumber, last: SampleNumber)
+
 const max_contact_seconds = 2.0
 const max_span = 250
 
 pub type Span = Int where 2 <= it <= max_span
+
+// A report's settings, once they've been checked.
+pub data Gauge { samples_per_second: F64, mounting: Mounting, span: Span }
 
 // The sample halfway between two that are a span apart, and the angle between those two.
 type Flat { number: SampleNumber, orientation: Orientation, degrees: F64 }
@@ -46,51 +52,63 @@ type Phase = unknown | down(Stance) | swinging(landing: SampleNumber)
 const ring_size = 256
 
 pub type Finder {
-  samples_per_second: F64,
-  mounting: Mounting,
-  span: Span,
-  next_number: Int = 0,
+  gauge: Gauge,
+  latest: SampleNumber? = none,
   phase: Phase = :unknown,
 
   // The latest orientations, each at its sample's number modulo the size.
   ring: [Orientation; ring_size] = [rotation.unrotated; ring_size],
 }
 
-pub fn Finder.new(samples_per_second: F64, mounting: Mounting, span: Span) -> Finder {
-  Finder { samples_per_second, mounting, span }
-}
+pub fn Finder.new(gauge: Gauge) -> Finder { Finder { gauge } }
 
-// Takes the next sample that arrived, and returns the step that it ends.
-pub fn Finder.add(edit self, sample: Sample) -> Step? {
-  // The missing samples may have had markers.
-  if sample.number != @next_number { @phase = :unknown }
-  @next_number = sample.number + 1
+// Takes the next sample that arrived, and returns the gap that's before it or the step that it
+// ends.
+pub fn Finder.add(edit self, sample: Sample) -> Finding? {
+  require (@latest else -1) < sample.number
+
+  expected = (@latest else sample.number - 1) + 1
+  @latest = sample.number
   @ring[sample.number % ring_size] = sample.orientation
 
-  first = sample.number - @span
-  if edit @phase is :down(stance) and first >= stance.landing.number {
-    degrees = sample.orientation.degrees_from(@ring[first % ring_size])
-    if stance.flat is not some(best) or degrees < best.degrees {
-      middle = first + @span / 2
-      stance.flat = Flat { number: middle, orientation: @ring[middle % ring_size], degrees }
-    }
+  if sample.number > expected {
+    // The missing samples may have had markers.
+    @phase = Phase.unknown.after(sample)
+    return :gap(expected, sample.number - 1)
   }
 
-  match try sample.contact {
-    :landing => {
-      stride_start: SampleNumber? = if @phase is :swinging(landing) { landing } else { none }
-      @phase = :down(Stance { landing: sample, stride_start })
-      none
-    }
-    :takeoff => {
-      :down(stance) = replace(edit @phase, :unknown) else return none
-      @phase = :swinging(stance.landing.number)
-      @measure(stance, sample)
-    }
+  var finding: Finding? = none
+  if edit @phase is :down(stance) {
+    stance.try_pair(sample.number, @gauge.span, @ring)
+    if sample.contact == :takeoff { finding = :step(@gauge.measure(stance, sample)) }
+  }
+
+  @phase = @phase.after(sample)
+  finding
+}
+
+fn Phase.after(self, sample: Sample) -> Phase {
+  match (sample.contact, self) {
+    (none, _) => self
+    (some(:landing), :swinging(start)) => :down(Stance { landing: sample, stride_start: start })
+    (some(:landing), _) => :down(Stance { landing: sample, stride_start: none })
+    (some(:takeoff), :down(stance)) => :swinging(stance.landing.number)
+    (some(:takeoff), _) => :unknown
   }
 }
 
-fn Finder.measure(self, stance: Stance, takeoff: Sample) -> Step {
+// Keeps the pair that ends at this sample, if it's the closest so far.
+fn Stance.try_pair(edit self, last: SampleNumber, span: Span, ring: [Orientation; ring_size]) {
+  first = last - span
+  if first < @landing.number { return }
+  degrees = ring[last % ring_size].degrees_from(ring[first % ring_size])
+  if @flat is not some(best) or degrees < best.degrees {
+    middle = first + span / 2
+    @flat = Flat { number: middle, orientation: ring[middle % ring_size], degrees }
+  }
+}
+
+fn Gauge.measure(self, stance: Stance, takeoff: Sample) -> Step {
   landing = stance.landing.number
   Step {
     landing,
@@ -101,7 +119,7 @@ fn Finder.measure(self, stance: Stance, takeoff: Sample) -> Step {
   }
 }
 
-fn Finder.angles(self, stance: Stance, takeoff: Sample) -> FootAngles? {
+fn Gauge.angles(self, stance: Stance, takeoff: Sample) -> FootAngles? {
   if F64(takeoff.number - stance.landing.number) > max_contact_seconds * @samples_per_second {
     return none
   }

@@ -4,6 +4,8 @@ import ./format { Sample, SampleNumber }
 import ./mounting { Mounting, Tilt }
 import ./rotation { Orientation }
 
+part proofs/steps
+
 // A landing whose next marker is a takeoff, with no sample missing between them.
 pub data Step {
   landing: SampleNumber,
@@ -52,13 +54,17 @@ type Phase = unknown | down(Stance) | swinging(landing: SampleNumber)
 const ring_size = 256
 
 pub type Finder {
-  gauge: Gauge,
+  pub readonly gauge: Gauge,
   latest: SampleNumber? = none,
   phase: Phase = :unknown,
 
   // The latest orientations, each at its sample's number modulo the size.
   ring: [Orientation; ring_size] = [rotation.unrotated; ring_size],
+
+  // For proofs, these are all the samples that were added.
+  pub readonly seen: ProofOnly<List<Sample>> = proof_only([]),
 }
+  claim @latest == @seen.last()?.number and @phase.is_after(@seen)
 
 pub fn Finder.new(gauge: Gauge) -> Finder { Finder { gauge } }
 
@@ -67,6 +73,13 @@ pub fn Finder.new(gauge: Gauge) -> Finder { Finder { gauge } }
 pub fn Finder.add(edit self, sample: Sample) -> Finding? {
   require (@latest else -1) < sample.number
 
+  claim @seen == old @seen + [sample] and identical(@gauge, old @gauge)
+  claim is_finding_of(result, @seen, @gauge)
+  claim never panics
+
+  spec before = @seen
+  @seen = proof_only(@seen + [sample])
+  prove @seen[..@seen.size - 1] == before
   expected = (@latest else sample.number - 1) + 1
   @latest = sample.number
   @ring[sample.number % ring_size] = sample.orientation

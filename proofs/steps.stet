@@ -1,0 +1,126 @@
+// Says what a report has to hold, given all of the samples that have arrived.
+
+part of steps
+
+// Whether the last sample comes straight after the one before it.
+spec fn is_joined(samples: [Sample]) -> Bool {
+  samples.size >= 2 and samples[samples.size - 1].number == samples[samples.size - 2].number + 1
+}
+
+// Whether the samples after this one have no marker and no gap.
+spec fn is_quiet_after(samples: [Sample], from: Int) -> Bool {
+  0 <= from < samples.size and every at in from + 1..samples.size {
+    samples[at].contact is none and samples[at].number == samples[from].number + at - from
+  }
+}
+
+// The samples up to the latest marker. It's empty if there isn't one, or there's a gap after it.
+spec fn up_to_marker(samples: [Sample]) -> [Sample] {
+  decreases samples.size
+
+  claim result.is_prefix_of(samples)
+  claim if result.last() is some(marker) {
+    marker.contact is not none and is_quiet_after(samples, result.size - 1)
+  }
+
+  claim every from in 0..samples.size {
+    if samples[from].contact is not none and is_quiet_after(samples, from) {
+      result.size == from + 1
+    }
+  }
+
+  last = samples.last() else return []
+  if last.contact is not none { return samples }
+  if is_joined(samples) { up_to_marker(samples[..samples.size - 1]) } else { [] }
+}
+
+// The same, for the marker that's before the last sample.
+spec fn up_to_previous(samples: [Sample]) -> [Sample] {
+  if is_joined(samples) { up_to_marker(samples[..samples.size - 1]) } else { [] }
+}
+
+// If the last sample ends a step, this is the number of its landing.
+spec fn landing_of(samples: [Sample]) -> SampleNumber? {
+  previous = try up_to_previous(samples).last()
+  if previous.contact == :landing and samples.last()?.contact == :takeoff {
+    previous.number
+  } else {
+    none
+  }
+}
+
+// Whether this is the step that the last sample ends.
+spec fn is_measured(step: Step, samples: [Sample], gauge: Gauge) -> Bool {
+  rate = gauge.samples_per_second
+  stride_start = landing_of(up_to_previous(up_to_previous(samples)))
+  landing_of(samples) == step.landing
+    and samples.last()?.number == step.takeoff
+    and identical(step.contact_seconds, F64(step.takeoff - step.landing) / rate)
+    and identical(step.stride_seconds, stride_start.map(start => F64(step.landing - start) / rate))
+}
+
+// Whether this is just what the last sample adds to a report.
+spec fn is_finding_of(finding: Finding?, samples: [Sample], gauge: Gauge) -> Bool {
+  match finding {
+    none => (samples.size < 2 or is_joined(samples)) and landing_of(samples) is none
+    some(:step(step)) => is_measured(step, samples, gauge)
+    some(:gap(first, last)) => {
+      samples.size >= 2
+        and first == samples[samples.size - 2].number + 1
+        and last == samples[samples.size - 1].number - 1
+        and first <= last
+    }
+  }
+}
+
+spec fn Phase.is_after(self, samples: [Sample]) -> Bool {
+  marked = up_to_marker(samples)
+  match self {
+    :unknown => marked.last()?.contact != :landing and landing_of(marked) is none
+    :swinging(landing) => landing_of(marked) == landing
+    :down(stance) => {
+      marked.last() == stance.landing
+        and stance.landing.contact == :landing
+        and stance.stride_start == landing_of(up_to_previous(marked))
+    }
+  }
+}
+
+// The rest shows that those definitions rule out the harms, which are stated without them.
+
+// Nothing is measured across a gap: every sample from the start of the stride, or else from the
+// landing, up to the takeoff has arrived.
+pub proof fn no_sample_is_missing(step: Step, samples: [Sample], gauge: Gauge) {
+  require is_finding_of(:step(step), samples, gauge)
+
+  claim has_all(samples, step.landing, step.takeoff)
+  claim if step.stride_seconds is some(seconds) {
+    any start in 0..step.landing {
+      identical(seconds, F64(step.landing - start) / gauge.samples_per_second)
+        and has_all(samples, start, step.takeoff)
+    }
+  }
+}
+
+// Whether the samples end with all of these numbers.
+spec fn has_all(samples: [Sample], first: Int, last: Int) -> Bool {
+  from = samples.size - 1 - (last - first)
+  0 <= from < samples.size - 1
+    and every at in from..samples.size { samples[at].number == first + at - from }
+}
+
+// No step is left out, if all of its samples have arrived.
+pub proof fn no_step_is_missed(finding: Finding?, samples: [Sample], from: Size, gauge: Gauge) {
+  require is_finding_of(finding, samples, gauge), from < samples.size
+
+  (landing, takeoff) = (samples[from], samples[samples.size - 1])
+  claim if landing.contact == :landing
+      and takeoff.contact == :takeoff
+      and has_all(samples, landing.number, takeoff.number)
+      and takeoff.number - landing.number == samples.size - 1 - from
+      and every at in from + 1..samples.size - 1 { samples[at].contact is none } {
+    finding is some(:step(step))
+      and step.landing == landing.number
+      and step.takeoff == takeoff.number
+  }
+}

@@ -65,6 +65,10 @@ pub type Finder {
   pub readonly seen: ProofOnly<List<Sample>> = proof_only([]),
 }
   claim @latest == @seen.last()?.number and @phase.is_after(@seen)
+  claim if @phase is :down(stance) {
+    is_ring_of(@ring, from_marker(@seen))
+      and is_flat_of(stance.flat, from_marker(@seen), @gauge.span)
+  }
 
 pub fn Finder.new(gauge: Gauge) -> Finder { Finder { gauge } }
 

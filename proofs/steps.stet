@@ -57,6 +57,51 @@ spec fn is_measured(step: Step, samples: [Sample], gauge: Gauge) -> Bool {
     and samples.last()?.number == step.takeoff
     and identical(step.contact_seconds, F64(step.takeoff - step.landing) / rate)
     and identical(step.stride_seconds, stride_start.map(start => F64(step.landing - start) / rate))
+    and are_angles_of(step.angles, samples[up_to_previous(samples).size - 1..], gauge)
+}
+
+// `down` has a step's samples, from its landing to its takeoff.
+spec fn are_angles_of(found: FootAngles?, down: [Sample], gauge: Gauge) -> Bool {
+  if down.size <= gauge.span or down.size > format.max_recording { return found is none }
+  if F64(down.size - 1) > 2.0 * gauge.samples_per_second { return found is none }
+  angles = found else return false
+  flat = down.get(angles.flat_sample - down[0].number) else return false
+  is_stillest(angles.flat_sample, angles.flat_degrees, down, gauge.span)
+    and identical(angles.at_landing, gauge.mounting.tilt(down[0].orientation, flat.orientation))
+    and identical(
+      angles.at_takeoff,
+      gauge.mounting.tilt(down[down.size - 1].orientation, flat.orientation),
+    )
+}
+
+// Whether this sample is halfway along a pair that's this many degrees apart, and no pair is
+// closer.
+spec fn is_stillest(number: Int, degrees: F64, down: [Sample], span: Span) -> Bool {
+  if down.is_empty() { return false }
+  first = number - span / 2 - down[0].number
+  0 <= first < down.size - span
+    and identical(degrees, down[first + span].orientation.degrees_from(down[first].orientation))
+    and every at in span..down.size {
+      not (down[at].orientation.degrees_from(down[at - span].orientation) < degrees)
+    }
+}
+
+spec fn is_flat_of(found: Flat?, down: [Sample], span: Span) -> Bool {
+  flat = found else return down.size <= span
+  is_stillest(flat.number, flat.degrees, down, span)
+    and flat.orientation == down[flat.number - down[0].number].orientation
+}
+
+// Whether the ring has the latest of these samples, which have no gap.
+spec fn is_ring_of(ring: [Orientation; ring_size], down: [Sample]) -> Bool {
+  every at in max(down.size - ring_size, 0)..down.size {
+    ring[down[at].number % ring_size] == down[at].orientation
+  }
+}
+
+// The samples from the latest marker on.
+spec fn from_marker(samples: [Sample]) -> [Sample] {
+  samples[max(up_to_marker(samples).size - 1, 0)..]
 }
 
 // Whether this is just what the last sample adds to a report.

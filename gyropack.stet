@@ -60,5 +60,6 @@ pub fn decode<E>(bytes: [u8], visit: fn(Sample) fails E) fails BadRecording | E 
 // back, or follow on while its angle doesn't. It can't tell another shoe's packet just after a gap.
 pub fn report_steps<E>(bytes: [u8], options: ReportSettings, visit: fn(Finding) fails E)
     fails BadReportSetting | BadRecording | E {
-  report.report(bytes, options, visit)
+  var history = report.History {}
+  report.report(bytes, report.gauge_for(options), edit history, visit)
 }

@@ -40,6 +40,7 @@ pub spec fn Packet.contents(self) -> List<Sample> {
   opaque
 
   claim result.size == @sample_count
+  claim every at, sample in result { sample.number == @first_sample + at }
 
   entries = Entries.new(@entries, @sample_count).remaining() else []
   samples_from(entries, @first_sample, 0, @sample_count, turn.still, @start)
@@ -164,7 +165,7 @@ pub Salvage is Iterator {
     }
 
     claim if result is some(given) {
-      any at in old @from..@from { Packet.read(@bytes[at..]) returns good and given == good }
+      @from > 0 and Packet.read(@bytes[@from - 1..]) returns good and given == good
     }
 
     claim never panics
@@ -184,6 +185,15 @@ pub Salvage is Iterator {
 
     none
   }
+}
+
+// The packets that are still to come.
+internal spec fn Salvage.remaining(self) -> List<Packet> {
+  decreases @bytes.size - @from
+
+  var later = self
+  first = later.next() else return []
+  [first] + later.remaining()
 }
 
 // Where the packet that `next` has just given starts.

@@ -5,10 +5,12 @@
 import ./decoder
 import ./encoder as coder
 import ./format
-import ./gyropack { Contact, Encoder, Packet, Reading, Sample, Settings }
+import ./gyropack { Contact, Encoder, Finding, Packet, Reading, ReportSettings, Sample, Settings }
 import ./packet
+import ./report
 import ./settings as settings_file
 import ./steering
+import ./steps
 
 part proofs/proved
 
@@ -232,6 +234,9 @@ pub fn salvage(bytes: [u8]) -> List<Packet> {
     any at in 0..bytes.size { Packet.read(bytes[at..]) returns good and given == good }
   }
 
+  // These are the packets that `report_all` makes its claims about.
+  claim result == Packet.salvage(bytes).remaining()
+
   // A packet that was sent again comes back only once.
   claim every at in 1..result.size { result[at] != result[at - 1] }
 
@@ -239,6 +244,7 @@ pub fn salvage(bytes: [u8]) -> List<Packet> {
 
   var packets = List<Packet>()
   for found in Packet.salvage(bytes) {
+    invariant packets + _rest.remaining() == Packet.salvage(bytes).remaining()
     invariant _rest.bytes == bytes and _rest.latest == packets.last()
     invariant every at in 0.._rest.from {
       if Packet.read(bytes[at..]) returns good { packets.has(good) }
@@ -248,4 +254,39 @@ pub fn salvage(bytes: [u8]) -> List<Packet> {
   }
 
   packets
+}
+
+pub fn report_steps(bytes: [u8], settings: ReportSettings) {
+  claim never panics
+  claim never allocates
+  claim terminates
+
+  gyropack.report_steps(bytes, settings, _ => {})
+}
+
+// The findings that the report notes are the ones that a caller really gets. It returns those, and
+// whether the report succeeded.
+pub fn report_all(bytes: [u8], gauge: steps.Gauge) -> (List<Finding>, Bool) {
+  spec all = Packet.salvage(bytes).remaining()
+  claim result.1 == report.is_in_order(all)
+
+  // They're the whole report of the packets before the first that's out of place, if there is one.
+  claim any count in 0..=all.size {
+    report.is_in_order(all[..count])
+      and (count == all.size or not report.is_in_order(all[..count + 1]))
+      and steps.is_report_of(result.0, report.samples_of(all[..count]), gauge)
+  }
+
+  var findings = List<Finding>(), history = report.History {}, has_succeeded = true
+  report.report(bytes, gauge, edit history, finding => {
+    // That holds between any two findings.
+    invariant identical(findings, history.visited)
+
+    findings.push(finding)
+  }) catch _ {
+    has_succeeded = false
+  }
+
+  prove all[..history.accepted.size] == history.accepted
+  (findings, has_succeeded)
 }

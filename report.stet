@@ -32,6 +32,11 @@ BadReportSetting is Shown {
 }
 
 internal fn gauge_for(settings: ReportSettings) -> Gauge fails BadReportSetting {
+  claim if succeeds {
+    identical(result.samples_per_second, settings.samples_per_second)
+      and result.span == settings.span
+  }
+
   if not settings_file.is_positive(settings.samples_per_second) { fail :sample_rate }
   forward = Direction.of_vector(settings.forward) else fail :forward
   up = Direction.of_vector(settings.up) else fail :up
@@ -40,11 +45,54 @@ internal fn gauge_for(settings: ReportSettings) -> Gauge fails BadReportSetting 
   Gauge { samples_per_second: settings.samples_per_second, mounting: shoe, span }
 }
 
-internal inline fn report<E>(bytes: [u8], settings: ReportSettings, visit: fn(Finding) fails E)
-    fails BadReportSetting | BadRecording | E {
-  var finder = Finder.new(gauge_for(settings))
-  var packets = Packet.salvage(bytes), latest: Sample? = none
+// Whether each packet comes after a gap, or follows on from the one before.
+internal spec fn is_in_order(packets: [Packet]) -> Bool {
+  every at in 1..packets.size {
+    packets[at].first_sample > packets[at - 1].first_sample + packets[at - 1].sample_count
+      or packets[at].follows(packets[at - 1])
+  }
+}
+
+internal spec fn samples_of(packets: [Packet]) -> List<Sample> {
+  packets.flat_map(good => good.contents())
+}
+
+// For proofs, these are the packets that were accepted, and the findings that were visited.
+internal data History {
+  accepted: ProofOnly<List<Packet>> = proof_only([]),
+  visited: ProofOnly<List<Finding>> = proof_only([]),
+}
+
+internal inline fn report<E>(
+  bytes: [u8],
+  gauge: Gauge,
+  edit history: History,
+  visit: fn(Finding) fails E,
+) fails BadRecording | E {
+  proved require history.accepted == [] and history.visited.is_empty()
+
+  spec all = Packet.salvage(bytes).remaining()
+  claim history.accepted.is_prefix_of(all) and is_in_order(history.accepted)
+  claim if succeeds or fails BadRecording(_) {
+    steps.is_report_of(history.visited, samples_of(history.accepted), gauge)
+  }
+
+  // Unless `visit` fails, it stops at just the first packet that's out of place.
+  claim if succeeds { history.accepted == all }
+  claim if fails BadRecording(_) {
+    history.accepted.size < all.size and not is_in_order(all[..history.accepted.size + 1])
+  }
+
+  var finder = Finder.new(gauge), packets = Packet.salvage(bytes), latest: Sample? = none
   while packets.next() is some(good) {
+    invariant history.accepted + packets.remaining() == all and is_in_order(history.accepted)
+    invariant finder.seen == samples_of(history.accepted) and identical(finder.gauge, gauge)
+    invariant steps.is_report_of(history.visited, finder.seen, gauge)
+    invariant latest == finder.seen.last()
+    invariant latest
+      == if history.accepted.last() is some(before) { before.contents().last() } else { none }
+    decreases packets.bytes.size - packets.from
+
     if latest is some(end) {
       (at, expected) = (packets.latest_offset(), end.number + 1)
       if good.first_sample < expected {
@@ -57,8 +105,23 @@ internal inline fn report<E>(bytes: [u8], settings: ReportSettings, visit: fn(Fi
     }
 
     for sample in good.samples() {
-      if finder.add(sample) is some(finding) { visit(finding) }
+      spec left = _rest.remaining()
+
+      invariant finder.seen + left == samples_of(history.accepted) + good.contents()
+      invariant left.size <= good.sample_count
+        and left == good.contents()[good.sample_count - left.size..]
+      invariant (latest?.number else -1) < good.first_sample + good.sample_count - left.size
+      invariant latest == finder.seen.last() and identical(finder.gauge, gauge)
+      invariant steps.is_report_of(history.visited, finder.seen, gauge)
+
+      if finder.add(sample) is some(finding) {
+        visit(finding)
+        history.visited = proof_only(history.visited + [finding])
+      }
+
       latest = sample
     }
+
+    history.accepted = proof_only(history.accepted + [good])
   }
 }

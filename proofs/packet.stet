@@ -44,6 +44,7 @@ spec fn samples_from(
 
   claim if 0 <= index <= count <= format.max_recording - first_sample {
     result.size == count - index
+      and every at, sample in result { sample.number == first_sample + index + at }
   }
 
   if not (0 <= index < count <= format.max_recording - first_sample) { return [] }

@@ -118,6 +118,18 @@ spec fn is_finding_of(finding: Finding?, samples: [Sample], gauge: Gauge) -> Boo
   }
 }
 
+// Whether these are just what each of the samples adds to a report, in order.
+pub spec fn is_report_of(findings: [Finding], samples: [Sample], gauge: Gauge) -> Bool {
+  decreases samples.size
+
+  if samples.is_empty() { return findings.is_empty() }
+  before = samples[..samples.size - 1]
+  if is_finding_of(none, samples, gauge) { return is_report_of(findings, before, gauge) }
+  findings.last() is some(last)
+    and is_finding_of(last, samples, gauge)
+    and is_report_of(findings[..findings.size - 1], before, gauge)
+}
+
 spec fn Phase.is_after(self, samples: [Sample]) -> Bool {
   marked = up_to_marker(samples)
   match self {

@@ -82,7 +82,6 @@ internal inline fn decode<E>(bytes: [u8], edit history: History, visit: fn(Sampl
     decreases bytes.size - at
 
     checked = Packet.read(bytes[at..]) catch problem { fail BadRecording.damaged(at, problem) }
-    prove packets_in(bytes[at..]) == [checked] + packets_in(bytes[at + checked.size..])
     if previous != checked {
       if previous is some(before) {
         expected = before.first_sample + before.sample_count

@@ -165,6 +165,13 @@ The main claims are in proved.stet, and proofs/ has their lemmas.
 - `push` and `finish` can't overflow. They panic only in the two checks below, or if you push after `finish` or past 2^40 samples.
 - Encoding and decoding never allocate, and always end.
 
+**Proved of `report_steps`,** for any bytes and settings:
+- It goes through the packets that `Packet.salvage` gives, and fails at just the first whose numbers go back, or follow on while its angle doesn't. The limit on the angle is `decode`'s fixed-point one.
+- From the packets before that, it gives every step whose samples all arrived and every gap, once and in order, and nothing else.
+- Each step has the right sample numbers, contact time and stride time, and nothing is measured across a gap.
+- A step has angles just if it lasts from a span to 2 seconds. Its flat sample is halfway along a pair that no other beats by `degrees_from`. Its angles are worked out from the decoded orientations at that sample and at its two markers, by a formula that's only tested.
+- It never panics or allocates, and always ends.
+
 The proofs don't cover what your own closures do. Those about `send` are made with closures that stand in for a radio, and deliver nothing when they fail.
 
 **Checked on every call.** The proof of the limit rests on the encoder trying each turn before it writes it. It would panic, and not write the sample, if a movement were out of steering's reach or if even the longest code missed.
@@ -174,6 +181,8 @@ The proofs don't cover what your own closures do. Those about `send` are made wi
 - That the fixed-point limits and sum stand for the true angles, so that the limits hold in degrees. Decoded samples are compared with floating point, on those movements, a four-hour race and turns of five million samples in one direction.
 - That rounding in the sum of the readings stays below what the encoder allows for it. It's measured in 128-bit arithmetic over short runs, since no test can run for years.
 - That the sum of the decoded turns is within the limits too, and that `degrees_from`, `quaternion` and `degrees` are right.
+- That a report's pitch and roll are right for the shoe's directions, and within your limits of what the original readings give. They're compared with floating point, on generated movements and mountings and a four-hour race.
+- That a report refuses just the settings that are out of range, and that its failures have the right case and offset.
 - That `Encoder.new` refuses just the settings that are out of range, and never panics.
 - That `decode`'s fixed-point limit stands for 0.0001°, that only the same bytes count as a repeat, and that a failure has the right case and offset.
 - That a packet which is sent again has the same bytes, and that `Packet.salvage` keeps the packets' order.

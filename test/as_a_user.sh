@@ -12,7 +12,7 @@ cd "$work/user"
 stet add "$package" scope/gyropack
 rm -f src/*.tests test/*
 
-# Prints one of README.md's blocks, given its language and its place among the blocks in that language.
+# Prints one of README.md's blocks, given its language and its place among that language's blocks.
 block() {
   awk -v fence="\`\`\`$1" -v wanted="$2" '
     $0 == "```" { is_inside = 0 }

@@ -15,6 +15,8 @@ There are none.
 9. However long the walk, each roll in a step report is within my two limits, added together, of what the original readings give for the same samples. So is each pitch, with half as much again, if that roll is within ±45°.
 10. Until a report fails, every step whose samples all arrived is reported once, and nothing is measured across a gap.
 11. A report takes the same memory however long the walk or a contact is.
+12. Once a flush succeeds, the packets sent so far give me every sample that I've pushed, once and in order, with its own marker.
+13. A recording that I never flush has exactly the bytes that it had before there was a flush.
 
 ## Other rules
 - The caller marks ground contact, as a landing or a takeoff. The package doesn't detect it from the gyroscope.
@@ -24,9 +26,12 @@ There are none.
 - A recording doesn't mark its end, since one that's still arriving has to decode as far as it goes. So one that has lost its last packets decodes as a shorter walk, with no failure.
 - Samples are numbered from 0, and sample 0's orientation already includes its own reading.
 - A sample has at most one marker. Landings and takeoffs get the same window, and needn't alternate.
-- The newest 256 samples, and the packet that's being filled, aren't sent until more samples come or the recording is finished.
-- Once `finish` has been called, even if it failed, `push` panics. A recording with no samples has no packets.
-- A recording can have 2^40 samples, which is 34 years at 1,000 a second. `push` panics after that, and `finish` still sends them all.
+- The newest 256 samples, and the packet that's being filled, aren't sent until more samples come, or the recording is flushed or finished.
+- A flush sends every sample that's waiting, or nothing if none is, and ends only its last packet early. The next sample has the next number, and starts a new packet whose angle follows on.
+- A marker may come just after a flush, when the samples before it have gone. So to keep rule 2, a flush gives the contact limit to the newest `samples_before_contact` samples, whether or not a marker comes. They keep it even if the flush fails.
+- A send can fail after its bytes have gone out. So to keep rule 7, a packet whose send failed takes no more samples, and the very next `push`, `flush` or `finish` starts by sending the same bytes.
+- Once `finish` has been called, even if it failed, `push` panics, and `flush` does just what `finish` does. A recording with no samples has no packets.
+- A recording can have 2^40 samples, which is 34 years at 1,000 a second. `push` panics after that, and `flush` or `finish` still sends them all.
 - To allow for rounding, each limit is tightened by 0.1%, and by a further 8 × 10^-16 degrees for each sample so far. After 2^40 samples that's 0.00087 degrees, so the smallest limits take more bits after some years.
 - An orientation that's decoded from a packet can differ from the sum of all the turns so far by about 10^-7 degrees, since the header is rounded. That doesn't build up, and both are within the limit. The fixed-point sum's rounding does, by up to 6 × 10^-16 degrees a sample, and a sum that you make yourself also has your own.
 - The decoded orientation uses the whole limit, so it can wander that far even while the foot is still.

@@ -1,6 +1,7 @@
 import codec
 import crc
 import random
+import sha256
 import sim
 import tasks
 import ./demo/walk { Walk }
@@ -718,4 +719,51 @@ test "a fast turn follows on from packet to packet, whatever their length" {
   whole = decode_all(packets.join([]))
   expect whole.size == samples
   expect decode_all(packets.flat_map(bytes => bytes + bytes)) == whole
+}
+
+const in_tenths = Settings {
+  ..usual,
+  degrees_per_second_per_count: 0.1,
+  contact_limit_degrees: 0.1,
+}
+
+const in_tenths_by_hundreds = Settings { ..in_tenths, packet_samples: 100 }
+
+fn three_strides() -> List<Input> {
+  down = steady(100, 0, 2000, 0) + steady(100, 0, 0, 0) + steady(100, 0, 6000, 0)
+  var stride = steady(100, 0, -2000, 0) + down + steady(200, 0, -3000, 0)
+  stride[99].1 = :landing
+  stride[399].1 = :takeoff
+  stride + stride + stride
+}
+
+// How many packets and bytes there are, and the last four of those.
+fn fingerprint(packets: [List<u8>]) -> (Int, Int, Text) {
+  bytes = packets.join([])
+  (packets.size, bytes.size, codec.hex(bytes.last_items(4)))
+}
+
+test "three strides that aren't flushed have the bytes that they always had" {
+  expect fingerprint(encode(in_tenths, three_strides())) == (1, 115, "142c292d")
+  expect fingerprint(encode(in_tenths_by_hundreds, three_strides())) == (18, 631, "fdd49294")
+}
+
+// The digests are from the encoder as it was before it had a flush.
+test "shaking that isn't flushed has the bytes that it always had" {
+  base = Choices { rate: :common, limit: :common, packet_size: 244, packet_samples: 255 }
+  (choices, digest) = each(
+    (base, "47de806681a8c821"),
+    (
+      Choices { ..base, rate: :slowest, limit: :widest, before: 255, packet_size: 64 },
+      "b90902ed4ef5102c",
+    ),
+    (Choices { ..base, rate: :low, limit: :finest, packet_samples: 1 }, "25856e7ac810640b"),
+    (
+      Choices { rate: :high, limit: :fine, before: 1, packet_size: 4096, packet_samples: 99 },
+      "278ef87989acaacb",
+    ),
+  )
+
+  bytes = encode(choices.settings(), shaking(2000)).join([])
+  expect codec.hex(sha256.sha256(bytes)[..8]) == digest
 }

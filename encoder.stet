@@ -28,6 +28,10 @@ spec fn Reading.added_to(self, sum: Orientation, tuning: Tuning) -> Orientation 
   if sum.slack() <= rotation.max_slack { sum.then(@rotation(tuning)) } else { sum }
 }
 
+// How far the newest packet has got. It's closed as soon as `send` is given it, and takes no more
+// samples, since a send can fail after its bytes have gone out.
+type Stage = filling | closed | sent
+
 pub type Encoder {
   internal readonly tuning: Tuning,
   original: Orientation = rotation.unrotated,
@@ -35,8 +39,8 @@ pub type Encoder {
   sample_count: Int where 0 <= it <= format.max_recording = 0,
   tight_samples_left: Int = 0,
   stream: Stream,
+  stage: Stage = :filling,
   pub readonly is_finished: Bool = false,
-  has_sent_last: Bool = false,
 
   // For proofs, these are all the samples that were pushed, and all the packets that were sent.
   internal readonly pushed: ProofOnly<List<Pushed>> = proof_only([]),
@@ -47,11 +51,15 @@ pub type Encoder {
   claim are_faithful(@coded(), @tuning, @pushed) and @coded().size == @stream.draft.end.number
   claim @stream.draft.size_limit() == @tuning.packet_size
   claim @stream.draft.sample_count <= @tuning.packet_samples
-  claim if @has_sent_last { @is_finished and @ahead.size == 0 }
+  claim @stage == :filling or @stream.draft.sample_count > 0
 
   // Each packet starts where the one before it ended, and so will the one that's being filled.
   claim are_joined(@sent)
-  claim @has_sent_last or comes_next(@stream.draft.first_sample, @stream.draft.checkpoint, @sent)
+  claim if @stage == :sent {
+    is_last_of(@stream.draft, @sent)
+  } else {
+    comes_next(@stream.draft.first_sample, @stream.draft.checkpoint, @sent)
+  }
 
   // No sample leaves while a marker could still tighten its limit.
   claim @is_finished or @stream.draft.end.number == 0 or @ahead.size >= lookahead.capacity - 1
@@ -232,14 +240,7 @@ pub fn Encoder.finish<E>(edit self, send: fn([u8]) fails E) fails E {
     @code_oldest(send)
   }
 
-  if not @has_sent_last and @stream.draft.sample_count > 0 {
-    bytes = @stream.draft.seal(send)
-    proof packet_is_received(@sent, bytes, @stream.draft, @tuning)
-    proof packet_is_joined(@sent, bytes, @stream.draft)
-    @sent = proof_only(@sent + [bytes])
-  }
-
-  @has_sent_last = true
+  @send_packet(send)
 }
 
 inline fn Encoder.code_oldest<E>(edit self, send: fn([u8]) fails E) fails E {
@@ -253,12 +254,12 @@ inline fn Encoder.code_oldest<E>(edit self, send: fn([u8]) fails E) fails E {
   claim @original == old @original or (succeeds and @original == (old @original).normalized())
 
   if @try_oldest() { return }
-  bytes = @stream.draft.seal(send)
-  @start_packet(bytes)
+  @send_packet(send)
+  @start_packet()
   if not @try_oldest() { never }
 }
 
-// Codes the oldest sample, or returns false if the packet has no room for it.
+// Codes the oldest sample, or returns false if the packet is closed or has no room for it.
 inline fn Encoder.try_oldest(edit self) -> Bool {
   require @ahead.size > 0
   proved require @is_finished or @ahead.size == lookahead.capacity
@@ -269,7 +270,7 @@ inline fn Encoder.try_oldest(edit self) -> Bool {
   claim result or @stream.draft.sample_count == old @stream.draft.sample_count > 0
 
   is_full = @stream.draft.sample_count == @tuning.packet_samples
-  if is_full or not @stream.add(@ahead) { return false }
+  if @stage != :filling or is_full or not @stream.add(@ahead) { return false }
   @ahead.drop_oldest()
   proof {
     one_more_is_faithful(
@@ -285,23 +286,30 @@ inline fn Encoder.try_oldest(edit self) -> Bool {
   true
 }
 
-// `last` is the packet that has just been sent.
-fn Encoder.start_packet(edit self, last: ProofOnly<List<u8>>) {
+// Sends the newest packet, unless it's empty or has been sent already.
+inline fn Encoder.send_packet<E>(edit self, send: fn([u8]) fails E) fails E {
+  if @stage == :sent or @stream.draft.sample_count == 0 { return }
+  @stage = :closed
+  bytes = @stream.draft.seal(send)
+  proof packet_is_received(@sent, bytes, @stream.draft, @tuning)
+  proof packet_is_joined(@sent, bytes, @stream.draft)
+  @sent = proof_only(@sent + [bytes])
+  @stage = :sent
+}
+
+// A packet isn't started until it has a sample to take, since there may never be another.
+fn Encoder.start_packet(edit self) {
   require @ahead.size > 0
-  proved require @stream.draft.sample_count > 0
-  proved require last.size <= @tuning.packet_size, @stream.draft.is_written_as(last)
+  proved require @stage == :sent
 
-  claim @stream.draft.sample_count == 0 and @sent == old @sent + [last]
+  claim @stream.draft.sample_count == 0 and @stage == :filling and @sent == old @sent
   claim @original == (old @original).normalized()
-
-  proof packet_is_received(@sent, last, @stream.draft, @tuning)
-  proof packet_is_joined(@sent, last, @stream.draft)
-  @sent = proof_only(@sent + [last])
 
   // Left alone for years, the two lengths could drift far enough apart to use up a small limit.
   @original = @original.normalized()
   next = @stream.draft.first_sample + @stream.draft.sample_count
   @stream = Stream.new(@tuning, next, @stream.decoded.normalized())
+  @stage = :filling
   proof header_is_near_end(old @stream, @stream.draft.checkpoint.orientation())
 }
 

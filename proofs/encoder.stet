@@ -3,7 +3,7 @@
 part of encoder
 
 spec fn Encoder.coded(self) -> List<Sample> {
-  received(@sent) + if @has_sent_last { [] } else { @stream.draft.samples() }
+  received(@sent) + if @stage == :sent { [] } else { @stream.draft.samples() }
 }
 
 // Each packet starts with orientations whose length has been brought back to 1.
@@ -176,16 +176,22 @@ spec fn comes_next(first_sample: Int, checkpoint: Checkpoint, sent: [List<u8>]) 
     and checkpoint.orientation().is_near(packet.max_jump, before.end())
 }
 
+// Whether the last packet that was sent is this one.
+spec fn is_last_of(draft: Draft, sent: [List<u8>]) -> Bool {
+  opaque
+  sent.last() is some(bytes)
+    and packet.packet_in(bytes) is some(sealed)
+    and sealed.first_sample == draft.first_sample
+    and sealed.sample_count == draft.sample_count
+    and sealed.end() == draft.end.orientation
+}
+
 proof fn packet_is_joined(sent: [List<u8>], bytes: [u8], draft: Draft) {
   require are_joined(sent), comes_next(draft.first_sample, draft.checkpoint, sent)
   require draft.is_written_as(bytes), draft.sample_count > 0
   require draft.checkpoint.orientation().slack() <= checkpoint_slack
 
-  claim are_joined(sent + [bytes])
-  claim packet.packet_in(bytes) is some(sealed)
-    and sealed.first_sample == draft.first_sample
-    and sealed.sample_count == draft.sample_count
-    and sealed.end() == draft.end.orientation
+  claim are_joined(sent + [bytes]) and is_last_of(draft, sent + [bytes])
 
   packet.reads_back(draft, bytes, bytes.size)
 }

@@ -140,8 +140,8 @@ pub fn Encoder.new(settings: Settings) -> Encoder fails BadSetting {
   Encoder { tuning, stream: Stream.new(tuning, 0, rotation.unrotated) }
 }
 
-// Records the next sample, and passes `send` a packet if one has filled up. The packet's bytes last
-// only for that call.
+// Records the next sample, and passes `send` a packet if one has filled up, or if a flush failed to
+// send one. The packet's bytes last only for that call.
 //
 // If `send` fails, the sample hasn't been recorded and the packet isn't lost, so the same call can
 // be tried again. That sends the same bytes.
@@ -178,7 +178,12 @@ pub fn Encoder.push<E>(edit self, reading: Reading, contact: Contact?, send: fn(
     }
   }
 
-  if @ahead.size == lookahead.capacity { @code_oldest(send) }
+  if @ahead.size == lookahead.capacity {
+    @code_oldest(send)
+  } else if @stage == :closed {
+    @send_packet(send)
+  }
+
   @queue(reading, contact)
 }
 
@@ -222,6 +227,33 @@ inline fn Encoder.queue(edit self, reading: Reading, contact: Contact?) {
   @pushed = proof_only(@pushed + [newest])
 }
 
+// Passes `send` the packets for every sample that hasn't been sent, and lets the recording go on.
+// If `send` fails, no sample is lost, and the next `flush`, `push` or `finish` starts with the same
+// packet. After `finish`, this is the same as finishing again.
+pub fn Encoder.flush<E>(edit self, send: fn([u8]) fails E) fails E {
+  claim @is_finished == old @is_finished and @pushed == old @pushed and @tuning == old @tuning
+  claim are_good_packets(@sent, @tuning) and are_joined(@sent)
+
+  // Every sample has been sent.
+  claim if succeeds {
+    received(@sent).size == @pushed.size and are_faithful(received(@sent), @tuning, @pushed)
+  }
+
+  // The next sample may have a marker, and by then it would be too late to tighten these.
+  if not @is_finished {
+    drift = settings.drift_per_sample * @sample_count
+    @ahead.limit_newest(@tuning.samples_before_contact, @tuning.contact_chord - drift)
+  }
+
+  while @ahead.size > 0 {
+    decreases @ahead.size
+
+    @code_oldest(send)
+  }
+
+  @send_packet(send)
+}
+
 // Ends the recording, and passes `send` the packets for the samples that were being held back. If
 // `send` fails, calling this again carries on with the same packet.
 pub fn Encoder.finish<E>(edit self, send: fn([u8]) fails E) fails E {
@@ -234,13 +266,7 @@ pub fn Encoder.finish<E>(edit self, send: fn([u8]) fails E) fails E {
   }
 
   @is_finished = true
-  while @ahead.size > 0 {
-    decreases @ahead.size
-
-    @code_oldest(send)
-  }
-
-  @send_packet(send)
+  @flush(send)
 }
 
 inline fn Encoder.code_oldest<E>(edit self, send: fn([u8]) fails E) fails E {

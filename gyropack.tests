@@ -42,12 +42,16 @@ fn limits_of(settings: Settings, inputs: [Input]) -> List<F64> {
   limits
 }
 
+fn expect_faithful(settings: Settings, inputs: [Input]) {
+  expect_to_hold(encode(settings, inputs), settings, inputs)
+}
+
 // Checks the promises of NOTES.md against the readings as they add up in floating point. Each
 // packet is decoded by itself.
-fn expect_faithful(settings: Settings, inputs: [Input]) {
+fn expect_to_hold(packets: [List<u8>], settings: Settings, inputs: [Input]) {
   limits = limits_of(settings, inputs)
   var original = plain.unrotated, added_up = plain.unrotated, number = 0
-  for bytes in encode(settings, inputs) {
+  for bytes in packets {
     checked = Packet.read(bytes)
     expect checked.size == bytes.size and bytes.size <= settings.packet_size
     expect checked.sample_count <= settings.packet_samples
@@ -202,17 +206,23 @@ test "the contact limit holds for just the samples that were asked for" {
   marked[400].1 = :takeoff
   expect_faithful(settings, marked)
 
+  expect tight_samples(encode(settings, marked), settings, marked)
+    == List.filled_by(before + 1 + after, i => 400 - before + i)
+}
+
+// The numbers of the samples that are within 0.001 degrees.
+fn tight_samples(packets: [List<u8>], settings: Settings, inputs: [Input]) -> List<Int> {
   var original = plain.unrotated, tight = List<Int>()
-  for bytes in encode(settings, marked) {
+  for bytes in packets {
     for sample in Packet.read(bytes).samples() {
-      original = plain.turned(original, degrees_of(settings, marked[sample.number].0))
+      original = plain.turned(original, degrees_of(settings, inputs[sample.number].0))
       if plain.degrees_between(sample.orientation.quaternion(), original) <= 0.001 {
         tight.push(sample.number)
       }
     }
   }
 
-  expect tight == List.filled_by(before + 1 + after, i => 400 - before + i)
+  tight
 }
 
 test "every sample can have a marker, and a window can be endless" {
@@ -766,4 +776,181 @@ test "shaking that isn't flushed has the bytes that it always had" {
 
   bytes = encode(choices.settings(), shaking(2000)).join([])
   expect codec.hex(sha256.sha256(bytes)[..8]) == digest
+}
+
+// An encoder, and the packets that it has sent.
+type Shoe { coder: Encoder, packets: List<List<u8>> = [] }
+
+fn Shoe.new(settings: Settings) -> Shoe { Shoe { coder: Encoder.new(settings) } }
+
+// Each of these three returns the first and last sample of each packet that it sent.
+fn Shoe.push(edit self, inputs: [Input]) -> List<(Int, Int)> {
+  before = @packets.size
+  for (reading, contact) in inputs { @coder.push(reading, contact, bytes => @packets.push(bytes)) }
+  runs_of(@packets[before..])
+}
+
+fn Shoe.flush(edit self) -> List<(Int, Int)> {
+  before = @packets.size
+  @coder.flush(bytes => @packets.push(bytes))
+  runs_of(@packets[before..])
+}
+
+fn Shoe.finish(edit self) -> List<(Int, Int)> {
+  before = @packets.size
+  @coder.finish(bytes => @packets.push(bytes))
+  runs_of(@packets[before..])
+}
+
+fn runs_of(packets: [List<u8>]) -> List<(Int, Int)> {
+  packets.map(bytes => {
+    checked = Packet.read(bytes)
+    (checked.first_sample, checked.first_sample + checked.sample_count - 1)
+  })
+}
+
+fn Shoe.expect_to_have_sent(self, settings: Settings, inputs: [Input]) {
+  expect_to_hold(@packets, settings, inputs)
+  expect decode_all(@packets.join([])).size == inputs.size
+}
+
+fn findings_in(packets: [List<u8>]) -> List<Finding> {
+  var findings = List<Finding>()
+  options = ReportSettings { samples_per_second: 1000.0 }
+  report_steps(packets.join([]), options, finding => findings.push(finding))
+  findings
+}
+
+test "a flush at a takeoff lets that step be reported at once" {
+  var shoe = Shoe.new(in_tenths)
+  expect shoe.push(three_strides()[..400]) == []
+  expect shoe.flush() == [(0, 399)]
+  shoe.expect_to_have_sent(in_tenths, three_strides()[..400])
+
+  [:step(step)] = findings_in(shoe.packets)[..] else panic("there should be one step")
+  expect (step.landing, step.takeoff) == (99, 399)
+  expect step.angles is some(angles)
+    and angles.at_landing.pitch.is_near(20.0, 1.0)
+    and angles.at_takeoff.pitch.is_near(-60.0, 1.0)
+}
+
+fn outline_of(packets: [List<u8>]) -> List<Text> {
+  findings_in(packets).map(finding => match finding {
+    :step(Step { landing, takeoff, stride_seconds: some(seconds), .. }) => {
+      "{landing} to {takeoff}, stride {seconds}"
+    }
+    :step(step) => "{step.landing} to {step.takeoff}"
+    :gap(first, last) => "gap {first} to {last}"
+  })
+}
+
+test "a recording carries on after each flush" {
+  var shoe = Shoe.new(in_tenths)
+  for input in three_strides() {
+    _ = shoe.push([input])
+    if input.1 == :takeoff { _ = shoe.flush() }
+  }
+
+  _ = shoe.finish()
+  expect runs_of(shoe.packets) == [(0, 399), (400, 999), (1000, 1599), (1600, 1799)]
+  shoe.expect_to_have_sent(in_tenths, three_strides())
+  expect outline_of(shoe.packets)
+    == ["99 to 399", "699 to 999, stride 0.6", "1299 to 1599, stride 0.6"]
+  expect outline_of(shoe.packets[..1] + shoe.packets[2..])
+    == ["99 to 399", "gap 400 to 999", "1299 to 1599"]
+}
+
+test "a flush before the first sample changes nothing" {
+  settings = each(in_tenths, in_tenths_by_hundreds)
+  var shoe = Shoe.new(settings)
+  expect shoe.flush() == []
+  _ = shoe.push(three_strides())
+  _ = shoe.finish()
+  expect shoe.packets == encode(settings, three_strides())
+}
+
+test "after a flush, there's nothing left to flush or to finish" {
+  var shoe = Shoe.new(in_tenths)
+  _ = shoe.push(three_strides()[..400])
+  expect shoe.flush() == [(0, 399)]
+  expect shoe.flush() == []
+  expect shoe.finish() == []
+  expect shoe.flush() == []
+}
+
+test "a flush ends only its last packet early" {
+  var shoe = Shoe.new(in_tenths_by_hundreds)
+  expect shoe.push(three_strides()[..250]) == []
+  expect shoe.flush() == [(0, 99), (100, 199), (200, 249)]
+  expect shoe.push(three_strides()[250..400]) == []
+  expect shoe.finish() == [(250, 349), (350, 399)]
+  shoe.expect_to_have_sent(in_tenths_by_hundreds, three_strides()[..400])
+}
+
+fn send_only(count: Size, edit tried: List<List<u8>>, bytes: [u8]) {
+  tried.push(bytes)
+  if tried.size > count { fail Busy {} }
+}
+
+test "a flush carries on with the packet that a flush or a finish couldn't send" {
+  var shoe = Shoe.new(in_tenths_by_hundreds), tried = List<List<u8>>()
+  _ = shoe.push(three_strides()[..250])
+  if each(true, false) {
+    expect shoe.coder.flush(bytes => send_only(1, edit tried, bytes)) fails Busy {}
+  } else {
+    expect shoe.coder.finish(bytes => send_only(1, edit tried, bytes)) fails Busy {}
+  }
+
+  expect runs_of(tried) == [(0, 99), (100, 199)]
+  expect shoe.flush() == [(100, 199), (200, 249)]
+  expect shoe.packets[0] == tried[1]
+  expect_to_hold(tried[..1] + shoe.packets, in_tenths_by_hundreds, three_strides()[..250])
+}
+
+// If the packet grew, a reader who had got it after all would fail at the longer one.
+test "a push starts with the packet that a flush couldn't send, and adds nothing to it" {
+  var shoe = Shoe.new(in_tenths), tried = List<List<u8>>()
+  _ = shoe.push(three_strides()[..400])
+  expect shoe.coder.flush(bytes => send_only(0, edit tried, bytes)) fails Busy {}
+  expect shoe.push(three_strides()[400..401]) == [(0, 399)]
+  expect shoe.packets == tried
+  expect shoe.flush() == [(400, 400)]
+  shoe.expect_to_have_sent(in_tenths, three_strides()[..401])
+}
+
+test "every sample can be flushed by itself" {
+  inputs = steady(300, 1000, -2000, 3000)
+  var shoe = Shoe.new(in_tenths)
+  for number, input in inputs {
+    expect shoe.push([input]) == []
+    expect shoe.flush() == [(number, number)]
+  }
+
+  shoe.expect_to_have_sent(in_tenths, inputs)
+}
+
+// In violent shaking, a sample that has the loose limit is nearly always far outside the tight one.
+test "a flush gives the contact limit to just the samples that a later marker could reach" {
+  before = each(0, 1, 20, 255)
+  settings = Settings { ..usual, contact_limit_degrees: 0.001, samples_before_contact: before }
+  var inputs: List<Input> = shaking(401).map(((reading, _)) => (reading, none))
+  inputs[400].1 = :landing
+
+  var shoe = Shoe.new(settings)
+  _ = shoe.push(inputs[..400])
+  _ = shoe.flush()
+  _ = shoe.push(inputs[400..])
+  _ = shoe.finish()
+  shoe.expect_to_have_sent(settings, inputs)
+  expect tight_samples(shoe.packets, settings, inputs)
+    == List.filled_by(before + 1, i => 400 - before + i)
+}
+
+test "a flush after a finish that failed gives the bytes that finishing again would" {
+  inputs = shaking(200)
+  var shoe = Shoe.new(usual)
+  _ = shoe.push(inputs)
+  expect shoe.coder.finish(_ => fail Busy {}) fails Busy {}
+  _ = shoe.flush()
+  expect shoe.packets == encode(usual, inputs) and shoe.coder.is_finished
 }

@@ -111,6 +111,19 @@ test "the longest recording ends with room for its drift, even at the smallest l
   expect left == 0
 }
 
+// There's no number left for another packet to start at.
+test "the longest recording can be flushed after its last sample" {
+  var encoder = near_the_end(usual, 2), starts = List<Int>()
+  for _ in 0..2 {
+    encoder.push(Reading { x: 500, y: -70, z: 9 }, none, _ => {})
+    encoder.flush(sent => starts.push(Packet.read(sent).first_sample))
+  }
+
+  encoder.flush(_ => panic("nothing is waiting"))
+  encoder.finish(_ => panic("nothing is waiting"))
+  expect starts == [(1 << 40) - 2, (1 << 40) - 1]
+}
+
 // It once went on, and sent a packet that couldn't be read, though some of its samples were good.
 test "a sample past the longest recording panics" {
   sim.allow_panics(1)

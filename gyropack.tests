@@ -954,3 +954,87 @@ test "a flush after a finish that failed gives the bytes that finishing again wo
   _ = shoe.flush()
   expect shoe.packets == encode(usual, inputs) and shoe.coder.is_finished
 }
+
+// What becomes of one try at sending a packet.
+type Fate = delivered | lost | unacknowledged
+
+// It delivers every packet once it has run out of fates.
+type Link {
+  fates: List<Fate>,
+  calls: Size = 0,
+  received: List<List<u8>> = [],
+  last_failed: List<u8>? = none,
+}
+
+fn Link.send(edit self, bytes: [u8]) {
+  if @last_failed.take() is some(failed) { expect bytes == failed }
+
+  fate = @fates.get(@calls) else :delivered
+  @calls += 1
+  if fate != :lost { @received.push(bytes) }
+  if fate != :delivered {
+    @last_failed = copy bytes
+    fail Busy {}
+  }
+}
+
+fn Link.expect_to_have(self, settings: Settings, inputs: [Input]) {
+  var packets = copy @received
+  packets.dedup()
+  expect_to_hold(packets, settings, inputs)
+  expect decode_all(@received.join([])).size == inputs.size
+}
+
+// A stretch is shaken, so that packets also fill up by their size, and it stops if a push fails.
+type Action = push(Stretch, shake: u8) | flush
+
+type Actions = List<Action> where it.size <= 16
+
+test "whenever it's flushed, and whatever sends fail, a recording keeps every promise" (
+  choices: Choices,
+  actions: Actions,
+  fates: List<Fate>,
+) {
+  settings = choices.settings()
+  var coder = Encoder.new(settings), link = Link { fates }, inputs = List<Input>()
+  var rng = random.new(1)
+  for action in actions {
+    match action {
+      :push(stretch, shake) => {
+        for (reading, contact) in inputs_of([stretch]) {
+          shaken = Reading { ..reading, x: reading.x ^ i16(rng.below(128 * Int(shake) + 1)) }
+          coder.push(shaken, contact, bytes => link.send(bytes)) catch _ { break }
+          inputs.push((shaken, contact))
+        }
+      }
+      :flush => {
+        coder.flush(bytes => link.send(bytes)) catch _ { continue }
+        link.expect_to_have(settings, inputs)
+      }
+    }
+  }
+
+  coder.finish(bytes => link.send(bytes)) catch _ {}
+  loop {
+    coder.flush(bytes => link.send(bytes)) catch _ { continue }
+    break
+  }
+
+  link.expect_to_have(settings, inputs)
+}
+
+// A flush's tighter limits change the steering, so a sample that didn't fit might fit now.
+test "a flush starts with the packet that a push couldn't send, and adds nothing to it" {
+  settings = Settings { ..usual, samples_before_contact: 255, packet_size: 64 }
+  var foot = Walk.new(1), coder = Encoder.new(settings)
+  for _ in 0..30_000 {
+    (reading, _) = foot.next()
+    var tried = List<List<u8>>()
+    coder.push(reading, none, bytes => send_only(0, edit tried, bytes)) catch _ {
+      var spare = copy coder
+      expect spare.flush(bytes => send_only(0, edit tried, bytes)) fails Busy {}
+      expect tried[1] == tried[0]
+      coder.push(reading, none, _ => {})
+    }
+  }
+}

@@ -7,7 +7,13 @@ import ../demo/walk { Walk }
 
 const hour = 3_600_000
 
-fn measure(name: Str, inputs: [(Reading, Contact?)], limit: F64, contact_limit: F64) {
+fn measure(
+  name: Str,
+  inputs: [(Reading, Contact?)],
+  limit: F64,
+  contact_limit: F64,
+  flushes_at_takeoff: Bool = false,
+) {
   var encoder = Encoder.new(Settings {
     degrees_per_second_per_count: walk.degrees_per_second_per_count,
     samples_per_second: walk.samples_per_second,
@@ -19,6 +25,9 @@ fn measure(name: Str, inputs: [(Reading, Contact?)], limit: F64, contact_limit: 
   start = Clock.monotonic()
   for (reading, contact) in inputs {
     encoder.push(reading, contact, bytes => recording.extend(bytes))
+    if flushes_at_takeoff and contact == :takeoff {
+      encoder.flush(bytes => recording.extend(bytes))
+    }
   }
 
   encoder.finish(bytes => recording.extend(bytes))
@@ -42,6 +51,8 @@ fn main() {
   for (limit, contact_limit) in [(2.0, 0.5), (0.5, 0.1), (0.1, 0.02), (0.001, 0.001)] {
     measure("walking", race, limit, contact_limit)
   }
+
+  measure("walking, flushed at each takeoff,", race, 0.5, 0.1, flushes_at_takeoff: true)
 
   noise: List<(Reading, Contact?)> = List.filled_by(hour, _ => {
     (Reading { x: i16.wrap(rng.next()), y: i16.wrap(rng.next()), z: i16.wrap(rng.next()) }, none)

@@ -1,5 +1,6 @@
 // Streams a whole 50 km race, four hours of samples, through the built encoder and decoder. Every
-// sample is compared with the readings as they add up in floating point.
+// sample is compared with the readings as they add up in floating point. It's recorded with no
+// flush, with one after every takeoff, and with one after every sample.
 
 import gyropack { Contact, Encoder, Packet, Settings }
 import ../demo/walk { Walk }
@@ -49,7 +50,7 @@ fn Referee.degrees_from(self, decoded: [F64; 4]) -> F64 {
   4.0 * (squared_chord.sqrt() / 2.0).asin().to_degrees()
 }
 
-fn main() {
+fn race(should_flush: fn(Contact?) -> Bool) {
   var encoder = Encoder.new(Settings {
     degrees_per_second_per_count: walk.degrees_per_second_per_count,
     samples_per_second: walk.samples_per_second,
@@ -58,11 +59,21 @@ fn main() {
   })
 
   var shoe = Walk.new(1), referee = Referee {}
-  for _ in 0..samples {
+  for number in 0..samples {
     (reading, contact) = shoe.next()
     encoder.push(reading, contact, bytes => referee.check(bytes))
+    if should_flush(contact) {
+      encoder.flush(bytes => referee.check(bytes))
+      if referee.checked != number + 1 { panic("a flush left some samples behind") }
+    }
   }
 
   encoder.finish(bytes => referee.check(bytes))
   if referee.checked != samples { panic("some samples never came back") }
+}
+
+fn main() {
+  race(_ => false)
+  race(contact => contact == :takeoff)
+  race(_ => true)
 }

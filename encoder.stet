@@ -61,8 +61,8 @@ pub type Encoder {
     comes_next(@stream.draft.first_sample, @stream.draft.checkpoint, @sent)
   }
 
-  // No sample leaves while a marker could still tighten its limit.
-  claim @is_finished or @stream.draft.end.number == 0 or @ahead.size >= lookahead.capacity - 1
+  // A sample that leaves while a marker could still tighten its limit is within the contact limit.
+  claim @is_finished or are_ready_for_marker(@coded(), @tuning, @pushed)
 
   // A sample keeps its marker for as long as it's queued, and has the limit that it should.
   claim @pushed.size == @sample_count and is_queue_of(@ahead, @tuning, @pushed)
@@ -243,9 +243,12 @@ pub fn Encoder.flush<E>(edit self, send: fn([u8]) fails E) fails E {
   if not @is_finished {
     drift = settings.drift_per_sample * @sample_count
     @ahead.limit_newest(@tuning.samples_before_contact, @tuning.contact_chord - drift)
+    proof queue_is_tightened(old @ahead, @ahead, @tuning, @pushed)
   }
 
   while @ahead.size > 0 {
+    invariant @is_finished
+      or every index in 0..@ahead.size { has_final_limit(@ahead, index, @tuning, @sample_count) }
     decreases @ahead.size
 
     @code_oldest(send)
@@ -271,12 +274,12 @@ pub fn Encoder.finish<E>(edit self, send: fn([u8]) fails E) fails E {
 
 inline fn Encoder.code_oldest<E>(edit self, send: fn([u8]) fails E) fails E {
   require @ahead.size > 0
-  proved require @is_finished or @ahead.size == lookahead.capacity
+  proved require @is_finished or has_final_limit(@ahead, 0, @tuning, @sample_count)
 
   // A sample leaves the queue only once the turns that were written have come within its limit.
   spec oldest = old @ahead.get(0)
   claim if succeeds { @stream.decoded.is_within(oldest.chord, oldest.original) }
-  claim if succeeds { @ahead.size == old @ahead.size - 1 } else { identical(@ahead, old @ahead) }
+  claim if succeeds { has_lost_oldest(old @ahead, @ahead) } else { identical(@ahead, old @ahead) }
   claim @original == old @original or (succeeds and @original == (old @original).normalized())
 
   if @try_oldest() { return }
@@ -288,11 +291,11 @@ inline fn Encoder.code_oldest<E>(edit self, send: fn([u8]) fails E) fails E {
 // Codes the oldest sample, or returns false if the packet is closed or has no room for it.
 inline fn Encoder.try_oldest(edit self) -> Bool {
   require @ahead.size > 0
-  proved require @is_finished or @ahead.size == lookahead.capacity
+  proved require @is_finished or has_final_limit(@ahead, 0, @tuning, @sample_count)
 
   spec oldest = old @ahead.get(0)
   claim if result { @stream.decoded.is_within(oldest.chord, oldest.original) }
-  claim if result { @ahead.size == old @ahead.size - 1 } else { identical(@ahead, old @ahead) }
+  claim if result { has_lost_oldest(old @ahead, @ahead) } else { identical(@ahead, old @ahead) }
   claim result or @stream.draft.sample_count == old @stream.draft.sample_count > 0
 
   is_full = @stream.draft.sample_count == @tuning.packet_samples
@@ -307,6 +310,9 @@ inline fn Encoder.try_oldest(edit self) -> Bool {
       @tuning,
       @pushed,
     )
+    if not @is_finished {
+      one_more_is_ready(received(@sent), old @stream.draft, @stream.draft, oldest, @tuning, @pushed)
+    }
   }
 
   true

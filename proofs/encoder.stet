@@ -55,6 +55,48 @@ spec fn covers_windows(samples_left: Int, tuning: Tuning, pushed: [Pushed]) -> B
   }
 }
 
+// The chord that a sample has to come within if it's near a marker.
+spec fn contact_limit_of(tuning: Tuning, number: Int) -> Int {
+  tuning.contact_chord - settings.drift_per_sample * (number + 1)
+}
+
+// Whether those of the first samples that a later marker could reach are within the contact limit.
+spec fn are_ready_for_marker(samples: [Sample], tuning: Tuning, pushed: [Pushed]) -> Bool {
+  opaque
+  samples.size <= pushed.size
+    and every number in max(pushed.size - tuning.samples_before_contact, 0)..samples.size {
+      limit = contact_limit_of(tuning, number) + header_error
+      samples[number].orientation.is_near(limit, pushed[number].original)
+    }
+}
+
+// Whether a queued sample is out of any later marker's reach, or has the contact limit already.
+spec fn has_final_limit(ahead: Lookahead, index: Int, tuning: Tuning, sample_count: Int) -> Bool {
+  0 <= index < ahead.size
+    and (index < ahead.size - tuning.samples_before_contact
+      or ahead.get(index).chord <= contact_limit_of(tuning, sample_count - 1))
+}
+
+spec fn has_lost_oldest(before: Lookahead, after: Lookahead) -> Bool {
+  after.size == before.size - 1
+    and every index in 0..after.size { after.get(index) == before.get(index + 1) }
+}
+
+proof fn queue_is_tightened(before: Lookahead, after: Lookahead, tuning: Tuning, pushed: [Pushed]) {
+  tight = contact_limit_of(tuning, pushed.size - 1)
+
+  require is_queue_of(before, tuning, pushed), after.size == before.size, tight >= 0
+  require every index in 0..before.size {
+    (was, now) = (before.get(index), after.get(index))
+    is_tightened = index >= before.size - tuning.samples_before_contact
+    now.contact == was.contact
+      and now.original == was.original
+      and now.chord == if is_tightened { tight } else { was.chord }
+  }
+
+  claim is_queue_of(after, tuning, pushed)
+}
+
 proof fn window_moves_on(
   before: Int,
   after: Int,
@@ -129,9 +171,17 @@ proof fn reader_follows(stream: Stream, next: Turn, target: Target) {
 
 proof fn coded_stay_faithful(coded: [Sample], tuning: Tuning, pushed: [Pushed], newest: Pushed) {
   require are_faithful(coded, tuning, pushed)
-  require coded.size == 0 or coded.size <= pushed.size - tuning.samples_before_contact
+  require are_ready_for_marker(coded, tuning, pushed)
 
   claim are_faithful(coded, tuning, pushed + [newest])
+  claim are_ready_for_marker(coded, tuning, pushed + [newest])
+
+  prove every number in 0..coded.size {
+    limit = limit_of(tuning, pushed + [newest], number)
+    limit == limit_of(tuning, pushed, number)
+      or (limit == contact_limit_of(tuning, number)
+        and number >= pushed.size - tuning.samples_before_contact)
+  }
 }
 
 proof fn one_more_is_faithful(
@@ -150,6 +200,30 @@ proof fn one_more_is_faithful(
 
   if after.samples().last() is some(sample) {
     limit = limit_of(tuning, pushed, sample.number) + header_error
+    rotation.looser_chord(sample.orientation, target.chord + header_error, target.original, limit)
+  }
+}
+
+proof fn one_more_is_ready(
+  earlier: [Sample],
+  before: Draft,
+  after: Draft,
+  target: Target,
+  tuning: Tuning,
+  pushed: [Pushed],
+) {
+  number = before.end.number
+  tight = contact_limit_of(tuning, number)
+
+  require are_ready_for_marker(earlier + before.samples(), tuning, pushed)
+  require earlier.size + before.samples().size == number
+  require is_target_for(target, tuning, pushed, number), has_added(before, after, target)
+  require number < pushed.size - tuning.samples_before_contact or target.chord <= tight
+
+  claim are_ready_for_marker(earlier + after.samples(), tuning, pushed)
+
+  if after.samples().last() is some(sample) and target.chord <= tight {
+    limit = tight + header_error
     rotation.looser_chord(sample.orientation, target.chord + header_error, target.original, limit)
   }
 }

@@ -21,7 +21,15 @@ fn send(bytes: [u8], is_up: Bool) {
   if not is_up or bytes.is_empty() { fail LinkDown {} }
 }
 
-pub fn encode(settings: Settings, inputs: [(Reading, Contact?, Bool)], ends: [Bool]) {
+// The two calls that send every sample that's waiting.
+pub type Call = flush | finish
+
+// Each input says whether the link is up for its `push`, and for each flush that comes before that.
+pub fn encode(
+  settings: Settings,
+  inputs: [(Reading, Contact?, Bool, List<Bool>)],
+  ends: [(Call, Bool)],
+) {
   require inputs.size <= format.max_recording
 
   claim never panics except [
@@ -35,12 +43,19 @@ pub fn encode(settings: Settings, inputs: [(Reading, Contact?, Bool)], ends: [Bo
   claim terminates
 
   var encoder = Encoder.new(settings)
-  for (reading, contact, is_up) in inputs {
+  for (reading, contact, is_up, flushes) in inputs {
+    for is_up_for_flush in flushes {
+      encoder.flush(bytes => send(bytes, is_up_for_flush)) catch _ {}
+    }
+
     encoder.push(reading, contact, bytes => send(bytes, is_up)) catch _ {}
   }
 
-  for is_up in ends {
-    encoder.finish(bytes => send(bytes, is_up)) catch _ {}
+  for (call, is_up) in ends {
+    match call {
+      :flush => encoder.flush(bytes => send(bytes, is_up)) catch _ {}
+      :finish => encoder.finish(bytes => send(bytes, is_up)) catch _ {}
+    }
   }
 }
 
@@ -49,12 +64,17 @@ pub type Recording { encoder: Encoder, packets: List<List<u8>>, accepted: List<I
 
 type Input = (Reading, Contact?)
 
+// The link goes down once it has carried this many packets in all, or never if this is none.
+type Cut = Size?
+
 // Records over a link that may be down at any sample, and keeps the bytes that it was really given.
-// For each of `cuts`, it first tries a `finish` that fails once there are that many packets.
+// Each input lists the flushes that come before its `push`. After them all come the calls in
+// `tries`, and then the `last` one.
 pub fn record(
   settings: Settings,
-  inputs: [(Input, Bool)],
-  cuts: [Size],
+  inputs: [(Input, Bool, List<Cut>)],
+  tries: [(Call, Cut)],
+  last: Call,
   is_up_at_end: Bool,
 ) -> Recording {
   require inputs.size <= format.max_recording
@@ -92,38 +112,77 @@ pub fn record(
   }
 
   var encoder = Encoder.new(settings), packets = List<List<u8>>(), accepted = List<Input>()
-  for at, ((reading, contact), is_up) in inputs {
+  for at, ((reading, contact), is_up, flushes) in inputs {
     invariant packets == encoder.sent and is_history_of(encoder.pushed, accepted)
     invariant if every input in inputs[..at] { input.1 } {
       accepted == inputs[..at].map(input => input.0)
     }
 
-    encoder.push(reading, contact, bytes => keep(edit packets, bytes, is_up)) catch _ { continue }
+    for cut in flushes {
+      invariant packets == encoder.sent and is_history_of(encoder.pushed, accepted)
+
+      send_waiting(edit encoder, edit packets, :flush, cut) catch _ {}
+    }
+
+    push_one(edit encoder, edit packets, (reading, contact), is_up) catch _ { continue }
     accepted.push((reading, contact))
   }
 
-  for cut in cuts {
+  for (call, cut) in tries {
     invariant packets == encoder.sent and is_history_of(encoder.pushed, accepted)
 
-    encoder.finish(bytes => {
-      // The packets that the encoder has noted as sent are the ones that arrived.
-      invariant packets == encoder.sent
-
-      keep(edit packets, bytes, packets.size < cut)
-    }) catch _ {}
+    send_waiting(edit encoder, edit packets, call, cut) catch _ {}
   }
 
-  encoder.finish(bytes => {
-    // That holds between any two packets.
-    invariant packets == encoder.sent
-
-    keep(edit packets, bytes, is_up_at_end)
-  })
-
-  // What `finish` claims of the packets that it noted is true of the ones that arrived.
-  prove packets == encoder.sent
+  send_waiting(edit encoder, edit packets, last, if is_up_at_end { none } else { 0 })
   proof markers_come_back(packets, encoder.sent, encoder.tuning, encoder.pushed, accepted)
   Recording { encoder, packets, accepted }
+}
+
+fn push_one(edit encoder: Encoder, edit packets: List<List<u8>>, input: Input, is_up: Bool) {
+  require not encoder.is_finished
+  proved require packets == encoder.sent
+
+  claim packets == encoder.sent and encoder.tuning == old encoder.tuning and not encoder.is_finished
+  claim if is_up { succeeds }
+  claim if fails { encoder.pushed == old encoder.pushed }
+  claim if succeeds {
+    encoder.pushed.last() is some(newest)
+      and encoder.pushed == old encoder.pushed + [newest]
+      and (newest.reading, newest.contact) == input
+  }
+
+  encoder.push(input.0, input.1, bytes => keep(edit packets, bytes, is_up))
+}
+
+// What `flush` and `finish` claim of the packets that they note is true of the ones that arrive.
+fn send_waiting(edit encoder: Encoder, edit packets: List<List<u8>>, call: Call, cut: Cut) {
+  proved require packets == encoder.sent
+
+  claim packets == encoder.sent and encoder.pushed == old encoder.pushed
+  claim encoder.tuning == old encoder.tuning
+  claim encoder.is_finished == (old encoder.is_finished or call == :finish)
+  claim if cut is none { succeeds }
+  claim if succeeds {
+    samples = coder.received(packets)
+    samples.size == encoder.pushed.size
+      and coder.are_faithful(samples, encoder.tuning, encoder.pushed)
+  }
+
+  match call {
+    :flush => encoder.flush(bytes => {
+      // That holds between any two packets.
+      invariant packets == encoder.sent
+
+      keep(edit packets, bytes, packets.size < (cut else Int.max_value()))
+    })
+    :finish => encoder.finish(bytes => {
+      // That holds between any two packets.
+      invariant packets == encoder.sent
+
+      keep(edit packets, bytes, packets.size < (cut else Int.max_value()))
+    })
+  }
 }
 
 spec fn is_history_of(pushed: [coder.Pushed], inputs: [Input]) -> Bool {
@@ -207,15 +266,16 @@ pub fn decode_all(bytes: [u8]) -> (List<Sample>, Bool) {
 // that `record` makes its claims about.
 pub proof fn resent_recording_decodes(
   settings: Settings,
-  inputs: [(Input, Bool)],
-  cuts: [Size],
+  inputs: [(Input, Bool, List<Cut>)],
+  tries: [(Call, Cut)],
+  last: Call,
   arrivals: [List<u8>],
   bytes: [u8],
 ) {
   require inputs.size <= format.max_recording
   require bytes.size <= Size.max_items(), bytes == arrivals.flat_map(arrival => arrival)
 
-  claim if record(settings, inputs, cuts, true) returns made
+  claim if record(settings, inputs, tries, last, true) returns made
       and arrivals.deduped() == made.packets {
     decode_all(bytes) == (coder.received(made.packets), true)
   } by {

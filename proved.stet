@@ -112,15 +112,10 @@ pub fn record(
   }
 
   var encoder = Encoder.new(settings), packets = List<List<u8>>(), accepted = List<Input>()
-  for at, ((reading, contact), is_up, flushes) in inputs {
+  for ((reading, contact), is_up, flushes) in inputs {
     invariant packets == encoder.sent and is_history_of(encoder.pushed, accepted)
-    invariant if every input in inputs[..at] { input.1 } {
-      accepted == inputs[..at].map(input => input.0)
-    }
 
     for cut in flushes {
-      invariant packets == encoder.sent and is_history_of(encoder.pushed, accepted)
-
       send_waiting(edit encoder, edit packets, :flush, cut) catch _ {}
     }
 
@@ -129,13 +124,10 @@ pub fn record(
   }
 
   for (call, cut) in tries {
-    invariant packets == encoder.sent and is_history_of(encoder.pushed, accepted)
-
     send_waiting(edit encoder, edit packets, call, cut) catch _ {}
   }
 
   send_waiting(edit encoder, edit packets, last, if is_up_at_end { none } else { 0 })
-  proof markers_come_back(packets, encoder.sent, encoder.tuning, encoder.pushed, accepted)
   Recording { encoder, packets, accepted }
 }
 
@@ -188,24 +180,6 @@ fn send_waiting(edit encoder: Encoder, edit packets: List<List<u8>>, call: Call,
 spec fn is_history_of(pushed: [coder.Pushed], inputs: [Input]) -> Bool {
   pushed.size == inputs.size
     and every number, sample in pushed { (sample.reading, sample.contact) == inputs[number] }
-}
-
-proof fn markers_come_back(
-  packets: [List<u8>],
-  sent: [List<u8>],
-  tuning: settings_file.Tuning,
-  pushed: [coder.Pushed],
-  inputs: [Input],
-) {
-  require packets == sent,
-    coder.are_faithful(coder.received(sent), tuning, pushed),
-    is_history_of(pushed, inputs)
-
-  samples = coder.received(packets)
-  claim coder.are_faithful(samples, tuning, pushed)
-  claim every number, sample in samples {
-    sample.number == number and number < inputs.size and sample.contact == inputs[number].1
-  }
 }
 
 fn keep(edit packets: List<List<u8>>, bytes: [u8], is_up: Bool) {

@@ -176,6 +176,7 @@ proof fn coded_stay_faithful(coded: [Sample], tuning: Tuning, pushed: [Pushed], 
   claim are_faithful(coded, tuning, pushed + [newest])
   claim are_ready_for_marker(coded, tuning, pushed + [newest])
 
+  // A new marker changes a sample's limit only to the contact limit, and only within its reach.
   prove every number in 0..coded.size {
     limit = limit_of(tuning, pushed + [newest], number)
     limit == limit_of(tuning, pushed, number)

@@ -37,7 +37,8 @@ This prints `landed at sample 299, pitched 30°`. demo/main.stet records a longe
 | Call | What it does |
 |-|-|
 | `Encoder.new(settings)` | Starts a recording, or fails with the setting that's out of range. |
-| `push(reading, contact, send)` | Records a sample, and calls `send` if a packet is full. If `send` fails, make the same call again. |
+| `push(reading, contact, send)` | Records a sample, and calls `send` if a packet is full, or if a flush failed to send one. If `send` fails, make the same call again. |
+| `flush(send)` | Sends every sample that's waiting, and lets the recording go on. See [Flushing](#flushing). |
 | `finish(send)` | Ends the recording, and sends the rest. |
 | `decode(bytes, visit)` | Visits the samples of a run of packets, and passes over a packet that's the same as the one just before. It fails at any other that's `:damaged`, is `:out_of_sequence`, or has an `:angle_jump` of more than 0.0001° from the sample before, and visits none of that packet's samples. It can't tell if the first or last packets are missing. |
 | `report_steps(bytes, settings, visit)` | Visits each step in one shoe's packets, and each gap. See [Reporting steps](#reporting-steps). |
@@ -136,6 +137,62 @@ Anything else fails before the report starts, with a `BadReportSetting` that say
 
 The report passes over damage and resent packets, as `Packet.salvage` does. Where the numbers skip forward it gives a `:gap`, and carries on. There's no gap before the first good packet or after the last. It fails as `decode` does at a packet whose numbers go back (`:out_of_sequence`), or follow on while its angle doesn't (`:angle_jump`), and by then you have every step that ended before that packet. **It can't tell another shoe's packet just after a gap,** since there's no angle for that packet to follow on from.
 
+## Flushing
+The encoder holds back its newest 256 samples and the packet that it's filling, so a takeoff can wait for seconds. `flush` sends them now, and you can call it at any time.
+
+```stet
+import scope/gyropack { Encoder, Reading, ReportSettings, Settings }
+
+fn main() {
+  var encoder = Encoder.new(Settings {
+    degrees_per_second_per_count: 0.1,
+    samples_per_second: 1000.0,
+    limit_degrees: 0.5,
+    contact_limit_degrees: 0.1,
+  })
+
+  pitch_rates: [i16; 6] = [-2000, 2000, 0, 6000, -3000, -3000]
+  var unreported = List<u8>()
+  for number in 0..1800 {
+    contact: gyropack.Contact? = match number % 600 {
+      99 => :landing
+      399 => :takeoff
+      else => none
+    }
+
+    reading = Reading { x: 0, y: pitch_rates[number % 600 / 100], z: 0 }
+    encoder.push(reading, contact, packet => unreported.extend(packet))
+    if contact != :takeoff { continue }
+
+    // The packets since the last takeoff have all of this step, though not its stride time.
+    encoder.flush(packet => unreported.extend(packet))
+    gyropack.report_steps(unreported, ReportSettings { samples_per_second: 1000.0 }, finding => {
+      if finding is :step(step) and step.angles is some(angles) {
+        Console.print("at sample {number}: took off at {angles.at_takeoff.pitch.to_fixed(0)}°")
+      }
+    })
+
+    unreported.clear()
+  }
+
+  encoder.finish(packet => unreported.extend(packet))
+}
+```
+This prints:
+```text
+at sample 399: took off at -60°
+at sample 999: took off at -60°
+at sample 1599: took off at -60°
+```
+
+- A flush sends ordinary packets, and ends only its last one early. If no sample is waiting, it sends nothing.
+- The next sample has the next number, and starts a new packet whose angle follows on.
+- If `send` fails, you get its failure, and no sample is lost. You may then flush again, push or finish, and each of those starts by sending the same bytes.
+- Once you've called `finish`, a flush does just what finishing again would.
+- The contact limit holds before a marker even if you flushed just before it. For that, every flush codes its last `samples_before_contact` samples to the contact limit.
+
+On the made-up racewalk, at limits of 0.5° and 0.1°, a flush after every takeoff takes **1.55 bits a sample**, where no flush takes 1.31. A recording that you never flush has the same bytes as it had before there was a flush.
+
 ## How it works
 The encoder adds up both the original readings and its own output, as fixed-point quaternions. It repeats the last turn, which takes no bits, until that would break the limit. Then it looks up to 256 samples ahead, and sends the coarsest change that brings the two orientations together and keeps them so. If a coarse change misses, it uses a finer and longer one. steering.stet has the search, and format.stet the packet's layout.
 
@@ -152,17 +209,17 @@ These are from bench/main.stet, on one core of a shared Xeon. The walk is four h
 ## How sure it is
 The main claims are in proved.stet, and proofs/ has their lemmas.
 
-**Proved,** for any settings, readings and markers, and a `send` that may fail at any packet and be tried again:
+**Proved,** for any settings, readings and markers, flushes at any time, and a `send` that may fail at any packet and be tried again:
 - Every packet that's sent is accepted by `Packet.read`, by itself, and keeps to `packet_size` and `packet_samples`.
-- Once `finish` succeeds, the packets give back every sample that was pushed, once and in order, with its own number and marker. A `push` that fails records nothing.
+- Once `flush` or `finish` succeeds, the packets so far give back every sample that was pushed, once and in order, with its own number and marker. A `push` that fails records nothing. None of the three fails unless `send` does.
 - If all of those packets arrive whole and in order, `decode` succeeds and gives each of those samples once, however often each packet arrives in a row.
 - A packet gives back exactly the turns that were put in it, whatever bytes follow it.
-- Each orientation that comes out of a packet is within its limit of the encoder's fixed-point sum of the readings. That's the contact limit in the windows before and after every marker. The limits here are the encoder's fixed-point ones, plus about 10^-7 degrees for the header's rounding.
+- Each orientation that comes out of a packet is within its limit of the encoder's fixed-point sum of the readings. That's the contact limit in the windows before and after every marker, even where a flush came between the sample and the marker. The limits here are the encoder's fixed-point ones, plus about 10^-7 degrees for the header's rounding.
 - No bytes can make `Packet.read`, `Packet.find`, `Packet.salvage`, a packet's `samples()` or `decode` panic. `Packet.read` accepts a packet only if its checksum is right.
 - On any bytes, `decode` visits the samples of each packet in turn, apart from a repeat of the one just before. It fails at just the first packet that's damaged, or whose numbers or angle don't follow on, and visits nothing from there on. The limit on the angle here is the fixed-point one for 0.0001°.
 - `Packet.find` returns the first place where `Packet.read` would succeed, and none only if there isn't one.
 - `Packet.salvage` gives every packet that `Packet.read` would accept, wherever it starts and whatever is around it, and nothing else. It never gives the same one twice in a row.
-- `push` and `finish` can't overflow. They panic only in the two checks below, or if you push after `finish` or past 2^40 samples.
+- `push`, `flush` and `finish` can't overflow. They panic only in the two checks below, or if you push after `finish` or past 2^40 samples.
 - Encoding and decoding never allocate, and always end.
 
 **Proved of `report_steps`,** for any bytes and settings:
@@ -185,7 +242,9 @@ The proofs don't cover what your own closures do. Those about `send` are made wi
 - That a report refuses just the settings that are out of range, and that its failures have the right case and offset.
 - That `Encoder.new` refuses just the settings that are out of range, and never panics.
 - That `decode`'s fixed-point limit stands for 0.0001°, that only the same bytes count as a repeat, and that a failure has the right case and offset.
-- That a packet which is sent again has the same bytes, and that `Packet.salvage` keeps the packets' order.
+- That a packet which is sent again has the same bytes, whichever call sends it, and that `Packet.salvage` keeps the packets' order.
+- That a flush ends only its last packet early, that it sends nothing if no sample is waiting, and that after `finish` it sends just what `finish` would.
+- That a recording with no flush has the bytes that it had before. Six recordings are compared with stored checksums.
 - That a packet which is cut short or has a flipped bit is refused, unless the bytes after it happen to be just the ones that it lost. Random damage gets past a CRC-32 about once in four billion times.
 
 `stet add` still reports some panics and guards, since it counts them without using the claims. The claims above rule out all but steering's two checks, the two misuses of `push`, and the conversions in `Encoder.new`.

@@ -36,3 +36,6 @@ test "$(out/main)" = "landed at sample 299, pitched 30°"
 
 release_example 2
 test "$(out/main)" = "$(block text 1)"
+
+release_example 3
+test "$(out/main)" = "$(block text 2)"

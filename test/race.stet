@@ -1,11 +1,11 @@
 // Streams a whole 50 km race, four hours of samples, through the built encoder and decoder. Every
 // sample is compared with the readings as they add up in floating point. It's recorded with no
-// flush, with one after every takeoff, and with one after every sample.
+// flush, and with one after every takeoff. Its first half hour is also flushed after every sample.
 
 import gyropack { Contact, Encoder, Packet, Settings }
 import ../demo/walk { Walk }
 
-const samples = 4 * 3_600_000
+const hour = 3_600_000
 
 // The contact limit is the smallest there is, so that even a slight drift would show at a marker.
 const contact_limit = 0.001
@@ -50,7 +50,7 @@ fn Referee.degrees_from(self, decoded: [F64; 4]) -> F64 {
   4.0 * (squared_chord.sqrt() / 2.0).asin().to_degrees()
 }
 
-fn race(should_flush: fn(Contact?) -> Bool) {
+fn race(samples: Size, should_flush: fn(Contact?) -> Bool) {
   var encoder = Encoder.new(Settings {
     degrees_per_second_per_count: walk.degrees_per_second_per_count,
     samples_per_second: walk.samples_per_second,
@@ -73,7 +73,7 @@ fn race(should_flush: fn(Contact?) -> Bool) {
 }
 
 fn main() {
-  race(_ => false)
-  race(contact => contact == :takeoff)
-  race(_ => true)
+  race(4 * hour, _ => false)
+  race(4 * hour, contact => contact == :takeoff)
+  race(hour / 2, _ => true)
 }

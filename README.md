@@ -122,7 +122,7 @@ A `Step` is a landing whose next marker is a takeoff, with no sample missing bet
 | `contact_seconds` | The time between them. |
 | `stride_seconds` | The time since the previous step's landing. It's none if another marker or a gap came between the two steps. |
 | `angles` | It has the fields below, and is none if the foot was down for less than a span, or for more than 2 seconds. |
-| `flat_sample`, `flat_degrees` | Of the pairs of samples a span apart while the foot was down, take the one whose orientations are closest. These are the sample halfway between the two, and the angle between them, which shows how still the foot was. |
+| `flat_sample`, `flat_degrees` | Of the pairs of samples a span apart while the foot was down, take the one whose orientations are closest. These are the sample halfway between the two, and the angle between them. A small angle usually means that the foot was still, but it may have turned and come back. |
 | `at_landing`, `at_takeoff` | Each has a `pitch` and a `roll`, in degrees from how the shoe lay at the flat sample. Pitch is from -180 to 180, and positive with the toe raised. Roll is positive with the left edge raised. |
 
 Each roll is within `limit_degrees + contact_limit_degrees` of what the original readings give for the same samples. So is each pitch, with half as much again, if that roll is within ±45°.
@@ -209,29 +209,37 @@ These are from bench/main.stet, on one core of a shared Xeon. The walk is four h
 ## How sure it is
 The main claims are in proved.stet, and proofs/ has their lemmas.
 
-**Proved,** for any settings, readings and markers, flushes at any time, and a `send` that may fail at any packet and be tried again:
+**Proved of recording,** for any settings, readings and markers, with flushes at any time and sends that fail:
 - Every packet that's sent is accepted by `Packet.read`, by itself, and keeps to `packet_size` and `packet_samples`.
 - Once `flush` or `finish` succeeds, the packets so far give back every sample that was pushed, once and in order, with its own number and marker. A `push` that fails records nothing. None of the three fails unless `send` does.
 - If all of those packets arrive whole and in order, `decode` succeeds and gives each of those samples once, however often each packet arrives in a row.
 - A packet gives back exactly the turns that were put in it, whatever bytes follow it.
-- Each orientation that comes out of a packet is within its limit of the encoder's fixed-point sum of the readings. That's the contact limit in the windows before and after every marker, even where a flush came between the sample and the marker. The limits here are the encoder's fixed-point ones, plus about 10^-7 degrees for the header's rounding.
-- No bytes can make `Packet.read`, `Packet.find`, `Packet.salvage`, a packet's `samples()` or `decode` panic. `Packet.read` accepts a packet only if its checksum is right.
-- On any bytes, `decode` visits the samples of each packet in turn, apart from a repeat of the one just before. It fails at just the first packet that's damaged, or whose numbers or angle don't follow on, and visits nothing from there on. The limit on the angle here is the fixed-point one for 0.0001°.
-- `Packet.find` returns the first place where `Packet.read` would succeed, and none only if there isn't one.
-- `Packet.salvage` gives every packet that `Packet.read` would accept, wherever it starts and whatever is around it, and nothing else. It never gives the same one twice in a row.
+- Each decoded orientation is within the limit of the encoder's own sum of the readings, give or take about 10^-7 degrees. Around a marker it's within the contact limit, even if you flushed just before the marker. Each `push` adds its reading to that sum, but that a flush leaves the sum alone is only tested.
 - `push`, `flush` and `finish` can't overflow. They panic only in the two checks below, or if you push after `finish` or past 2^40 samples.
-- Encoding and decoding never allocate, and always end.
+- Recording never allocates, and each call ends.
+
+**Proved of decoding,** for any bytes:
+- No bytes can make `Packet.read`, `Packet.find`, `Packet.salvage`, a packet's `samples()` or `decode` panic. `Packet.read` accepts a packet only if its checksum is right.
+- `decode` visits the samples of each packet in turn, apart from a repeat of the one just before. It fails at the first packet that's damaged, or whose numbers or angle don't follow on, and visits nothing from there on. If there's no such packet, it succeeds.
+- `Packet.find` returns the first place where `Packet.read` would succeed, and none only if there isn't one.
+- `Packet.salvage` gives every packet that `Packet.read` would accept, wherever it starts, and nothing else. It never gives the same one twice in a row.
+- Decoding never allocates, and always ends.
 
 **Proved of `report_steps`,** for any bytes and settings:
-- It goes through the packets that `Packet.salvage` gives, and fails at just the first whose numbers go back, or follow on while its angle doesn't. The limit on the angle is `decode`'s fixed-point one.
+- It goes through the packets that `Packet.salvage` gives, and fails at the first whose numbers go back, or follow on while its angle doesn't. No other packet makes it fail.
 - From the packets before that, it gives every step whose samples all arrived and every gap, once and in order, and nothing else.
 - Each step has the right sample numbers, contact time and stride time, and nothing is measured across a gap.
-- A step has angles just if it lasts from a span to 2 seconds. Its flat sample is halfway along a pair that no other beats by `degrees_from`. Its angles are worked out from the decoded orientations at that sample and at its two markers, by a formula that's only tested.
+- A step has angles if it lasts from a span to 2 seconds, and not otherwise. They come from the decoded orientations at its two markers and its flat sample, by a formula that's only tested.
+- Of the pairs of samples a span apart, the flat sample is halfway between the two whose decoded orientations are closest. That doesn't prove that the foot was still or flat: one that turns and comes back within a span can give the closest pair.
 - It never panics or allocates, and always ends.
 
-The proofs don't cover what your own closures do. Those about `send` are made with closures that stand in for a radio, and deliver nothing when they fail.
+**What those proofs leave out:**
+- They measure angles in the package's fixed-point numbers. That those stand for true degrees is only tested.
+- They don't cover what your own closures do, and they assume that a `send` which fails delivers nothing. One that fails after its bytes have gone out is only tested.
+- `decode` and `report_steps` each pass your arguments to an inner function, whose answers are proved. That they pass them on correctly is only tested.
+- They don't show that `Packet.salvage` and `report_steps` see only packets that were sent. Markers can be chosen on purpose to spell a good packet inside another, which gives a false gap and stops the report. `decode` isn't fooled.
 
-**Checked on every call.** The proof of the limit rests on the encoder trying each turn before it writes it. It would panic, and not write the sample, if a movement were out of steering's reach or if even the longest code missed.
+**Checked on every call.** The proof of the limit rests on the encoder trying each turn before it writes it. It would panic, and not write the sample, if a movement were too large for its search, or if even the longest code missed the limit.
 
 **Only tested:**
 - That those two panics never happen, so no movement is too violent to record. It's tried on generated movements, on full-scale shaking and at the end of the longest recording.
@@ -247,4 +255,4 @@ The proofs don't cover what your own closures do. Those about `send` are made wi
 - That a recording with no flush has the bytes that it had before. Six recordings are compared with stored checksums.
 - That a packet which is cut short or has a flipped bit is refused, unless the bytes after it happen to be just the ones that it lost. Random damage gets past a CRC-32 about once in four billion times.
 
-`stet add` still reports some panics and guards, since it counts them without using the claims. The claims above rule out all but steering's two checks, the two misuses of `push`, and the conversions in `Encoder.new`.
+`stet add` still reports some panics and guards, since it counts them without using the claims. The claims above rule out all but the encoder's two checks, the two misuses of `push`, and the conversions in `Encoder.new`.

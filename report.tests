@@ -168,16 +168,46 @@ test "a foot can roll, and pitch past the vertical" {
 
 test "a still foot has angles of 0" { expect_tilts(steps_in(shuffle())[each(0, 2, 3)], [0.0; 4]) }
 
-test "the sensor's bias doesn't build up from step to step" {
-  biased: List<Input> = stride().map(((reading, contact)) => {
+// The same as `recorded`, but for its limits and the usual size of packet.
+fn within(limit_degrees: F64, contact_limit_degrees: F64) -> Settings {
+  Settings { ..recorded, limit_degrees, contact_limit_degrees, packet_samples: 4096 }
+}
+
+fn biased_stride() -> List<Input> {
+  stride().map(((reading, contact)) => {
     (Reading { x: reading.x + 3, y: reading.y + 3, z: reading.z + 3 }, contact)
   })
+}
 
-  limits = Settings { ..recorded, limit_degrees: 0.5, contact_limit_degrees: 0.1 }
-  packets = encode(List.filled(1000, biased).join([]), Settings { ..limits, packet_samples: 4096 })
-  found = steps_in(packets)
+test "the sensor's bias doesn't build up from step to step" {
+  found = steps_in(encode(List.filled(1000, biased_stride()).join([]), within(0.5, 0.1)))
   expect found.size == 1000
   for step in found { expect_tilts(step, [20.0, 0.0, -60.0, 0.0], tolerance: 1.0) }
+}
+
+test "a foot that rocks just after it lands isn't taken as flat there" {
+  var early = biased_stride()
+  (early[79].1, early[99].1) = (:landing, none)
+
+  packing = each(within(0.5, 0.1), within(0.001, 0.001))
+  found = steps_in(encode(List.filled(1000, early).join([]), packing))
+  expect found.size == 1000
+  for step in found {
+    expect_tilts(step, [16.0, 0.0, -60.0, 0.0], tolerance: 1.0)
+    expect step.angles is some(angles) and 130 <= angles.flat_sample - step.landing <= 210
+  }
+}
+
+test "the flat angle counts a turn that comes back" {
+  rocking = marked(steady(1, 0, 0, 0) + steady(20, 0, 2000, 0) + steady(20, 0, -2000, 0), [0], [40])
+  [step] = steps_in(encode(rocking, within(0.001, 0.001)))[..] else {
+    panic("there should be one step")
+  }
+
+  expect_tilts(step, [4.0, 0.0, 4.0, 0.0], tolerance: 0.01)
+  expect step.angles is some(angles)
+    and angles.flat_sample == 20
+    and angles.flat_degrees.is_near(8.0, 0.1)
 }
 
 test "a packet that's lost or damaged while the foot is down costs that step" {

@@ -388,10 +388,11 @@ fn expect_plain_angles(step: Step, down: [plain.Quaternion], settings: ReportSet
   expect (step.angles is none) == (down.size <= span or step.contact_seconds > 2.0)
   angles = step.angles else return
 
-  pairs = List.filled_by(down.size - span, at => plain.degrees_between(down[at], down[at + span]))
+  turns = List.filled_by(down.size - 1, at => plain.degrees_between(down[at], down[at + 1]))
+  sums = List.filled_by(down.size - span, at => turns[at..at + span].sum())
   flat_at = angles.flat_sample - step.landing
-  expect angles.flat_degrees.is_near(pairs[flat_at - span / 2], 1e-9)
-  expect pairs.all(degrees => angles.flat_degrees <= degrees + 0.00001)
+  expect angles.flat_degrees.is_near(sums[flat_at - span / 2], 1e-9)
+  expect sums.all(degrees => angles.flat_degrees <= degrees + 0.00001)
 
   for (tilt, now) in [(angles.at_landing, down[0]), (angles.at_takeoff, down[down.size - 1])] {
     (pitch, roll) = plain.tilt(settings.forward, settings.up, now, down[flat_at])
@@ -497,6 +498,12 @@ fn expect_near_original(inputs: [Input], packing: Settings, settings: ReportSett
   found = steps_in(encode(inputs, packing), settings)
   for step in found {
     angles = step.angles else continue
+
+    // The flat angle hides no movement, anywhere in its span.
+    chosen = originals[angles.flat_sample - settings.span / 2..][..settings.span + 1]
+    furthest = angles.flat_degrees + 2.0 * packing.limit_degrees
+    expect chosen.all(a => chosen.all(b => plain.degrees_between(a, b) <= furthest))
+
     flat = originals[angles.flat_sample]
     for (tilt, number) in [(angles.at_landing, step.landing), (angles.at_takeoff, step.takeoff)] {
       (pitch, roll) = plain.tilt(settings.forward, settings.up, originals[number], flat)
@@ -526,6 +533,27 @@ test "whatever the movement, the angles are within the limits of the original re
 
   settings = drawn_settings(edit rng, packing.samples_per_second, 2 + rng.below(9))
   expect expect_near_original(drawn_inputs(edit rng, 1000, 12), packing, settings) > 0
+}
+
+// Each swing is undone by the next, so that many pairs of samples have the same orientation.
+fn drawn_rocking(edit rng: random.Rng, samples: Size) -> List<Input> {
+  var inputs = List<Input>()
+  while inputs.size < samples {
+    [x, y, z] = List.filled_by(3, _ => i16(rng.below(20_001) - 10_000))[..] else never
+    length = 1 + rng.below(20)
+    inputs.append(steady(length, x, y, z) + steady(length, -x, -y, -z))
+  }
+
+  inputs[..samples]
+}
+
+test "however a foot rocks, its flat angle shows how far it moved" (seed: u64) {
+  var rng = random.new(seed)
+  limit = [0.001, 0.1, 2.0][rng.below(3)]
+  settings = drawn_settings(edit rng, 1000.0, 2 + rng.below(40))
+  inputs = marked(drawn_rocking(edit rng, 400), [0, 200], [199, 399])
+  packing = Settings { ..within(limit, limit), packet_samples: 1 + rng.below(400) }
+  expect expect_near_original(inputs, packing, settings) == 2
 }
 
 // A header's rounding changes a quaternion's length, and here asin would turn that into 0.003°.

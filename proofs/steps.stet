@@ -74,16 +74,23 @@ spec fn are_angles_of(found: FootAngles?, down: [Sample], gauge: Gauge) -> Bool 
     )
 }
 
-// Whether this sample is halfway along a pair that's this many degrees apart, and no pair is
-// closer.
+// The sum of the angles from each sample to the next.
+spec fn turned_in(samples: [Sample]) -> F64 {
+  decreases samples.size
+
+  if samples.size < 2 { return 0.0 }
+  last = samples.size - 1
+  turned_in(samples[..last]) + samples[last].orientation.degrees_from(samples[last - 1].orientation)
+}
+
+// Whether this sample is halfway along a span in which the foot turned this many degrees in all,
+// and there's no span in which it turned less.
 spec fn is_stillest(number: Int, degrees: F64, down: [Sample], span: Span) -> Bool {
   if down.is_empty() { return false }
   first = number - span / 2 - down[0].number
   0 <= first < down.size - span
-    and identical(degrees, down[first + span].orientation.degrees_from(down[first].orientation))
-    and every at in span..down.size {
-      not (down[at].orientation.degrees_from(down[at - span].orientation) < degrees)
-    }
+    and identical(degrees, turned_in(down[first..first + span + 1]))
+    and every at in 0..down.size - span { not (turned_in(down[at..at + span + 1]) < degrees) }
 }
 
 spec fn is_flat_of(found: Flat?, down: [Sample], span: Span) -> Bool {

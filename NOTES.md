@@ -17,6 +17,7 @@ There are none.
 11. A report takes the same memory however long the walk or a contact is.
 12. Once a flush succeeds, the packets sent so far give me every sample that I've pushed, once and in order, with its own marker.
 13. A recording that I never flush has exactly the bytes that it had before there was a flush.
+14. By the original readings, no two samples in a step's chosen span are further apart than its flat angle plus twice my limit.
 
 ## Other rules
 - The caller marks ground contact, as a landing or a takeoff. The package doesn't detect it from the gyroscope.
@@ -40,7 +41,7 @@ There are none.
 - `Packet.salvage` doesn't sort packets. It passes over a repeat only if no other good packet came between the two.
 - A packet doesn't say which shoe or recording it's from, or what the sample rate was. The caller keeps those.
 - A step is a landing whose next marker is a takeoff, with no sample missing between them. Its stride time runs from the previous step's landing, and is absent unless the marker just before its own landing is that step's takeoff, with no sample missing between them.
-- A step's flat sample is halfway, rounded down, between the two samples a span apart, from its landing to its takeoff, whose decoded orientations are closest. Any pair within 0.00001° of the closest will do. A step that's shorter than a span, or longer than 2 seconds, has no flat sample and no angles.
+- A step's flat sample is halfway, rounded down, between the two samples a span apart, from its landing to its takeoff inclusive, that have the least sum of the angles from each decoded orientation to the next. Any pair within 0.00001° of the least will do, and the flat angle is that pair's sum. A step that's shorter than a span, or longer than 2 seconds, has no flat sample and no angles.
 - Pitch is atan2(f, u) and roll is asin(l), where f, l and u are the parts, along the shoe's forward, left and up at the marker, of the direction in which its up pointed at the flat sample. Pitches are compared round the circle, so 179° and -179° are 2° apart.
 - A report passes over damage and repeats as `Packet.salvage` does, and gives a gap where the numbers skip forward between two good packets. It fails as `decode` does where they go back, or follow on while the angle doesn't, once it has given every step that ended before that packet.
 - A report's forward and up may be up to 10^-12 degrees short of the 10° that they need from parallel, so that rounding doesn't refuse an exact 10°.

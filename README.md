@@ -122,7 +122,7 @@ A `Step` is a landing whose next marker is a takeoff, with no sample missing bet
 | `contact_seconds` | The time between them. |
 | `stride_seconds` | The time since the previous step's landing. It's none if another marker or a gap came between the two steps. |
 | `angles` | It has the fields below, and is none if the foot was down for less than a span, or for more than 2 seconds. |
-| `flat_sample`, `flat_degrees` | Of the pairs of samples a span apart while the foot was down, take the one whose orientations are closest. These are the sample halfway between the two, and the angle between them. A small angle usually means that the foot was still, but it may have turned and come back. |
+| `flat_sample`, `flat_degrees` | Of the spans while the foot was down, take the one in which it turned least in all, adding up the angles from each decoded sample to the next. These are the sample halfway along it, and that sum. By the original readings, no two samples in that span are further apart than `flat_degrees + 2 * limit_degrees`. |
 | `at_landing`, `at_takeoff` | Each has a `pitch` and a `roll`, in degrees from how the shoe lay at the flat sample. Pitch is from -180 to 180, and positive with the toe raised. Roll is positive with the left edge raised. |
 
 Each roll is within `limit_degrees + contact_limit_degrees` of what the original readings give for the same samples. So is each pitch, with half as much again, if that roll is within ±45°.
@@ -230,7 +230,7 @@ The main claims are in proved.stet, and proofs/ has their lemmas.
 - From the packets before that, it gives every step whose samples all arrived and every gap, once and in order, and nothing else.
 - Each step has the right sample numbers, contact time and stride time, and nothing is measured across a gap.
 - A step has angles if it lasts from a span to 2 seconds, and not otherwise. They come from the decoded orientations at its two markers and its flat sample, by a formula that's only tested.
-- Of the pairs of samples a span apart, the flat sample is halfway between the two whose decoded orientations are closest. That doesn't prove that the foot was still or flat: one that turns and comes back within a span can give the closest pair.
+- The flat sample is halfway along the span whose angles, from each decoded orientation to the next, have the least sum in floating point, and the flat angle is that sum. That doesn't prove that the foot was still or flat.
 - It never panics or allocates, and always ends.
 
 **What those proofs leave out:**
@@ -247,6 +247,7 @@ The main claims are in proved.stet, and proofs/ has their lemmas.
 - That rounding in the sum of the readings stays below what the encoder allows for it. It's measured in 128-bit arithmetic over short runs, since no test can run for years.
 - That the sum of the decoded turns is within the limits too, and that `degrees_from`, `quaternion` and `degrees` are right.
 - That a report's pitch and roll are right for the shoe's directions, and within your limits of what the original readings give. They're compared with floating point, on generated movements and mountings and a four-hour race.
+- That by the original readings, no two samples in the chosen span are further apart than the flat angle plus twice the limit.
 - That a report refuses just the settings that are out of range, and that its failures have the right case and offset.
 - That `Encoder.new` refuses just the settings that are out of range, and never panics.
 - That `decode`'s fixed-point limit stands for 0.0001°, that only the same bytes count as a repeat, and that a failure has the right case and offset.

@@ -15,7 +15,7 @@ pub data ReportSettings {
   forward: [F64; 3] = [1.0, 0.0, 0.0],
   up: [F64; 3] = [0.0, 0.0, 1.0],
 
-  // The foot's stillness is judged between samples that are this far apart.
+  // The foot's stillness is judged by how far it turns in this many samples.
   span: Int = 40,
 }
 

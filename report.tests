@@ -113,7 +113,7 @@ test "only a step that lasts from a span to 2 seconds has a flat sample" {
 }
 
 // A count is a ten-thousandth of a degree a sample, so the slowest samples turn 0.1° each.
-test "the closest pair can be the first or the last, and an odd span is rounded down" {
+test "the stillest span can be the first or the last, and an odd span is rounded down" {
   (span, is_first) = (each(2, 3, 249, 250), each(true, false))
   (slow, fast) = (steady(span, 0, 0, 1000), steady(300, 0, 0, 4000))
   down = if is_first { slow + fast } else { fast + slow }

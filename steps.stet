@@ -21,8 +21,8 @@ pub data Step {
 }
 
 pub data FootAngles {
-  // The foot is taken to lie flat halfway between the two samples, a span apart, whose orientations
-  // are closest. `flat_degrees` is the angle between those, which shows how still it was.
+  // The foot is taken to lie flat halfway along the span in which it turned least in all.
+  // `flat_degrees` is the sum of that span's angles, from each sample to the next.
   flat_sample: SampleNumber,
   flat_degrees: F64,
   at_landing: Tilt,
@@ -40,11 +40,11 @@ pub type Span = Int where 2 <= it <= max_span
 // A report's settings, once they've been checked.
 pub data Gauge { samples_per_second: F64, mounting: Mounting, span: Span }
 
-// The sample halfway between two that are a span apart, and the angle between those two.
+// The sample halfway along a span, and how far the foot turned in that span.
 type Flat { number: SampleNumber, orientation: Orientation, degrees: F64 }
 
 // A foot that has landed. `stride_start` is the landing of the step that led straight to this one,
-// and `flat` is from the closest pair so far.
+// and `flat` is from the stillest span so far.
 type Stance { landing: Sample, stride_start: SampleNumber?, flat: Flat? = none }
 
 // The foot is :swinging from a step's takeoff, which had this landing, until the next marker.
@@ -52,6 +52,8 @@ type Phase = unknown | down(Stance) | swinging(landing: SampleNumber)
 
 // This is a power of two, and has room for both ends of the longest span.
 const ring_size = 256
+
+type Totals = [F64; max_span + 1]
 
 pub type Finder {
   pub readonly gauge: Gauge,
@@ -61,14 +63,19 @@ pub type Finder {
   // The latest orientations, each at its sample's number modulo the size.
   ring: [Orientation; ring_size] = [rotation.unrotated; ring_size],
 
+  // While the foot is down, `turned[n]` is how far it has turned in the latest n samples.
+  turned: Totals = [0.0; max_span + 1],
+
   // For proofs, these are all the samples that were added.
   pub readonly seen: ProofOnly<List<Sample>> = proof_only([]),
 }
   claim @latest == @seen.last()?.number and @phase.is_after(@seen)
   claim if @phase is :down(stance) {
     is_ring_of(@ring, from_marker(@seen))
+      and are_totals_of(@turned, from_marker(@seen), @gauge.span)
       and is_flat_of(stance.flat, from_marker(@seen), @gauge.span)
   }
+  claim identical(@turned[0], 0.0)
 
 pub fn Finder.new(gauge: Gauge) -> Finder { Finder { gauge } }
 
@@ -96,7 +103,16 @@ pub fn Finder.add(edit self, sample: Sample) -> Finding? {
 
   var finding: Finding? = none
   if edit @phase is :down(stance) {
-    stance.try_pair(sample.number, @gauge.span, @ring)
+    spec (earlier, down) = (from_marker(before), from_marker(before) + [sample])
+    previous = @ring[(sample.number - 1) % ring_size]
+    add_turn(edit @turned, @gauge.span, sample.orientation.degrees_from(previous))
+    prove previous == earlier[earlier.size - 1].orientation
+    proof totals_move_on(old @turned, @turned, earlier, sample, @gauge.span)
+    prove is_ring_of(@ring, down)
+    spec was = stance.flat
+    stance.try_span(sample.number, @gauge.span, @turned[@gauge.span], @ring)
+    proof flat_moves_on(was, stance.flat, earlier, sample, @gauge.span)
+    prove down == @seen[up_to_previous(@seen).size - 1..]
     if sample.contact == :takeoff { finding = :step(@gauge.measure(stance, sample)) }
   }
 
@@ -114,11 +130,24 @@ fn Phase.after(self, sample: Sample) -> Phase {
   }
 }
 
-// Keeps the pair that ends at this sample, if it's the closest so far.
-fn Stance.try_pair(edit self, last: SampleNumber, span: Span, ring: [Orientation; ring_size]) {
+// Each total is a sum of its own. One running total would keep the rounding of a whole contact.
+fn add_turn(edit turned: Totals, span: Span, degrees: F64) {
+  claim identical(turned[0], old turned[0])
+  claim every count in 1..=span { identical(turned[count], (old turned)[count - 1] + degrees) }
+
+  for count in reverse 0..span { turned[count + 1] = turned[count] + degrees }
+}
+
+// Keeps the span that ends at this sample, if the foot turned less in it than in any so far.
+fn Stance.try_span(
+  edit self,
+  last: SampleNumber,
+  span: Span,
+  degrees: F64,
+  ring: [Orientation; ring_size],
+) {
   first = last - span
   if first < @landing.number { return }
-  degrees = ring[last % ring_size].degrees_from(ring[first % ring_size])
   if @flat is not some(best) or degrees < best.degrees {
     middle = first + span / 2
     @flat = Flat { number: middle, orientation: ring[middle % ring_size], degrees }

@@ -106,6 +106,14 @@ spec fn is_ring_of(ring: [Orientation; ring_size], down: [Sample]) -> Bool {
   }
 }
 
+// Whether each total, up to a span's, is how far the foot turned in that many of the latest
+// samples.
+spec fn are_totals_of(turned: Totals, down: [Sample], span: Span) -> Bool {
+  every count in 0..min(span + 1, down.size) {
+    identical(turned[count], turned_in(down[down.size - 1 - count..]))
+  }
+}
+
 // The samples from the latest marker on.
 spec fn from_marker(samples: [Sample]) -> [Sample] {
   samples[max(up_to_marker(samples).size - 1, 0)..]
@@ -148,6 +156,41 @@ spec fn Phase.is_after(self, samples: [Sample]) -> Bool {
         and stance.stride_start == landing_of(up_to_previous(marked))
     }
   }
+}
+
+proof fn totals_move_on(before: Totals, after: Totals, down: [Sample], next: Sample, span: Span) {
+  require down.size > 0, are_totals_of(before, down, span), identical(after[0], 0.0)
+
+  degrees = next.orientation.degrees_from(down[down.size - 1].orientation)
+
+  require every count in 1..=span { identical(after[count], before[count - 1] + degrees) }
+
+  claim are_totals_of(after, down + [next], span)
+
+  prove every count in 1..min(span, down.size) + 1 {
+    identical(after[count], turned_in((down + [next])[down.size - count..]))
+  } by {
+    prove (down + [next])[down.size - count..][..count] == down[down.size - count..]
+  }
+}
+
+// The newest span takes the place of the stillest only if the foot turned less in it.
+proof fn flat_moves_on(before: Flat?, after: Flat?, down: [Sample], next: Sample, span: Span) {
+  (all, first) = (down + [next], down.size - span)
+
+  require down.size > 0, is_flat_of(before, down, span)
+  require if first >= 0 and (before is not some(best) or turned_in(all[first..]) < best.degrees) {
+    after is some(flat)
+      and flat.number == down[0].number + first + span / 2
+      and flat.orientation == all[first + span / 2].orientation
+      and identical(flat.degrees, turned_in(all[first..]))
+  } else {
+    identical(after, before)
+  }
+
+  claim is_flat_of(after, all, span)
+
+  prove every at in 0..first { all[at..at + span + 1] == down[at..at + span + 1] }
 }
 
 // The rest shows that those definitions rule out the harms, which are stated without them.

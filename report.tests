@@ -1,4 +1,5 @@
 import random
+import ./demo/walk as racewalk
 import ./gyropack { Contact, Encoder, FootAngles, Reading, Settings, Step }
 import ./plain
 
@@ -24,9 +25,11 @@ fn marked(take inputs: List<Input>, landings: [Int], takeoffs: [Int]) -> List<In
   inputs
 }
 
-fn stride() -> List<Input> {
-  down = steady(100, 0, 2000, 0) + steady(100, 0, 0, 0) + steady(100, 0, 6000, 0)
-  marked(steady(100, 0, -2000, 0) + down + steady(200, 0, -3000, 0), [99], [399])
+// Each part lasts a tenth of a second, and has this many readings.
+fn stride(part: Size = 100) -> List<Input> {
+  down = steady(part, 0, 2000, 0) + steady(part, 0, 0, 0) + steady(part, 0, 6000, 0)
+  inputs = steady(part, 0, -2000, 0) + down + steady(2 * part, 0, -3000, 0)
+  marked(inputs, [part - 1], [4 * part - 1])
 }
 
 fn encode(inputs: [Input], settings: Settings = recorded) -> List<List<u8>> {
@@ -208,6 +211,50 @@ test "the flat angle counts a turn that comes back" {
   expect step.angles is some(angles)
     and angles.flat_sample == 20
     and angles.flat_degrees.is_near(8.0, 0.1)
+}
+
+// Records the same strides at any rate, and reports on them with no span given.
+fn expect_strides(count: Size, part: Size, limits: Settings, tolerance: F64) {
+  samples_per_second = 10.0 * F64(part)
+  packets =
+    encode(List.filled(count, stride(part)).join([]), Settings { ..limits, samples_per_second })
+  found = steps_in(packets, ReportSettings { samples_per_second })
+  expect found.size == count
+  for step in found { expect_tilts(step, [20.0, 0.0, -60.0, 0.0], tolerance) }
+}
+
+test "at 4,000 samples a second, a turning foot doesn't look flat" {
+  expect_strides(1000, 400, within(2.0, 0.5), tolerance: 3.0)
+}
+
+test "at 100 samples a second, steps have angles unless they're given too long a span" {
+  expect_strides(3, 10, within(0.5, 0.1), tolerance: 1.0)
+
+  packing = Settings { ..within(0.5, 0.1), samples_per_second: 100.0 }
+  packets = encode(stride(10) + stride(10) + stride(10), packing)
+  found = steps_in(packets, ReportSettings { samples_per_second: 100.0, span: 40 })
+  expect found.map(step => step.angles) == [none, none, none]
+}
+
+test "at a low rate, every step in a minute of racewalking has angles" {
+  rate = each(100, 104)
+
+  // A slower sensor misses most of the readings, and has each marker on its next sample.
+  var shoe = racewalk.Walk.new(1), inputs = List<Input>(), marker: Contact? = none
+  for millisecond in 0..60_000 {
+    (reading, contact) = shoe.next()
+    marker = contact else marker
+    if millisecond * rate >= 1000 * inputs.size { inputs.push((reading, marker.take())) }
+  }
+
+  packing = Settings {
+    ..within(0.5, 0.1),
+    degrees_per_second_per_count: racewalk.degrees_per_second_per_count,
+    samples_per_second: F64(rate),
+  }
+
+  found = steps_in(encode(inputs, packing), ReportSettings { samples_per_second: F64(rate) })
+  expect found.size == 95 and found.all(step => step.angles is not none)
 }
 
 test "a packet that's lost or damaged while the foot is down costs that step" {

@@ -257,6 +257,45 @@ test "at a low rate, every step in a minute of racewalking has angles" {
   expect found.size == 95 and found.all(step => step.angles is not none)
 }
 
+// This is from 80 to 6,250 samples a second.
+type Part = Int where 8 <= it <= 625
+
+// A pitch can be out by the two limits, and a foot that turns by twice the limit can look still.
+test "the same strides have the same angles at any sample rate" (part: Part, is_coarse: Bool) {
+  (limit, contact_limit) = if is_coarse { (2.0, 0.5) } else { (0.1, 0.02) }
+  expect_strides(10, part, within(limit, contact_limit), tolerance: 3.0 * limit + contact_limit)
+}
+
+// Checks that a still foot's step has angles if it lasts this many samples, and not one fewer.
+fn expect_default_span(samples_per_second: F64, span: Size) {
+  inputs = marked(steady(600, 0, 0, 0), [0, 300], [span - 1, 300 + span])
+  found = steps_in(encode(inputs), ReportSettings { samples_per_second })
+  expect found.map(step => step.angles is not none) == [false, true]
+}
+
+test "with no span given, the shortest step that has angles lasts 40 ms, or 2 to 250 samples" {
+  (samples_per_second, span) = each(
+    (1.0, 2),
+    (10.0, 2),
+    (104.0, 4),
+    (112.5, 5),
+    (1000.0, 40),
+    (4000.0, 160),
+    (10_000.0, 250),
+    (F64.max_value(), 250),
+  )
+
+  expect_default_span(samples_per_second, span)
+}
+
+test "the default span goes up at just the rate where 40 ms is half a sample more" {
+  for span in 2..250 {
+    halfway = 25.0 * (F64(span) + 0.5)
+    expect_default_span(halfway.nextafter(0.0), span)
+    expect_default_span(halfway, span + 1)
+  }
+}
+
 test "a packet that's lost or damaged while the foot is down costs that step" {
   var packets = walk()
   if each(true, false) { _ = packets.remove(8) } else { packets[8][each(0, 12, 29)] ^= 4 }

@@ -131,9 +131,11 @@ Each roll is within `limit_degrees + contact_limit_degrees` of what the original
 |-|-|-|
 | `samples_per_second` | Finite, and above 0 | |
 | `forward`, `up` | The shoe's directions along the sensor's axes. Each is three finite numbers, of any length but zero, and they're at least 10° from parallel or opposite. Forward is squared to up, and left completes the right-handed set. | x and z |
-| `span` | 2 to 250 samples | 40 |
+| `span` | 2 to 250 samples | 40 ms, to the nearest sample with halves going up, but at least 2 and at most 250 |
 
 Anything else fails before the report starts, with a `BadReportSetting` that says which is wrong.
+
+**A foot that turns by less than about twice `limit_degrees` within a span can look still,** since the decoded orientation needn't move until it reaches the limit. The flat sample can then be in the wrong place, however small `flat_degrees` is, and a flush or a packet's size can move it. With limits of 2° and 0.5° and a span of 10 ms, one flush took a takeoff from -58° to -68°. A tighter limit or a longer span guards against that.
 
 The report passes over damage and resent packets, as `Packet.salvage` does. Where the numbers skip forward it gives a `:gap`, and carries on. There's no gap before the first good packet or after the last. It fails as `decode` does at a packet whose numbers go back (`:out_of_sequence`), or follow on while its angle doesn't (`:angle_jump`), and by then you have every step that ended before that packet. **It can't tell another shoe's packet just after a gap,** since there's no angle for that packet to follow on from.
 
@@ -248,6 +250,7 @@ The main claims are in proved.stet, and proofs/ has their lemmas.
 - That the sum of the decoded turns is within the limits too, and that `degrees_from`, `quaternion` and `degrees` are right.
 - That a report's pitch and roll are right for the shoe's directions, and within your limits of what the original readings give. They're compared with floating point, on generated movements and mountings and a four-hour race.
 - That by the original readings, no two samples in the chosen span are further apart than the flat angle plus twice the limit.
+- That the span is 40 ms if you give none.
 - That a report refuses just the settings that are out of range, and that its failures have the right case and offset.
 - That `Encoder.new` refuses just the settings that are out of range, and never panics.
 - That `decode`'s fixed-point limit stands for 0.0001°, that only the same bytes count as a repeat, and that a failure has the right case and offset.

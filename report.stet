@@ -15,8 +15,9 @@ pub data ReportSettings {
   forward: [F64; 3] = [1.0, 0.0, 0.0],
   up: [F64; 3] = [0.0, 0.0, 1.0],
 
-  // The foot's stillness is judged by how far it turns in this many samples.
-  span: Int = 40,
+  // The foot's stillness is judged by how far it turns in this many samples. If it's none, they're
+  // the samples in 40 ms, but at least 2 and at most 250.
+  span: Int? = none,
 }
 
 pub table BadReportSetting | problem: Str {
@@ -34,15 +35,20 @@ BadReportSetting is Shown {
 internal fn gauge_for(settings: ReportSettings) -> Gauge fails BadReportSetting {
   claim if succeeds {
     identical(result.samples_per_second, settings.samples_per_second)
-      and result.span == settings.span
+      and result.span == (settings.span else default_span(settings.samples_per_second))
   }
 
   if not settings_file.is_positive(settings.samples_per_second) { fail :sample_rate }
   forward = Direction.of_vector(settings.forward) else fail :forward
   up = Direction.of_vector(settings.up) else fail :up
   shoe = Mounting.of_directions(forward, up) else fail :forward_along_up
-  span = steps.Span.of(settings.span) else fail :span
+  span = steps.Span.of(settings.span else default_span(settings.samples_per_second)) else fail :span
   Gauge { samples_per_second: settings.samples_per_second, mounting: shoe, span }
+}
+
+// A 25th of a second is 40 ms.
+fn default_span(samples_per_second: F64) -> steps.Span {
+  (samples_per_second / 25.0).round().to_int_clamped(steps.min_span, steps.max_span)
 }
 
 // Whether each packet comes after a gap, or follows on from the one before.

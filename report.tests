@@ -266,6 +266,19 @@ test "the same strides have the same angles at any sample rate" (part: Part, is_
   expect_strides(10, part, within(limit, contact_limit), tolerance: 3.0 * limit + contact_limit)
 }
 
+// README.md gives this limit.
+test "a foot that turns by less than twice the limit in a span can look still" {
+  var coder = Encoder.new(within(2.0, 0.5)), packets = List<List<u8>>()
+  for number, (reading, contact) in stride() {
+    coder.push(reading, contact, bytes => packets.push(bytes))
+    if number is 160 | 599 { coder.flush(bytes => packets.push(bytes)) }
+  }
+
+  step = steps_in(packets, ReportSettings { ..usual, span: 10 })[0]
+  expect_tilts(step, [13.0, 0.0, -68.0, 0.0], tolerance: 0.5)
+  expect step.angles is some(angles) and angles.flat_degrees < 1e-9
+}
+
 // Checks that a still foot's step has angles if it lasts this many samples, and not one fewer.
 fn expect_default_span(samples_per_second: F64, span: Size) {
   inputs = marked(steady(600, 0, 0, 0), [0, 300], [span - 1, 300 + span])
@@ -470,7 +483,7 @@ fn plain_findings(samples: [Sample], rate: F64) -> List<Finding> {
 
 // `down` has the orientations from the step's landing to its takeoff.
 fn expect_plain_angles(step: Step, down: [plain.Quaternion], settings: ReportSettings) {
-  span = settings.span
+  span = settings.span else panic("the test should give a span")
   expect (step.angles is none) == (down.size <= span or step.contact_seconds > 2.0)
   angles = step.angles else return
 
@@ -586,7 +599,8 @@ fn expect_near_original(inputs: [Input], packing: Settings, settings: ReportSett
     angles = step.angles else continue
 
     // The flat angle hides no movement, anywhere in its span.
-    chosen = originals[angles.flat_sample - settings.span / 2..][..settings.span + 1]
+    span = settings.span else panic("the test should give a span")
+    chosen = originals[angles.flat_sample - span / 2..][..span + 1]
     furthest = angles.flat_degrees + 2.0 * packing.limit_degrees
     expect chosen.all(a => chosen.all(b => plain.degrees_between(a, b) <= furthest))
 
@@ -648,5 +662,5 @@ test "a shoe that's on its side or upside down is within the smallest limits" {
   contact = marked(steady(60, 0, 0, 0) + steady(100, x, y, 0), [0], [159])
   inputs = List.filled(20, steady(7, 3000, -5000, 7000) + contact).join([])
   packing = Settings { ..recorded, limit_degrees: 0.001, contact_limit_degrees: 0.001 }
-  expect expect_near_original(inputs, packing, usual) == 20
+  expect expect_near_original(inputs, packing, ReportSettings { ..usual, span: 40 }) == 20
 }

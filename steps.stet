@@ -33,9 +33,10 @@ pub data FootAngles {
 pub type Finding = step(Step) | gap(first: SampleNumber, last: SampleNumber)
 
 const max_contact_seconds = 2.0
-const max_span = 250
+pub const min_span = 2
+pub const max_span = 250
 
-pub type Span = Int where 2 <= it <= max_span
+pub type Span = Int where min_span <= it <= max_span
 
 // A report's settings, once they've been checked.
 pub data Gauge { samples_per_second: F64, mounting: Mounting, span: Span }

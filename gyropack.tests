@@ -918,6 +918,57 @@ test "a push starts with the packet that a flush couldn't send, and adds nothing
   shoe.expect_to_have_sent(in_tenths, three_strides()[..401])
 }
 
+// These two are for while the link is down. Each fails, and returns the one packet that it tried.
+fn Shoe.fail_to_flush(edit self) -> List<u8> {
+  var tried = List<List<u8>>()
+  expect @coder.flush(bytes => send_only(0, edit tried, bytes)) fails Busy {}
+  expect tried.size == 1
+  tried[0]
+}
+
+fn Shoe.fail_to_push(edit self, input: Input) -> List<u8> {
+  var tried = List<List<u8>>()
+  expect @coder.push(input.0, input.1, bytes => send_only(0, edit tried, bytes)) fails Busy {}
+  expect tried.size == 1
+  tried[0]
+}
+
+test "after a failed flush, pushes send nothing until 256 samples are waiting" {
+  inputs = three_strides()[..1200]
+  var shoe = Shoe.new(in_tenths)
+  expect shoe.push(inputs[..400]) == []
+  failed = shoe.fail_to_flush()
+  expect runs_of([failed]) == [(0, 399)]
+
+  expect shoe.push(inputs[400..656]) == []
+  expect shoe.fail_to_push(inputs[656]) == failed
+  expect shoe.push(inputs[656..657]) == [(0, 399)]
+  expect shoe.packets == [failed]
+
+  _ = shoe.push(inputs[657..])
+  _ = shoe.finish()
+  shoe.expect_to_have_sent(in_tenths, inputs)
+}
+
+test "a flush sends the packet that failed, and then the samples that were pushed since" {
+  var shoe = Shoe.new(in_tenths)
+  expect shoe.push(three_strides()[..400]) == []
+  failed = shoe.fail_to_flush()
+  expect shoe.push(three_strides()[400..450]) == []
+  expect shoe.flush() == [(0, 399), (400, 449)]
+  expect shoe.packets[0] == failed
+  shoe.expect_to_have_sent(in_tenths, three_strides()[..450])
+}
+
+test "the samples that a failed flush didn't reach count among the 256" {
+  var shoe = Shoe.new(in_tenths_by_hundreds)
+  expect shoe.push(three_strides()[..400]) == [(0, 99)]
+  failed = shoe.fail_to_flush()
+  expect runs_of([failed]) == [(100, 199)]
+  expect shoe.push(three_strides()[400..456]) == []
+  expect shoe.fail_to_push(three_strides()[456]) == failed
+}
+
 test "every sample can be flushed by itself" {
   inputs = steady(300, 1000, -2000, 3000)
   var shoe = Shoe.new(in_tenths)

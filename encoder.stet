@@ -151,6 +151,9 @@ pub fn Encoder.push<E>(edit self, reading: Reading, contact: Contact?, send: fn(
 
   claim if fails { @original == old @original and identical(@ahead, old @ahead) }
 
+  // While there's room, it doesn't need the link.
+  claim if (old self).waiting() < 256 { succeeds and @sent == old @sent }
+
   // A call that fails records nothing, and one that succeeds records just this sample.
   claim @pushed
     == if succeeds {

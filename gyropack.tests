@@ -1054,7 +1054,15 @@ test "whenever it's flushed, and whatever sends fail, a recording keeps every pr
       :push(stretch, shake) => {
         for (reading, contact) in inputs_of([stretch]) {
           shaken = Reading { ..reading, x: reading.x ^ i16(rng.below(128 * Int(shake) + 1)) }
-          coder.push(shaken, contact, bytes => link.send(bytes)) catch _ { break }
+          coder.push(shaken, contact, bytes => {
+            // A push sends only if it needs room, with 256 samples waiting beyond the packet.
+            checked = Packet.read(bytes)
+            expect inputs.size == checked.first_sample + checked.sample_count + 256
+            link.send(bytes)
+          }) catch _ {
+            break
+          }
+
           inputs.push((shaken, contact))
         }
       }

@@ -137,6 +137,7 @@ fn push_one(edit encoder: Encoder, edit packets: List<List<u8>>, input: Input, i
 
   claim packets == encoder.sent and encoder.tuning == old encoder.tuning and not encoder.is_finished
   claim if is_up { succeeds }
+  claim if (old encoder).waiting() < 256 { succeeds and packets == old packets }
   claim if fails { encoder.pushed == old encoder.pushed }
   claim if succeeds {
     encoder.pushed.last() is some(newest)

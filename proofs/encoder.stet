@@ -6,6 +6,9 @@ spec fn Encoder.coded(self) -> List<Sample> {
   received(@sent) + if @stage == :sent { [] } else { @stream.draft.samples() }
 }
 
+// How many samples have been pushed, but not yet put in a packet.
+internal spec fn Encoder.waiting(self) -> Int { @pushed.size - @coded().size }
+
 // Each packet starts with orientations whose length has been brought back to 1.
 spec fn slack_after(steps: Int) -> Int { rotation.fresh_slack + steps * rotation.slack_per_step }
 

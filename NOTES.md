@@ -18,6 +18,7 @@ There are none.
 12. Once a flush succeeds, the packets sent so far give me every sample that I've pushed, once and in order, with its own marker.
 13. A recording that I never flush has exactly the bytes that it had before there was a flush.
 14. By the original readings, no two samples in a step's chosen span are further apart than its flat angle plus twice my limit.
+15. A push succeeds while fewer than 256 samples are waiting to be put in a packet.
 
 ## Other rules
 - The caller marks ground contact, as a landing or a takeoff. The package doesn't detect it from the gyroscope.
@@ -30,7 +31,8 @@ There are none.
 - The newest 256 samples, and the packet that's being filled, aren't sent until more samples come, or the recording is flushed or finished.
 - A flush sends every sample that's waiting, or nothing if none is, and ends only its last packet early. The next sample has the next number, and starts a new packet whose angle follows on.
 - A marker may come just after a flush, when the samples before it have gone. So to keep rule 2, a flush gives the contact limit to the newest `samples_before_contact` samples, whether or not a marker comes. They keep it even if the flush fails.
-- A send can fail after its bytes have gone out. So to keep rule 7, a packet whose send failed takes no more samples, and the very next `push`, `flush` or `finish` starts by sending the same bytes.
+- A send can fail after its bytes have gone out. So to keep rule 7, a packet whose send failed takes no more samples, and whichever call sends next starts with the same bytes.
+- A push sends only when it needs room. So after a failed flush, it sends nothing until 256 samples are waiting beyond the packet that failed, even if the link is back. Samples that the flush didn't reach count among those.
 - Once `finish` has been called, even if it failed, `push` panics, and `flush` does just what `finish` does. A recording with no samples has no packets.
 - A recording can have 2^40 samples, which is 34 years at 1,000 a second. `push` panics after that, and `flush` or `finish` still sends them all.
 - To allow for rounding, each limit is tightened by 0.1%, and by a further 8 × 10^-16 degrees for each sample so far. After 2^40 samples that's 0.00087 degrees, so the smallest limits take more bits after some years.

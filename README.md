@@ -37,7 +37,7 @@ This prints `landed at sample 299, pitched 30°`. demo/main.stet records a longe
 | Call | What it does |
 |-|-|
 | `Encoder.new(settings)` | Starts a recording, or fails with the setting that's out of range. |
-| `push(reading, contact, send)` | Records a sample, and calls `send` if a packet is full, or if a flush failed to send one. If `send` fails, make the same call again. |
+| `push(reading, contact, send)` | Records a sample. It calls `send` only when it needs room, with 256 samples waiting beyond a packet that's full or that failed to send. If `send` fails, make the same call again. |
 | `flush(send)` | Sends every sample that's waiting, and lets the recording go on. See [Flushing](#flushing). |
 | `finish(send)` | Ends the recording, and sends the rest. |
 | `decode(bytes, visit)` | Visits the samples of a run of packets, and passes over a packet that's the same as the one just before. It fails at any other that's `:damaged`, is `:out_of_sequence`, or has an `:angle_jump` of more than 0.0001° from the sample before, and visits none of that packet's samples. It can't tell if the first or last packets are missing. |
@@ -189,7 +189,8 @@ at sample 1599: took off at -60°
 
 - A flush sends ordinary packets, and ends only its last one early. If no sample is waiting, it sends nothing.
 - The next sample has the next number, and starts a new packet whose angle follows on.
-- If `send` fails, you get its failure, and no sample is lost. You may then flush again, push or finish, and each of those starts by sending the same bytes.
+- If `send` fails, you get its failure, and no sample is lost. You may then flush again, push or finish, and whichever sends next starts with the same bytes.
+- After a failed flush, pushes succeed and send nothing, until 256 samples are waiting beyond the packet that failed. To send it sooner, flush again.
 - Once you've called `finish`, a flush does just what finishing again would.
 - The contact limit holds before a marker even if you flushed just before it. For that, every flush codes its last `samples_before_contact` samples to the contact limit.
 
@@ -214,6 +215,7 @@ The main claims are in proved.stet, and proofs/ has their lemmas.
 **Proved of recording,** for any settings, readings and markers, with flushes at any time and sends that fail:
 - Every packet that's sent is accepted by `Packet.read`, by itself, and keeps to `packet_size` and `packet_samples`.
 - Once `flush` or `finish` succeeds, the packets so far give back every sample that was pushed, once and in order, with its own number and marker. A `push` that fails records nothing. None of the three fails unless `send` does.
+- A `push` succeeds, and sends nothing, while fewer than 256 samples are waiting to be put in a packet.
 - If all of those packets arrive whole and in order, `decode` succeeds and gives each of those samples once, however often each packet arrives in a row.
 - A packet gives back exactly the turns that were put in it, whatever bytes follow it.
 - Each decoded orientation is within the limit of the encoder's own sum of the readings, give or take about 10^-7 degrees. Around a marker it's within the contact limit, even if you flushed just before the marker. Each `push` adds its reading to that sum, but that a flush leaves the sum alone is only tested.
@@ -255,6 +257,7 @@ The main claims are in proved.stet, and proofs/ has their lemmas.
 - That `Encoder.new` refuses just the settings that are out of range, and never panics.
 - That `decode`'s fixed-point limit stands for 0.0001°, that only the same bytes count as a repeat, and that a failure has the right case and offset.
 - That a packet which is sent again has the same bytes, whichever call sends it, and that `Packet.salvage` keeps the packets' order.
+- That a push sends only when 256 samples are waiting beyond the packet that it sends.
 - That a flush ends only its last packet early, that it sends nothing if no sample is waiting, and that after `finish` it sends just what `finish` would.
 - That a recording with no flush has the bytes that it had before. Six recordings are compared with stored checksums.
 - That a packet which is cut short or has a flipped bit is refused, unless the bytes after it happen to be just the ones that it lost. Random damage gets past a CRC-32 about once in four billion times.

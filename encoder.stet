@@ -140,8 +140,8 @@ pub fn Encoder.new(settings: Settings) -> Encoder fails BadSetting {
   Encoder { tuning, stream: Stream.new(tuning, 0, rotation.unrotated) }
 }
 
-// Records the next sample, and passes `send` a packet if one has filled up, or if a flush failed to
-// send one. The packet's bytes last only for that call.
+// Records the next sample. It passes `send` a packet only if it needs room, when 256 samples are
+// waiting beyond one that's full or that failed to send. The bytes last only for that call.
 //
 // If `send` fails, the sample hasn't been recorded and the packet isn't lost, so the same call can
 // be tried again. That sends the same bytes.
@@ -181,12 +181,7 @@ pub fn Encoder.push<E>(edit self, reading: Reading, contact: Contact?, send: fn(
     }
   }
 
-  if @ahead.size == lookahead.capacity {
-    @code_oldest(send)
-  } else if @stage == :closed {
-    @send_packet(send)
-  }
-
+  if @ahead.size == lookahead.capacity { @code_oldest(send) }
   @queue(reading, contact)
 }
 
@@ -231,8 +226,8 @@ inline fn Encoder.queue(edit self, reading: Reading, contact: Contact?) {
 }
 
 // Passes `send` the packets for every sample that hasn't been sent, and lets the recording go on.
-// If `send` fails, no sample is lost, and the next `flush`, `push` or `finish` starts with the same
-// packet. After `finish`, this is the same as finishing again.
+// If `send` fails, no sample is lost, and whichever call sends next starts with the same packet.
+// After `finish`, this is the same as finishing again.
 pub fn Encoder.flush<E>(edit self, send: fn([u8]) fails E) fails E {
   claim @is_finished == old @is_finished and @pushed == old @pushed and @tuning == old @tuning
   claim are_good_packets(@sent, @tuning) and are_joined(@sent)

@@ -908,13 +908,13 @@ test "a flush carries on with the packet that a flush or a finish couldn't send"
 }
 
 // If the packet grew, a reader who had got it after all would fail at the longer one.
-test "a push starts with the packet that a flush couldn't send, and adds nothing to it" {
-  var shoe = Shoe.new(in_tenths), tried = List<List<u8>>()
+test "a push adds nothing to the packet that a flush couldn't send" {
+  var shoe = Shoe.new(in_tenths)
   _ = shoe.push(three_strides()[..400])
-  expect shoe.coder.flush(bytes => send_only(0, edit tried, bytes)) fails Busy {}
-  expect shoe.push(three_strides()[400..401]) == [(0, 399)]
-  expect shoe.packets == tried
-  expect shoe.flush() == [(400, 400)]
+  failed = shoe.fail_to_flush()
+  expect shoe.push(three_strides()[400..401]) == []
+  expect shoe.finish() == [(0, 399), (400, 400)]
+  expect shoe.packets[0] == failed
   shoe.expect_to_have_sent(in_tenths, three_strides()[..401])
 }
 

@@ -1097,3 +1097,43 @@ test "a flush starts with the packet that a push couldn't send, and adds nothing
     }
   }
 }
+
+// These markers' codes spell a good packet inside the first of the two that are sent.
+fn spelled_packets() -> List<List<u8>> {
+  var inputs = steady(5000, 0, 0, 0)
+  for number in [0, 29, 2611, 2669, 2674, 3313, 3314, 3327, 3344, 3383, 3409, 3537, 4200] {
+    inputs[number].1 = :landing
+  }
+
+  for number in [25, 28, 2612, 2689, 2695, 2846, 2854, 3342, 3352, 3375, 3486, 3502, 4500] {
+    inputs[number].1 = :takeoff
+  }
+
+  packets = encode(in_tenths, inputs)
+  expect runs_of(packets) == [(0, 4095), (4096, 4999)]
+  expect Packet.find(packets[0][1..]) is not none
+  packets
+}
+
+fn expect_to_salvage(received: [u8], packets: [List<u8>]) {
+  expect Packet.salvage(received).list() == packets.map(bytes => Packet.read(bytes))
+}
+
+test "a packet that's spelled by another's markers isn't salvaged, and doesn't stop the report" {
+  (count, times) = (each(2, 1), each(1, 2))
+  sent = spelled_packets()[..count].list()
+  arrivals = sent.flat_map(bytes => List.filled(times, bytes))
+  expect_to_salvage(arrivals.join([]), sent)
+
+  expected: List<Text> = [
+    "0 to 25",
+    "2611 to 2612",
+    "2674 to 2689",
+    "3327 to 3342",
+    "3344 to 3352, stride 0.017",
+    "3409 to 3486",
+    "4200 to 4500",
+  ]
+
+  expect outline_of(arrivals) == expected[..5 + count]
+}

@@ -1137,3 +1137,107 @@ test "a packet that's spelled by another's markers isn't salvaged, and doesn't s
 
   expect outline_of(arrivals) == expected[..5 + count]
 }
+
+fn from_hex(lines: [Str]) -> List<u8> {
+  codec.from_hex(lines.join("")) else panic("the hex is mistyped")
+}
+
+// This was found by a search. A false packet starts among its markers, and is complete if any other
+// packet comes next.
+fn overhung_packet() -> List<u8> {
+  bytes = from_hex([
+    "d13b00162fd57e00e61500000040000000000000000000000000801dd1200097442141ba4c2d69250dfa92c94826",
+    "dc728823904780240852994d5a",
+  ])
+
+  expect Packet.find(bytes[1..]) is none and Packet.find(bytes[1..] + [0xd1]) is not none
+  bytes
+}
+
+// These were found by a search. The second, of 256 bytes, starts with all but the first byte of the
+// first.
+fn twin_packets() -> (List<u8>, List<u8>) {
+  second = from_hex([
+    "d1000100100000002067e2ff3f102114000e202f00fa162200c412d5a428a9422589b43412a4a9a512913c597264",
+    "081135099d0c22e8490a07150df254d2a8d5b2b532d4c490a996aca17ca4486854041522e968a87492d4f2c94995",
+    "4b9a247564683574754aa514f2b2d5142b6952088152e4c4972e8d8e1cfab254b2291559e934f53aea9096a4a474",
+    "4a92b2543a1d692a92d6d11719f5343a0954274d938c5e8e74d254a754545329d5e404157a527414c4d1eae4d2a4",
+    "f492d4d4271c92f43264d1a7b23c892495249502f705cdf2e90a4de9f448cb561359fcf205933265e969aa691132",
+    "fae42412561a74e8d1d11212297ab25a256d3a64f4020b1fab02",
+  ])
+
+  (concat([[0xd1], second[..208]]), second)
+}
+
+// A packet of a foot that keeps still, at the orientation in another's header.
+fn still_packet(first_sample: Int, sample_count: Int, other: [u8]) -> List<u8> {
+  numbers = concat([u64(first_sample).le_bytes()[..5], u16(sample_count).le_bytes()])
+  with_checksum_mended(concat([[0xd1, 30, 0], numbers, other[10..26], [0, 0, 0, 0]]))
+}
+
+// A packet that this one follows on from, and whose last byte is the one that starts every packet.
+fn packet_before(bytes: [u8]) -> List<u8> {
+  next = Packet.read(bytes).first_sample
+  for count in 1..next {
+    before = still_packet(next - count, count, bytes)
+    if before.last() == format.version { return before }
+  }
+
+  panic("none ends so")
+}
+
+// A packet that follows on from this one, if its foot keeps still.
+fn packet_after(bytes: [u8]) -> List<u8> {
+  checked = Packet.read(bytes)
+  still_packet(checked.first_sample + checked.sample_count, 10, bytes)
+}
+
+// Runs of three packets. A false one lies inside the second, or runs on from the second into the
+// third, or starts at the last byte of the first.
+fn deceptive_runs() -> List<List<List<u8>>> {
+  middles = [spelled_packets()[0], overhung_packet(), twin_packets().1]
+  middles.map(bytes => {
+    if Packet.read(bytes).first_sample == 0 {
+      [bytes, packet_after(bytes), packet_after(packet_after(bytes))].list()
+    } else {
+      [packet_before(bytes), bytes, packet_after(bytes)].list()
+    }
+  })
+}
+
+test "wherever a false packet lies, what decodes is salvaged and reported just the same" {
+  (run, times) = (deceptive_runs()[each(0..3)], each(1, 2))
+  (first, last) = each((0, 0), (0, 1), (0, 2), (1, 1), (1, 2))
+  arrivals = run[first..last + 1].flat_map(bytes => List.filled(times, bytes))
+  expect salvage_all(arrivals.join([])) == decode_all(arrivals.join([]))
+  expect findings_in(arrivals).all(finding => finding is :step(_))
+}
+
+test "a false packet inside a good one isn't salvaged, whatever comes before and after" (
+  before: Tries,
+  after: Tries,
+) {
+  [spelled, other] = spelled_packets()[..] else panic("there should be two packets")
+  received = before.flat_map(arrival => arrival.of(lookalikes[1]))
+    + spelled
+    + after.flat_map(arrival => arrival.of(other))
+  expect_to_salvage(
+    received,
+    [lookalikes[1], spelled, other].filter(bytes => received.contains(bytes)),
+  )
+}
+
+test "a false packet that runs on into a good one isn't salvaged, even across a loss" {
+  bytes = overhung_packet()
+  later = packet_after(packet_after(bytes))
+  expect_to_salvage(bytes + later, [bytes, later])
+}
+
+// The bytes are two good packets end to end, but the second of those doesn't follow on.
+test "a packet comes back after one that lost its last byte, even if a false one starts inside it" {
+  (sent, false_packet) = twin_packets()
+  before = packet_before(sent)
+  received = before + false_packet
+  expect received.starts_with(before[..before.size - 1] + sent)
+  expect Packet.salvage(received).list()[..2] == [Packet.read(before), Packet.read(sent)]
+}

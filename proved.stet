@@ -325,3 +325,13 @@ pub fn report_all(bytes: [u8], gauge: steps.Gauge) -> (List<Finding>, Bool) {
   prove all[..history.accepted.size] == history.accepted
   (findings, has_succeeded)
 }
+
+// Wherever decoding succeeds, salvaging gives just the same samples, and the report has no gap and
+// no failure.
+pub proof fn what_decodes_is_salvaged(bytes: [u8], gauge: steps.Gauge) {
+  require bytes.size <= Size.max_items(), decode_all(bytes).1
+
+  claim report.samples_of(salvage(bytes)) == decode_all(bytes).0
+  claim report_all(bytes, gauge).1
+  claim every finding in report_all(bytes, gauge).0 { finding is :step(_) }
+}

@@ -1,7 +1,7 @@
 # Notes
 
 ## Open questions
-There are none.
+Should a good packet always come back when the one before it has lost its last byte? It does, unless a false packet that was spelled on purpose starts in the damaged one and covers it. Those bytes can look just like a real packet with a false one inside it, so this is taken to be part of the limit that README.md gives for damage. That limit is also the one exception to rules 5 and 10.
 
 ## Rules that must always hold
 1. At every sample, the decoded foot angle is within my chosen angle of the one from the original readings, however long the recording is.
@@ -19,6 +19,7 @@ There are none.
 13. A recording that I never flush has exactly the bytes that it had before there was a flush.
 14. By the original readings, no two samples in a step's chosen span are further apart than its flat angle plus twice my limit.
 15. A push succeeds while fewer than 256 samples are waiting to be put in a packet.
+16. Wherever decoding succeeds, salvaging gives just the same samples, and the report has no gap and no failure.
 
 ## Other rules
 - The caller marks ground contact, as a landing or a takeoff. The package doesn't detect it from the gyroscope.
@@ -41,6 +42,7 @@ There are none.
 - To `decode`, a repeat has exactly the bytes of the packet just before it. An older packet that comes again, or a different one with the same numbers, is out of sequence, and a damaged repeat is damage. The offset in a failure counts every byte given, repeats included.
 - If a packet's numbers and its angle are both wrong, `decode` fails for the numbers. The first packet given has nothing to follow. Rounding may refuse a jump that's within 10^-9 degrees of the 0.0001° limit, but never lets a larger one through.
 - `Packet.salvage` doesn't sort packets. It passes over a repeat only if no other good packet came between the two.
+- `Packet.salvage` passes over a packet that lies wholly inside one that it has given. It also passes over one that starts inside, if a good packet starts just where the outer one ends. But if a good packet starts at the outer one's last byte too, that byte may have been lost, so the one at the end is preferred only if it's a repeat or has the next numbers.
 - A packet doesn't say which shoe or recording it's from, or what the sample rate was. The caller keeps those.
 - A step is a landing whose next marker is a takeoff, with no sample missing between them. Its stride time runs from the previous step's landing, and is absent unless the marker just before its own landing is that step's takeoff, with no sample missing between them.
 - A step's flat sample is halfway, rounded down, between the two samples a span apart, from its landing to its takeoff inclusive, that have the least sum of the angles from each decoded orientation to the next. Any pair within 0.00001° of the least will do, and the flat angle is that pair's sum. A step that's shorter than a span, or longer than 2 seconds, has no flat sample and no angles.

@@ -42,11 +42,13 @@ This prints `landed at sample 299, pitched 30°`. demo/main.stet records a longe
 | `finish(send)` | Ends the recording, and sends the rest. |
 | `decode(bytes, visit)` | Visits the samples of a run of packets, and passes over a packet that's the same as the one just before. It fails at any other that's `:damaged`, is `:out_of_sequence`, or has an `:angle_jump` of more than 0.0001° from the sample before, and visits none of that packet's samples. It can't tell if the first or last packets are missing. |
 | `report_steps(bytes, settings, visit)` | Visits each step in one shoe's packets, and each gap. See [Reporting steps](#reporting-steps). |
-| `Packet.salvage(bytes)` | Gives every good packet to a `for`, and passes over any damage, and over a packet that was sent twice in a row. A loss shows only as a gap in the samples' numbers. |
+| `Packet.salvage(bytes)` | Gives the good packets to a `for`, and passes over any damage, and over a packet that was sent twice in a row. Wherever `decode` succeeds, they have just the same samples. A loss shows only as a gap in the samples' numbers. |
 | `Packet.read(bytes)` | Checks the first packet, which has a `size` and `samples()` to loop over. |
 | `Packet.find(bytes)` | Returns where the first good packet starts. |
 
 Keep each shoe's packets apart, since a packet doesn't say which shoe it's from. `decode` fails at another shoe's because its foot angle doesn't follow on, but it can't catch two shoes that are at the same angle where their packets meet, as when both have stood still. `Packet.salvage` makes no such check at all.
+
+**Where there's damage, the bytes can't always settle which packets were sent.** Markers or readings can be chosen to spell a good packet inside another, or across two. `Packet.salvage` and `report_steps` pass over it wherever `decode` succeeds. But next to damage or a loss, they may take the false packet as good, and miss a real one that it covers. That's far less likely to happen by chance than damage is to fool the checksum. A good packet still comes back when the one before it has lost its last byte, unless a false one hides it in that way.
 
 A `Sample` has its `number`, its `contact`, its `turn` and the `orientation` so far. `turn.degrees()` is that sample's rotation about the sensor's axes, if you'd rather add them up yourself. The promise is about angles and not rates: a turn is held steady for many samples and then jumps, so don't read peak speeds from it.
 
@@ -139,6 +141,10 @@ Anything else fails before the report starts, with a `BadReportSetting` that say
 
 The report passes over damage and resent packets, as `Packet.salvage` does. Where the numbers skip forward it gives a `:gap`, and carries on. There's no gap before the first good packet or after the last. It fails as `decode` does at a packet whose numbers go back (`:out_of_sequence`), or follow on while its angle doesn't (`:angle_jump`), and by then you have every step that ended before that packet. **It can't tell another shoe's packet just after a gap,** since there's no angle for that packet to follow on from.
 
+**A report says nothing of damage at either end of its bytes,** so a damaged first or last packet just leaves its steps out. `decode` shows that damage, since it fails there with `:damaged`.
+
+**A late packet stops a report,** as `:out_of_sequence`. If your link can change the packets' order, sort them by `first_sample` first.
+
 ## Flushing
 The encoder holds back its newest 256 samples and the packet that it's filling, so a takeoff can wait for seconds. `flush` sends them now, and you can call it at any time.
 
@@ -226,7 +232,8 @@ The main claims are in proved.stet, and proofs/ has their lemmas.
 - No bytes can make `Packet.read`, `Packet.find`, `Packet.salvage`, a packet's `samples()` or `decode` panic. `Packet.read` accepts a packet only if its checksum is right.
 - `decode` visits the samples of each packet in turn, apart from a repeat of the one just before. It fails at the first packet that's damaged, or whose numbers or angle don't follow on, and visits nothing from there on. If there's no such packet, it succeeds.
 - `Packet.find` returns the first place where `Packet.read` would succeed, and none only if there isn't one.
-- `Packet.salvage` gives every packet that `Packet.read` would accept, wherever it starts, and nothing else. It never gives the same one twice in a row.
+- Wherever `decode` succeeds, `Packet.salvage` gives just the same samples, and a report with good settings has no gap and no failure.
+- `Packet.salvage` gives only packets that `Packet.read` would accept, and never the same one twice in a row. It leaves one out only if it starts inside a packet that was given, and either ends inside it too, or runs on into a good packet that starts just where that one ends.
 - Decoding never allocates, and always ends.
 
 **Proved of `report_steps`,** for any bytes and settings:
@@ -241,7 +248,7 @@ The main claims are in proved.stet, and proofs/ has their lemmas.
 - They measure angles in the package's fixed-point numbers. That those stand for true degrees is only tested.
 - They don't cover what your own closures do, and they assume that a `send` which fails delivers nothing. One that fails after its bytes have gone out is only tested.
 - `decode` and `report_steps` each pass your arguments to an inner function, whose answers are proved. That they pass them on correctly is only tested.
-- They don't show that `Packet.salvage` and `report_steps` see only packets that were sent. Markers can be chosen on purpose to spell a good packet inside another, which gives a false gap and stops the report. `decode` isn't fooled.
+- Where `decode` fails, they don't show that `Packet.salvage` and `report_steps` see only packets that were sent. That they pass over a false packet inside a whole one, whatever damage is around it, is only tested.
 
 **Checked on every call.** The proof of the limit rests on the encoder trying each turn before it writes it. It would panic, and not write the sample, if a movement were too large for its search, or if even the longest code missed the limit.
 

@@ -1241,3 +1241,10 @@ test "a packet comes back after one that lost its last byte, even if a false one
   expect received.starts_with(before[..before.size - 1] + sent)
   expect Packet.salvage(received).list()[..2] == [Packet.read(before), Packet.read(sent)]
 }
+
+// README.md gives this limit.
+test "a false packet is salvaged if the one that spells it is damaged" {
+  [spelled, other] = spelled_packets()[..] else panic("there should be two packets")
+  found = Packet.salvage(spelled[..spelled.size - 1] + other).list()
+  expect found.map(good => good.first_sample) == [275_456_869_435, 4096]
+}

@@ -262,7 +262,7 @@ pub proof fn resent_recording_decodes(
 // What Salvage claims of each step holds for a whole loop.
 pub fn salvage(bytes: [u8]) -> List<Packet> {
   claim every at in 0..bytes.size {
-    if Packet.read(bytes[at..]) returns good { result.has(good) }
+    if Packet.read(bytes[at..]) returns good { is_accounted_for(good, bytes, at, result) }
   }
 
   claim every given in result {
@@ -281,14 +281,18 @@ pub fn salvage(bytes: [u8]) -> List<Packet> {
   for found in Packet.salvage(bytes) {
     invariant packets + _rest.remaining() == Packet.salvage(bytes).remaining()
     invariant _rest.bytes == bytes and _rest.latest == packets.last()
-    invariant every at in 0.._rest.from {
-      if Packet.read(bytes[at..]) returns good { packets.has(good) }
+    invariant every at in 0.._rest.passed() {
+      if Packet.read(bytes[at..]) returns good { is_accounted_for(good, bytes, at, packets) }
     }
 
     packets.push(found)
   }
 
   packets
+}
+
+spec fn is_accounted_for(good: Packet, bytes: [u8], at: Size, given: [Packet]) -> Bool {
+  given.has(good) or any outer in given { packet.is_spelled_by(outer, bytes, at) }
 }
 
 pub fn report_steps(bytes: [u8], settings: ReportSettings) {
@@ -334,4 +338,12 @@ pub proof fn what_decodes_is_salvaged(bytes: [u8], gauge: steps.Gauge) {
   claim report.samples_of(salvage(bytes)) == decode_all(bytes).0
   claim report_all(bytes, gauge).1
   claim every finding in report_all(bytes, gauge).0 { finding is :step(_) }
+
+  all = decoder.packets_in(bytes)
+  salvage_goes_by_sizes(Packet.salvage(bytes), [])
+  each_follows_once(all)
+  samples_follow_on(all.deduped())
+  prove report.is_in_order(all.deduped())
+  prove all.deduped()[..all.deduped().size] == all.deduped()
+  steps.no_gap_is_made_up(report_all(bytes, gauge).0, report.samples_of(all.deduped()), gauge)
 }

@@ -97,10 +97,10 @@ internal inline fn report<E>(
     invariant latest == finder.seen.last()
     invariant latest
       == if history.accepted.last() is some(before) { before.contents().last() } else { none }
-    decreases packets.bytes.size - packets.from
+    decreases packets.bytes.size - packets.passed()
 
     if latest is some(end) {
-      (at, expected) = (packets.latest_offset(), end.number + 1)
+      (at, expected) = (packets.offset, end.number + 1)
       if good.first_sample < expected {
         fail BadRecording.out_of_sequence(at, expected, good.first_sample)
       }

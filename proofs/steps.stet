@@ -231,3 +231,24 @@ pub proof fn no_step_is_missed(finding: Finding?, samples: [Sample], from: Size,
       and step.takeoff == takeoff.number
   }
 }
+
+pub spec fn has_no_gap(samples: [Sample]) -> Bool {
+  every at in 1..samples.size { samples[at].number == samples[at - 1].number + 1 }
+}
+
+// No gap is reported if no sample is missing.
+pub proof fn no_gap_is_made_up(findings: [Finding], samples: [Sample], gauge: Gauge) {
+  require is_report_of(findings, samples, gauge), has_no_gap(samples)
+  decreases samples.size
+
+  claim every finding in findings { finding is :step(_) }
+
+  if samples.is_empty() { return }
+  earlier = if is_finding_of(none, samples, gauge) {
+    findings
+  } else {
+    findings[..findings.size - 1]
+  }
+
+  no_gap_is_made_up(earlier, samples[..samples.size - 1], gauge)
+}

@@ -343,7 +343,5 @@ pub proof fn what_decodes_is_salvaged(bytes: [u8], gauge: steps.Gauge) {
   salvage_goes_by_sizes(Packet.salvage(bytes), [])
   each_follows_once(all)
   samples_follow_on(all.deduped())
-  prove report.is_in_order(all.deduped())
-  prove all.deduped()[..all.deduped().size] == all.deduped()
   steps.no_gap_is_made_up(report_all(bytes, gauge).0, report.samples_of(all.deduped()), gauge)
 }

@@ -43,20 +43,13 @@ proof fn salvage_goes_by_sizes(rest: packet.Salvage, taken: [Packet]) {
   later = decoder.packets_in(rest.bytes[rest.end()..])
   claim taken.deduped() + rest.remaining() == (taken + later).deduped()
 
-  if later.size == 0 {
-    prove rest.end() == rest.bytes.size
-    prove rest.upcoming() is none
-    return
-  }
+  if later.size == 0 { return }
 
   next = later[0]
   prove packet.packet_at(rest.bytes, rest.end()) == next
-  prove (taken + later)[taken.size] == next
   prove if taken.last() is some(before) { next == before or next.follows(before) }
   prove rest.upcoming() is some((at, found)) and at == rest.end() and found == next
   moved = rest.moved_to(rest.end(), next)
-  prove later == [next] + decoder.packets_in(rest.bytes[moved.end()..])
-  prove taken + later == taken + [next] + decoder.packets_in(rest.bytes[moved.end()..])
   salvage_goes_by_sizes(moved, taken + [next])
   prove (taken + [next]).deduped()
     == taken.deduped() + if rest.latest == next { [] } else { [next] }

@@ -166,12 +166,6 @@ proof fn totals_move_on(before: Totals, after: Totals, down: [Sample], next: Sam
   require every count in 1..=span { identical(after[count], before[count - 1] + degrees) }
 
   claim are_totals_of(after, down + [next], span)
-
-  prove every count in 1..min(span, down.size) + 1 {
-    identical(after[count], turned_in((down + [next])[down.size - count..]))
-  } by {
-    prove (down + [next])[down.size - count..][..count] == down[down.size - count..]
-  }
 }
 
 // The newest span takes the place of the stillest only if the foot turned less in it.

@@ -1154,8 +1154,8 @@ fn overhung_packet() -> List<u8> {
   bytes
 }
 
-// These were found by a search. The second, of 256 bytes, starts with all but the first byte of the
-// first.
+// These two good packets were found by a search. Take away the first's first byte, and what's left
+// is how the second starts.
 fn twin_packets() -> (List<u8>, List<u8>) {
   second = from_hex([
     "d1000100100000002067e2ff3f102114000e202f00fa162200c412d5a428a9422589b43412a4a9a512913c597264",
@@ -1192,22 +1192,20 @@ fn packet_after(bytes: [u8]) -> List<u8> {
   still_packet(checked.first_sample + checked.sample_count, 10, bytes)
 }
 
-// Runs of three packets. A false one lies inside the second, or runs on from the second into the
-// third, or starts at the last byte of the first.
+// Runs of three packets. A false one lies inside the first, or runs on from the first into the
+// second, or starts at the first's last byte.
 fn deceptive_runs() -> List<List<List<u8>>> {
-  middles = [spelled_packets()[0], overhung_packet(), twin_packets().1]
-  middles.map(bytes => {
-    if Packet.read(bytes).first_sample == 0 {
-      [bytes, packet_after(bytes), packet_after(packet_after(bytes))].list()
-    } else {
-      [packet_before(bytes), bytes, packet_after(bytes)].list()
-    }
-  })
+  (spelled, overhung, twin) = (spelled_packets()[0], overhung_packet(), twin_packets().1)
+  [
+    [spelled, packet_after(spelled), packet_after(packet_after(spelled))],
+    [overhung, packet_after(overhung), packet_after(packet_after(overhung))],
+    [packet_before(twin), twin, packet_after(twin)],
+  ]
 }
 
 test "wherever a false packet lies, what decodes is salvaged and reported just the same" {
   (run, times) = (deceptive_runs()[each(0..3)], each(1, 2))
-  (first, last) = each((0, 0), (0, 1), (0, 2), (1, 1), (1, 2))
+  (first, last) = each((0, 0), (0, 1), (0, 2), (1, 1), (1, 2), (2, 2))
   arrivals = run[first..last + 1].flat_map(bytes => List.filled(times, bytes))
   expect salvage_all(arrivals.join([])) == decode_all(arrivals.join([]))
   expect findings_in(arrivals).all(finding => finding is :step(_))

@@ -104,16 +104,19 @@ pub fn Finder.add(edit self, sample: Sample) -> Finding? {
 
   var finding: Finding? = none
   if edit @phase is :down(stance) {
-    spec (earlier, down) = (from_marker(before), from_marker(before) + [sample])
+    spec flat_before = stance.flat
     previous = @ring[(sample.number - 1) % ring_size]
     add_turn(edit @turned, @gauge.span, sample.orientation.degrees_from(previous))
-    prove previous == earlier[earlier.size - 1].orientation
-    proof totals_move_on(old @turned, @turned, earlier, sample, @gauge.span)
-    prove is_ring_of(@ring, down)
-    spec was = stance.flat
     stance.try_span(sample.number, @gauge.span, @turned[@gauge.span], @ring)
-    proof flat_moves_on(was, stance.flat, earlier, sample, @gauge.span)
-    prove down == @seen[up_to_previous(@seen).size - 1..]
+    proof {
+      down = from_marker(before)
+      prove previous == down[down.size - 1].orientation
+      totals_move_on(old @turned, @turned, down, sample, @gauge.span)
+      prove is_ring_of(@ring, down + [sample])
+      flat_moves_on(flat_before, stance.flat, down, sample, @gauge.span)
+      prove down + [sample] == @seen[up_to_previous(@seen).size - 1..]
+    }
+
     if sample.contact == :takeoff { finding = :step(@gauge.measure(stance, sample)) }
   }
 

@@ -233,7 +233,7 @@ The main claims are in proved.stet, and proofs/ has their lemmas.
 - `decode` visits the samples of each packet in turn, apart from a repeat of the one just before. It fails at the first packet that's damaged, or whose numbers or angle don't follow on, and visits nothing from there on. If there's no such packet, it succeeds.
 - `Packet.find` returns the first place where `Packet.read` would succeed, and none only if there isn't one.
 - Wherever `decode` succeeds, `Packet.salvage` gives just the same samples, and a report with good settings has no gap and no failure.
-- `Packet.salvage` gives only packets that `Packet.read` would accept, and never the same one twice in a row. It leaves one out only if it starts inside a packet that was given, and either ends inside it too, or runs on into a good packet that starts just where that one ends.
+- `Packet.salvage` gives only packets that `Packet.read` would accept, and never the same one twice in a row. Apart from a repeat, it leaves one out only if it starts inside a packet that was given, and either ends inside it too, or runs on into a good packet that starts just where that one ends.
 - Decoding never allocates, and always ends.
 
 **Proved of `report_steps`,** for any bytes and settings:

@@ -5,7 +5,7 @@ import ./exact
 import ./packet { Packet }
 import ./plain
 
-const usual = Settings {
+const by_tens = Settings {
   degrees_per_second_per_count: 0.07,
   samples_per_second: 833.0,
   limit_degrees: 0.5,
@@ -15,7 +15,7 @@ const usual = Settings {
 
 // No test could run for long enough to see this drift, so it starts with some.
 test "each new packet brings both orientations back to a length of 1" {
-  var encoder = Encoder.new(usual)
+  var encoder = Encoder.new(by_tens)
   encoder.original.w += 1 << 30
   encoder.stream.decoded.w -= 1 << 30
   for _ in 0..300 {
@@ -41,7 +41,7 @@ test "the sum of the readings drifts by less than is allowed for" (
 ) {
   sensitivity = 1.3 / F64(1 << halvings)
   var encoder = Encoder.new(Settings {
-    ..usual,
+    ..by_tens,
     degrees_per_second_per_count: sensitivity,
     samples_per_second: 947.0,
     packet_samples: 1,
@@ -77,7 +77,7 @@ test "the longest recording ends with room for its drift, even at the smallest l
   var rng = random.new(1), bytes = List<u8>(), originals: List<plain.Quaternion> = [plain.unrotated]
   var encoder = near_the_end(
     Settings {
-      ..usual,
+      ..by_tens,
       samples_per_second: rate,
       limit_degrees: limit,
       contact_limit_degrees: 0.001,
@@ -113,7 +113,7 @@ test "the longest recording ends with room for its drift, even at the smallest l
 
 // There's no number left for another packet to start at.
 test "the longest recording can be flushed after its last sample" {
-  var encoder = near_the_end(usual, 2), starts = List<Int>()
+  var encoder = near_the_end(by_tens, 2), starts = List<Int>()
   for _ in 0..2 {
     encoder.push(Reading { x: 500, y: -70, z: 9 }, none, _ => {})
     encoder.flush(sent => starts.push(Packet.read(sent).first_sample))
@@ -133,7 +133,7 @@ test "a sample past the longest recording panics" {
 
 fn push_two_with_room_for(samples: Size) {
   tasks.isolated(() => {
-    var encoder = near_the_end(usual, samples)
+    var encoder = near_the_end(by_tens, samples)
     for _ in 0..2 {
       encoder.push(Reading { x: 0, y: 0, z: 0 }, none, _ => {})
     }

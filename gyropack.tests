@@ -5,23 +5,13 @@ import sha256
 import sim
 import tasks
 import ./demo/walk { Walk }
+import ./helpers/movements {
+  Input, Stretch, Stretches, inputs_of, marked, shaking, steady, strides, unmarked,
+}
+import ./helpers/recordings {
+  Choices, Limit, Rate, common_sensor, encode, in_tenths, in_tenths_by_hundreds,
+}
 import ./plain
-
-const usual = Settings {
-  degrees_per_second_per_count: 2000.0 / 32768.0,
-  samples_per_second: 1000.0,
-  limit_degrees: 0.5,
-  contact_limit_degrees: 0.05,
-}
-
-type Input = (Reading, Contact?)
-
-fn encode(settings: Settings, inputs: [Input]) -> List<List<u8>> {
-  var coder = Encoder.new(settings), packets = List<List<u8>>()
-  for (reading, contact) in inputs { coder.push(reading, contact, bytes => packets.push(bytes)) }
-  coder.finish(bytes => packets.push(bytes))
-  packets
-}
 
 fn degrees_of(settings: Settings, reading: Reading) -> [F64; 3] {
   unit = settings.degrees_per_second_per_count / settings.samples_per_second
@@ -73,68 +63,6 @@ fn expect_to_hold(packets: [List<u8>], settings: Settings, inputs: [Input]) {
   expect number == inputs.size
 }
 
-// A reading that's kept up for a while, with a marker or none on its first sample.
-data Stretch { reading: Reading, extra_samples: u8, contact: Contact? }
-
-type Stretches = List<Stretch> where it.size <= 12
-
-fn inputs_of(stretches: [Stretch]) -> List<Input> {
-  var inputs = List<Input>()
-  for stretch in stretches {
-    inputs.push((stretch.reading, stretch.contact))
-    inputs.grow_by(stretch.extra_samples, (stretch.reading, none))
-  }
-
-  inputs
-}
-
-fn shaking(samples: Size) -> List<Input> {
-  var rng = random.new(1), inputs = List<Input>()
-  for _ in 0..samples {
-    [x, y, z] = [i16.wrap(rng.next()), i16.wrap(rng.next()), i16.wrap(rng.next())]
-    inputs.push((Reading { x, y, z }, if rng.chance(0.01) { :landing } else { none }))
-  }
-
-  inputs
-}
-
-table Rate | hertz: F64 {
-  slowest  | 44.45
-  low      | 104.0
-  common   | 1000.0
-  high     | 32_000.0
-}
-
-table Limit | degrees: F64 {
-  finest    | 0.001
-  fine      | 0.05
-  common    | 0.5
-  widest    | 10.0
-}
-
-data Choices {
-  rate: Rate,
-  limit: Limit,
-  contact_limit: Limit = :finest,
-  before: u8 = 20,
-  after: u8 = 40,
-  packet_size: format.PacketSize,
-  packet_samples: Int where 1 <= it <= 65_535,
-}
-
-fn Choices.settings(self) -> Settings {
-  Settings {
-    ..usual,
-    samples_per_second: @rate.hertz,
-    limit_degrees: @limit.degrees,
-    contact_limit_degrees: min(@contact_limit.degrees, @limit.degrees),
-    samples_before_contact: @before,
-    samples_after_contact: @after,
-    packet_size: @packet_size,
-    packet_samples: @packet_samples,
-  }
-}
-
 test "any movement decodes to within the limit" (choices: Choices, stretches: Stretches) {
   expect_faithful(choices.settings(), inputs_of(stretches))
 }
@@ -158,7 +86,7 @@ test "swinging between the ends of the scale decodes to within the limit" {
 
 // Rounding each reading by itself would lose all of this turn.
 test "a creep of one count isn't lost" {
-  settings = Settings { ..usual, limit_degrees: 0.05 }
+  settings = Settings { ..common_sensor, limit_degrees: 0.05 }
   expect_faithful(settings, List.filled(20_000, (Reading { x: 1, y: 0, z: -1 }, none)))
 }
 
@@ -166,7 +94,7 @@ test "a creep of one count isn't lost" {
 // went the same way, and the sum of the turns left the limit.
 test "the rounding in headers doesn't build up" {
   settings = Settings {
-    ..usual,
+    ..common_sensor,
     samples_per_second: 32_000.0,
     samples_before_contact: 0,
     samples_after_contact: 136,
@@ -188,7 +116,7 @@ test "the rounding in headers doesn't build up" {
 }
 
 test "recordings that end around the edge of the lookahead or of a packet come back whole" {
-  settings = Settings { ..usual, packet_samples: each(1, 128, 256) }
+  settings = Settings { ..common_sensor, packet_samples: each(1, 128, 256) }
   expect_faithful(settings, shaking(each(0, 1, 255, 256, 257, 512)))
 }
 
@@ -196,17 +124,16 @@ test "recordings that end around the edge of the lookahead or of a packet come b
 test "the contact limit holds for just the samples that were asked for" {
   (before, after) = each((0, 0), (1, 1), (20, 40), (255, 0), (0, 300))
   settings = Settings {
-    ..usual,
+    ..common_sensor,
     contact_limit_degrees: 0.001,
     samples_before_contact: before,
     samples_after_contact: after,
   }
 
-  var marked: List<Input> = shaking(900).map(((reading, _)) => (reading, none))
-  marked[400].1 = :takeoff
-  expect_faithful(settings, marked)
+  inputs = marked(unmarked(shaking(900)), [], [400])
+  expect_faithful(settings, inputs)
 
-  expect tight_samples(encode(settings, marked), settings, marked)
+  expect tight_samples(encode(settings, inputs), settings, inputs)
     == List.filled_by(before + 1 + after, i => 400 - before + i)
 }
 
@@ -230,19 +157,22 @@ test "every sample can have a marker, and a window can be endless" {
     (reading, if reading.x > 0 { :landing } else { :takeoff })
   })
 
-  expect_faithful(Settings { ..usual, samples_after_contact: each(0, Int.max_value()) }, inputs)
+  expect_faithful(
+    Settings { ..common_sensor, samples_after_contact: each(0, Int.max_value()) },
+    inputs,
+  )
 }
 
 test "racewalking decodes to within the limit, in under 1.5 bits a sample" {
   var shoe = Walk.new(each(1, 2))
   inputs = List.filled_by(10_000, _ => shoe.next())
-  settings = Settings { ..usual, contact_limit_degrees: 0.1 }
+  settings = Settings { ..common_sensor, contact_limit_degrees: 0.1 }
   expect_faithful(settings, inputs)
   expect 8 * encode(settings, inputs).sum(bytes => bytes.size) < 3 * inputs.size / 2
 }
 
 test "standing still costs only headers" {
-  packets = encode(usual, List.filled(5000, (Reading { x: 0, y: 0, z: 0 }, none)))
+  packets = encode(common_sensor, List.filled(5000, (Reading { x: 0, y: 0, z: 0 }, none)))
   expect packets.map(bytes => bytes.size) == [30, 30]
 }
 
@@ -250,7 +180,7 @@ data Busy {}
 
 test "a send that fails can be tried again, and nothing is lost or repeated" {
   inputs = shaking(600)
-  var coder = Encoder.new(usual), packets = List<List<u8>>(), calls = 0, next = 0
+  var coder = Encoder.new(common_sensor), packets = List<List<u8>>(), calls = 0, next = 0
   loop {
     {
       if inputs.get(next) is some((reading, contact)) {
@@ -264,7 +194,7 @@ test "a send that fails can be tried again, and nothing is lost or repeated" {
   }
 
   coder.finish(bytes => packets.push(bytes))
-  expect packets == encode(usual, inputs) and calls == 3 * packets.size
+  expect packets == encode(common_sensor, inputs) and calls == 3 * packets.size
 }
 
 fn send_every_third(edit calls: Int, edit packets: List<List<u8>>, bytes: [u8]) {
@@ -275,7 +205,7 @@ fn send_every_third(edit calls: Int, edit packets: List<List<u8>>, bytes: [u8]) 
 
 test "a push after the end panics, even if the end couldn't be sent" {
   sim.allow_panics(1)
-  var coder = Encoder.new(usual)
+  var coder = Encoder.new(common_sensor)
   for (reading, contact) in shaking(each(0, 1, 300)) {
     coder.push(reading, contact, _ => {})
   }
@@ -301,7 +231,7 @@ fn decode_all(bytes: [u8]) -> List<Sample> {
 }
 
 test "decoding can start at any packet, and gives the same samples" {
-  packets = encode(usual, shaking(200))
+  packets = encode(common_sensor, shaking(200))
   whole = decode_all(packets.join([]))
   expect whole.size == 200 and decode_all([]).is_empty()
   for first, bytes in packets {
@@ -329,7 +259,7 @@ test "a stored recording still decodes to the same samples" {
 }
 
 test "a packet that's lost, out of order or damaged is reported" {
-  [a, b, c] = encode(Settings { ..usual, packet_samples: 10 }, shaking(30))[..] else {
+  [a, b, c] = encode(Settings { ..common_sensor, packet_samples: 10 }, shaking(30))[..] else {
     panic("there should be three packets")
   }
 
@@ -342,7 +272,7 @@ test "a packet that's lost, out of order or damaged is reported" {
 }
 
 test "damage costs only the packet that it's in" (place: u16, flip: u8, is_dropped: Bool) {
-  packets = encode(Settings { ..usual, packet_samples: 10 }, shaking(50))
+  packets = encode(Settings { ..common_sensor, packet_samples: 10 }, shaking(50))
   var bytes = packets.join([])
   whole = decode_all(bytes)
 
@@ -363,7 +293,7 @@ const lookalikes = find_lookalikes()
 
 // Returns four packets in a row. The second ends with the byte that starts every packet.
 fn find_lookalikes() -> List<List<u8>> {
-  packets = encode(Settings { ..usual, packet_samples: 2 }, shaking(3000))
+  packets = encode(Settings { ..common_sensor, packet_samples: 2 }, shaking(3000))
   at = packets[1..].find_where(bytes => bytes.last() == format.version) else panic("none ends so")
   packets[at..at + 4]
 }
@@ -375,7 +305,7 @@ test "a packet that loses its last byte doesn't cost the next one" {
 
 test "a send that fails after its bytes have gone out doesn't repeat any samples" {
   inputs = shaking(300)
-  var coder = Encoder.new(usual), received = List<u8>()
+  var coder = Encoder.new(common_sensor), received = List<u8>()
   for (reading, contact) in inputs {
     coder.push(reading, contact, bytes => send_unacknowledged(edit received, bytes)) catch _ {
       coder.push(reading, contact, bytes => received.extend(bytes))
@@ -388,7 +318,7 @@ test "a send that fails after its bytes have gone out doesn't repeat any samples
 
   saved = salvage_all(received)
   expect saved.size == inputs.size
-  expect saved == decode_all(encode(usual, inputs).join([]))
+  expect saved == decode_all(encode(common_sensor, inputs).join([]))
 }
 
 fn send_unacknowledged(edit received: List<u8>, bytes: [u8]) {
@@ -516,23 +446,14 @@ test "a visitor's failure stops the decoding, and reaches the caller" {
 }
 
 // These are README.md's settings, with short packets.
-const by_hundreds = Settings { ..usual, contact_limit_degrees: 0.1, packet_samples: 100 }
-
-fn steady(samples: Size, x: i16, y: i16, z: i16) -> List<Input> {
-  List.filled(samples, (Reading { x, y, z }, none))
-}
+const by_hundreds = Settings { ..common_sensor, contact_limit_degrees: 0.1, packet_samples: 100 }
 
 fn three_packets(inputs: [Input]) -> [List<u8>; 3] {
   [a, b, c] = encode(by_hundreds, inputs)[..] else panic("there should be three packets")
   [a, b, c]
 }
 
-fn left_shoe() -> [List<u8>; 3] {
-  var inputs = steady(300, 0, 1638, 0)
-  inputs[150].1 = :landing
-  inputs[250].1 = :takeoff
-  three_packets(inputs)
-}
+fn left_shoe() -> [List<u8>; 3] { three_packets(marked(steady(300, 0, 1638, 0), [150], [250])) }
 
 fn right_shoe() -> [List<u8>; 3] { three_packets(steady(300, 1638, 0, 0)) }
 
@@ -722,29 +643,13 @@ test "the limit on a jump is as exact as a header is" {
 // shortest.
 test "a fast turn follows on from packet to packet, whatever their length" {
   (samples, packet_samples) = each((200_000, 65_535), (3000, 1))
-  limits = Settings { ..usual, limit_degrees: 10.0, contact_limit_degrees: 10.0 }
+  limits = Settings { ..common_sensor, limit_degrees: 10.0, contact_limit_degrees: 10.0 }
   settings = Settings { ..limits, packet_size: 4096, packet_samples }
   packets = encode(settings, steady(samples, 30_000, -20_000, 9000))
 
   whole = decode_all(packets.join([]))
   expect whole.size == samples
   expect decode_all(packets.flat_map(bytes => bytes + bytes)) == whole
-}
-
-const in_tenths = Settings {
-  ..usual,
-  degrees_per_second_per_count: 0.1,
-  contact_limit_degrees: 0.1,
-}
-
-const in_tenths_by_hundreds = Settings { ..in_tenths, packet_samples: 100 }
-
-fn three_strides() -> List<Input> {
-  down = steady(100, 0, 2000, 0) + steady(100, 0, 0, 0) + steady(100, 0, 6000, 0)
-  var stride = steady(100, 0, -2000, 0) + down + steady(200, 0, -3000, 0)
-  stride[99].1 = :landing
-  stride[399].1 = :takeoff
-  stride + stride + stride
 }
 
 // How many packets and bytes there are, and the last four of those.
@@ -754,8 +659,8 @@ fn fingerprint(packets: [List<u8>]) -> (Int, Int, Text) {
 }
 
 test "three strides that aren't flushed have the bytes that they always had" {
-  expect fingerprint(encode(in_tenths, three_strides())) == (1, 115, "142c292d")
-  expect fingerprint(encode(in_tenths_by_hundreds, three_strides())) == (18, 631, "fdd49294")
+  expect fingerprint(encode(in_tenths, strides(3))) == (1, 115, "142c292d")
+  expect fingerprint(encode(in_tenths_by_hundreds, strides(3))) == (18, 631, "fdd49294")
 }
 
 // The digests are from the encoder as it was before it had a flush.
@@ -823,9 +728,9 @@ fn findings_in(packets: [List<u8>]) -> List<Finding> {
 
 test "a flush at a takeoff lets that step be reported at once" {
   var shoe = Shoe.new(in_tenths)
-  expect shoe.push(three_strides()[..400]) == []
+  expect shoe.push(strides(3)[..400]) == []
   expect shoe.flush() == [(0, 399)]
-  shoe.expect_to_have_sent(in_tenths, three_strides()[..400])
+  shoe.expect_to_have_sent(in_tenths, strides(3)[..400])
 
   [:step(step)] = findings_in(shoe.packets)[..] else panic("there should be one step")
   expect (step.landing, step.takeoff) == (99, 399)
@@ -846,14 +751,14 @@ fn outline_of(packets: [List<u8>]) -> List<Text> {
 
 test "a recording carries on after each flush" {
   var shoe = Shoe.new(in_tenths)
-  for input in three_strides() {
+  for input in strides(3) {
     _ = shoe.push([input])
     if input.1 == :takeoff { _ = shoe.flush() }
   }
 
   _ = shoe.finish()
   expect runs_of(shoe.packets) == [(0, 399), (400, 999), (1000, 1599), (1600, 1799)]
-  shoe.expect_to_have_sent(in_tenths, three_strides())
+  shoe.expect_to_have_sent(in_tenths, strides(3))
   expect outline_of(shoe.packets)
     == ["99 to 399", "699 to 999, stride 0.6", "1299 to 1599, stride 0.6"]
   expect outline_of(shoe.packets[..1] + shoe.packets[2..])
@@ -864,14 +769,14 @@ test "a flush before the first sample changes nothing" {
   settings = each(in_tenths, in_tenths_by_hundreds)
   var shoe = Shoe.new(settings)
   expect shoe.flush() == []
-  _ = shoe.push(three_strides())
+  _ = shoe.push(strides(3))
   _ = shoe.finish()
-  expect shoe.packets == encode(settings, three_strides())
+  expect shoe.packets == encode(settings, strides(3))
 }
 
 test "after a flush, there's nothing left to flush or to finish" {
   var shoe = Shoe.new(in_tenths)
-  _ = shoe.push(three_strides()[..400])
+  _ = shoe.push(strides(3)[..400])
   expect shoe.flush() == [(0, 399)]
   expect shoe.flush() == []
   expect shoe.finish() == []
@@ -880,11 +785,11 @@ test "after a flush, there's nothing left to flush or to finish" {
 
 test "a flush ends only its last packet early" {
   var shoe = Shoe.new(in_tenths_by_hundreds)
-  expect shoe.push(three_strides()[..250]) == []
+  expect shoe.push(strides(3)[..250]) == []
   expect shoe.flush() == [(0, 99), (100, 199), (200, 249)]
-  expect shoe.push(three_strides()[250..400]) == []
+  expect shoe.push(strides(3)[250..400]) == []
   expect shoe.finish() == [(250, 349), (350, 399)]
-  shoe.expect_to_have_sent(in_tenths_by_hundreds, three_strides()[..400])
+  shoe.expect_to_have_sent(in_tenths_by_hundreds, strides(3)[..400])
 }
 
 fn send_only(count: Size, edit tried: List<List<u8>>, bytes: [u8]) {
@@ -894,7 +799,7 @@ fn send_only(count: Size, edit tried: List<List<u8>>, bytes: [u8]) {
 
 test "a flush carries on with the packet that a flush or a finish couldn't send" {
   var shoe = Shoe.new(in_tenths_by_hundreds), tried = List<List<u8>>()
-  _ = shoe.push(three_strides()[..250])
+  _ = shoe.push(strides(3)[..250])
   if each(true, false) {
     expect shoe.coder.flush(bytes => send_only(1, edit tried, bytes)) fails Busy {}
   } else {
@@ -904,18 +809,18 @@ test "a flush carries on with the packet that a flush or a finish couldn't send"
   expect runs_of(tried) == [(0, 99), (100, 199)]
   expect shoe.flush() == [(100, 199), (200, 249)]
   expect shoe.packets[0] == tried[1]
-  expect_to_hold(tried[..1] + shoe.packets, in_tenths_by_hundreds, three_strides()[..250])
+  expect_to_hold(tried[..1] + shoe.packets, in_tenths_by_hundreds, strides(3)[..250])
 }
 
 // If the packet grew, a reader who had got it after all would fail at the longer one.
 test "a push adds nothing to the packet that a flush couldn't send" {
   var shoe = Shoe.new(in_tenths)
-  _ = shoe.push(three_strides()[..400])
+  _ = shoe.push(strides(3)[..400])
   failed = shoe.fail_to_flush()
-  expect shoe.push(three_strides()[400..401]) == []
+  expect shoe.push(strides(3)[400..401]) == []
   expect shoe.finish() == [(0, 399), (400, 400)]
   expect shoe.packets[0] == failed
-  shoe.expect_to_have_sent(in_tenths, three_strides()[..401])
+  shoe.expect_to_have_sent(in_tenths, strides(3)[..401])
 }
 
 // These two are for while the link is down. Each fails, and returns the one packet that it tried.
@@ -934,7 +839,7 @@ fn Shoe.fail_to_push(edit self, input: Input) -> List<u8> {
 }
 
 test "after a failed flush, pushes send nothing until 256 samples are waiting" {
-  inputs = three_strides()[..1200]
+  inputs = strides(3)[..1200]
   var shoe = Shoe.new(in_tenths)
   expect shoe.push(inputs[..400]) == []
   failed = shoe.fail_to_flush()
@@ -952,21 +857,21 @@ test "after a failed flush, pushes send nothing until 256 samples are waiting" {
 
 test "a flush sends the packet that failed, and then the samples that were pushed since" {
   var shoe = Shoe.new(in_tenths)
-  expect shoe.push(three_strides()[..400]) == []
+  expect shoe.push(strides(3)[..400]) == []
   failed = shoe.fail_to_flush()
-  expect shoe.push(three_strides()[400..450]) == []
+  expect shoe.push(strides(3)[400..450]) == []
   expect shoe.flush() == [(0, 399), (400, 449)]
   expect shoe.packets[0] == failed
-  shoe.expect_to_have_sent(in_tenths, three_strides()[..450])
+  shoe.expect_to_have_sent(in_tenths, strides(3)[..450])
 }
 
 test "the samples that a failed flush didn't reach count among the 256" {
   var shoe = Shoe.new(in_tenths_by_hundreds)
-  expect shoe.push(three_strides()[..400]) == [(0, 99)]
+  expect shoe.push(strides(3)[..400]) == [(0, 99)]
   failed = shoe.fail_to_flush()
   expect runs_of([failed]) == [(100, 199)]
-  expect shoe.push(three_strides()[400..456]) == []
-  expect shoe.fail_to_push(three_strides()[456]) == failed
+  expect shoe.push(strides(3)[400..456]) == []
+  expect shoe.fail_to_push(strides(3)[456]) == failed
 }
 
 test "every sample can be flushed by itself" {
@@ -983,9 +888,13 @@ test "every sample can be flushed by itself" {
 // In violent shaking, a sample that has the loose limit is nearly always far outside the tight one.
 test "a flush gives the contact limit to just the samples that a later marker could reach" {
   before = each(0, 1, 20, 255)
-  settings = Settings { ..usual, contact_limit_degrees: 0.001, samples_before_contact: before }
-  var inputs: List<Input> = shaking(401).map(((reading, _)) => (reading, none))
-  inputs[400].1 = :landing
+  settings = Settings {
+    ..common_sensor,
+    contact_limit_degrees: 0.001,
+    samples_before_contact: before,
+  }
+
+  inputs = marked(unmarked(shaking(401)), [400], [])
 
   var shoe = Shoe.new(settings)
   _ = shoe.push(inputs[..400])
@@ -999,11 +908,11 @@ test "a flush gives the contact limit to just the samples that a later marker co
 
 test "a flush after a finish that failed gives the bytes that finishing again would" {
   inputs = shaking(200)
-  var shoe = Shoe.new(usual)
+  var shoe = Shoe.new(common_sensor)
   _ = shoe.push(inputs)
   expect shoe.coder.finish(_ => fail Busy {}) fails Busy {}
   _ = shoe.flush()
-  expect shoe.packets == encode(usual, inputs) and shoe.coder.is_finished
+  expect shoe.packets == encode(common_sensor, inputs) and shoe.coder.is_finished
 }
 
 // What becomes of one try at sending a packet.
@@ -1084,7 +993,7 @@ test "whenever it's flushed, and whatever sends fail, a recording keeps every pr
 
 // A flush's tighter limits change the steering, so a sample that didn't fit might fit now.
 test "a flush starts with the packet that a push couldn't send, and adds nothing to it" {
-  settings = Settings { ..usual, samples_before_contact: 255, packet_size: 64 }
+  settings = Settings { ..common_sensor, samples_before_contact: 255, packet_size: 64 }
   var foot = Walk.new(1), coder = Encoder.new(settings)
   for _ in 0..30_000 {
     (reading, _) = foot.next()
@@ -1100,16 +1009,9 @@ test "a flush starts with the packet that a push couldn't send, and adds nothing
 
 // These markers' codes spell a good packet inside the first of the two that are sent.
 fn spelled_packets() -> List<List<u8>> {
-  var inputs = steady(5000, 0, 0, 0)
-  for number in [0, 29, 2611, 2669, 2674, 3313, 3314, 3327, 3344, 3383, 3409, 3537, 4200] {
-    inputs[number].1 = :landing
-  }
-
-  for number in [25, 28, 2612, 2689, 2695, 2846, 2854, 3342, 3352, 3375, 3486, 3502, 4500] {
-    inputs[number].1 = :takeoff
-  }
-
-  packets = encode(in_tenths, inputs)
+  landings = [0, 29, 2611, 2669, 2674, 3313, 3314, 3327, 3344, 3383, 3409, 3537, 4200]
+  takeoffs = [25, 28, 2612, 2689, 2695, 2846, 2854, 3342, 3352, 3375, 3486, 3502, 4500]
+  packets = encode(in_tenths, marked(steady(5000, 0, 0, 0), landings, takeoffs))
   expect runs_of(packets) == [(0, 4095), (4096, 4999)]
   expect Packet.find(packets[0][1..]) is not none
   packets

@@ -1,48 +1,23 @@
 import random
-import ./demo/walk as racewalk
+import ./demo/walk { Walk }
 import ./gyropack { Contact, Encoder, FootAngles, Reading, Settings, Step }
+import ./helpers/movements { Input, marked, steady, strides }
+import ./helpers/recordings { encode, in_tenths, in_tenths_by_hundreds }
 import ./plain
 
-const recorded = Settings {
-  degrees_per_second_per_count: 0.1,
-  samples_per_second: 1000.0,
+// At these limits, a step's angles are within 0.03° of the true ones.
+const precise = Settings {
+  ..in_tenths_by_hundreds,
   limit_degrees: 0.01,
   contact_limit_degrees: 0.01,
-  packet_samples: 100,
 }
 
-const usual = ReportSettings { samples_per_second: 1000.0 }
-
-type Input = (Reading, Contact?)
-
-fn steady(samples: Size, x: i16, y: i16, z: i16) -> List<Input> {
-  List.filled(samples, (Reading { x, y, z }, none))
-}
-
-fn marked(take inputs: List<Input>, landings: [Int], takeoffs: [Int]) -> List<Input> {
-  for number in landings { inputs[number].1 = :landing }
-  for number in takeoffs { inputs[number].1 = :takeoff }
-  inputs
-}
-
-// Each part lasts a tenth of a second, and has this many readings.
-fn stride(part: Size = 100) -> List<Input> {
-  down = steady(part, 0, 2000, 0) + steady(part, 0, 0, 0) + steady(part, 0, 6000, 0)
-  inputs = steady(part, 0, -2000, 0) + down + steady(2 * part, 0, -3000, 0)
-  marked(inputs, [part - 1], [4 * part - 1])
-}
-
-fn encode(inputs: [Input], settings: Settings = recorded) -> List<List<u8>> {
-  var coder = Encoder.new(settings), packets = List<List<u8>>()
-  for (reading, contact) in inputs { coder.push(reading, contact, bytes => packets.push(bytes)) }
-  coder.finish(bytes => packets.push(bytes))
-  packets
-}
+const default_report = ReportSettings { samples_per_second: 1000.0 }
 
 // Three strides, in 18 packets.
-fn walk() -> List<List<u8>> { encode(stride() + stride() + stride()) }
+fn stride_packets() -> List<List<u8>> { encode(precise, strides(3)) }
 
-fn findings_in(packets: [List<u8>], settings: ReportSettings = usual) -> List<Finding> {
+fn findings_in(packets: [List<u8>], settings: ReportSettings = default_report) -> List<Finding> {
   var findings = List<Finding>()
   gyropack.report_steps(packets.join([]), settings, finding => findings.push(finding))
   findings
@@ -60,14 +35,14 @@ fn outline(findings: [Finding]) -> List<Text> {
 }
 
 test "each step has its numbers and times" {
-  expect walk().size == 18
-  expect outline(findings_in(walk())) == [
+  expect stride_packets().size == 18
+  expect outline(findings_in(stride_packets())) == [
     "99 to 399, contact 0.3",
     "699 to 999, contact 0.3, stride 0.6",
     "1299 to 1599, contact 0.3, stride 0.6",
   ]
 
-  expect outline(findings_in(walk(), ReportSettings { samples_per_second: 500.0 })) == [
+  expect outline(findings_in(stride_packets(), ReportSettings { samples_per_second: 500.0 })) == [
     "99 to 399, contact 0.6",
     "699 to 999, contact 0.6, stride 1.2",
     "1299 to 1599, contact 0.6, stride 1.2",
@@ -75,14 +50,15 @@ test "each step has its numbers and times" {
 }
 
 test "packets that were sent twice change nothing, and no packets have no steps" {
-  expect findings_in(walk().flat_map(bytes => [bytes, bytes].list())) == findings_in(walk())
+  expect findings_in(stride_packets().flat_map(bytes => [bytes, bytes].list()))
+    == findings_in(stride_packets())
   expect findings_in([]).is_empty()
 }
 
 // A still foot, whose markers don't alternate.
 fn shuffle() -> List<List<u8>> {
   landings = [100, 150, 700, 1000, 1100, 3200, 5300]
-  encode(marked(steady(5400, 0, 0, 0), landings, [10, 400, 450, 739, 1040, 3100, 5201]))
+  encode(precise, marked(steady(5400, 0, 0, 0), landings, [10, 400, 450, 739, 1040, 3100, 5201]))
 }
 
 test "a stray marker makes no step, and breaks the stride" {
@@ -95,7 +71,7 @@ test "a stray marker makes no step, and breaks the stride" {
   ]
 }
 
-fn steps_in(packets: [List<u8>], settings: ReportSettings = usual) -> List<Step> {
+fn steps_in(packets: [List<u8>], settings: ReportSettings = default_report) -> List<Step> {
   findings_in(packets, settings).map(finding => {
     :step(step) = finding else panic("no samples should be missing")
     step
@@ -103,7 +79,7 @@ fn steps_in(packets: [List<u8>], settings: ReportSettings = usual) -> List<Step>
 }
 
 test "the flat sample is where the foot was still" {
-  step = steps_in(walk())[each(0..3)]
+  step = steps_in(stride_packets())[each(0..3)]
   expect step.angles is some(angles)
     and 120 <= angles.flat_sample - step.landing <= 180
     and angles.flat_degrees <= 0.03
@@ -123,7 +99,7 @@ test "the stillest span can be the first or the last, and an odd span is rounded
 
   // The foot is stiller before the landing and after the takeoff, and that mustn't count.
   inputs = marked(steady(301, 0, 0, 0) + down + steady(300, 0, 0, 0), [300], [600 + span])
-  [step] = steps_in(encode(inputs), ReportSettings { ..usual, span })[..] else {
+  [step] = steps_in(encode(precise, inputs), ReportSettings { ..default_report, span })[..] else {
     panic("there should be one step")
   }
 
@@ -140,8 +116,8 @@ fn expect_tilts(step: Step, expected: [F64; 4], tolerance: F64 = 0.03) {
   }
 }
 
-test "the walk lands with the toe up, and takes off with it down" {
-  expect_tilts(steps_in(walk())[each(0..3)], [20.0, 0.0, -60.0, 0.0])
+test "a stride lands with the toe up, and takes off with it down" {
+  expect_tilts(steps_in(stride_packets())[each(0..3)], [20.0, 0.0, -60.0, 0.0])
 }
 
 test "the sensor can be mounted any way round" {
@@ -152,38 +128,41 @@ test "the sensor can be mounted any way round" {
     ([1.0, 0.0, 0.0], [0.0, 1.0, 1.0], [14.0, 1.73, -39.23, 14.48]),
   )
 
-  expect_tilts(steps_in(walk(), ReportSettings { ..usual, forward, up })[each(0..3)], expected)
+  expect_tilts(
+    steps_in(stride_packets(), ReportSettings { ..default_report, forward, up })[each(0..3)],
+    expected,
+  )
 }
 
 test "a direction's length doesn't matter, to the ends of a float's range" {
   (a, b) = (each(5e-324, 1e-200, F64.max_value()), each(5e-324, 1e200, F64.max_value()))
-  settings = ReportSettings { ..usual, forward: [a, a, a], up: [0.0, b, b] }
-  expect_tilts(steps_in(walk(), settings)[0], [14.0, 1.73, -39.23, 14.48])
+  settings = ReportSettings { ..default_report, forward: [a, a, a], up: [0.0, b, b] }
+  expect_tilts(steps_in(stride_packets(), settings)[0], [14.0, 1.73, -39.23, 14.48])
 }
 
 test "a foot can roll, and pitch past the vertical" {
   flat = steady(100, -500, 0, 0) + steady(100, 500, 0, 0) + steady(100, 0, 0, 0)
-  found =
-    steps_in(encode(marked(flat + steady(50, 2000, 0, 0) + steady(50, 0, 20_000, 0), [99], [399])))
+  found = steps_in(
+    encode(precise, marked(flat + steady(50, 2000, 0, 0) + steady(50, 0, 20_000, 0), [99], [399]))
+  )
   expect found.size == 1
   expect_tilts(found[0], [0.0, -5.0, -100.0, 10.0])
 }
 
 test "a still foot has angles of 0" { expect_tilts(steps_in(shuffle())[each(0, 2, 3)], [0.0; 4]) }
 
-// The same as `recorded`, but for its limits and the usual size of packet.
 fn within(limit_degrees: F64, contact_limit_degrees: F64) -> Settings {
-  Settings { ..recorded, limit_degrees, contact_limit_degrees, packet_samples: 4096 }
+  Settings { ..in_tenths, limit_degrees, contact_limit_degrees }
 }
 
 fn biased_stride() -> List<Input> {
-  stride().map(((reading, contact)) => {
+  strides(1).map(((reading, contact)) => {
     (Reading { x: reading.x + 3, y: reading.y + 3, z: reading.z + 3 }, contact)
   })
 }
 
 test "the sensor's bias doesn't build up from step to step" {
-  found = steps_in(encode(List.filled(1000, biased_stride()).join([]), within(0.5, 0.1)))
+  found = steps_in(encode(within(0.5, 0.1), List.filled(1000, biased_stride()).join([])))
   expect found.size == 1000
   for step in found { expect_tilts(step, [20.0, 0.0, -60.0, 0.0], tolerance: 1.0) }
 }
@@ -193,7 +172,7 @@ test "a foot that rocks just after it lands isn't taken as flat there" {
   (early[79].1, early[99].1) = (:landing, none)
 
   packing = each(within(0.5, 0.1), within(0.001, 0.001))
-  found = steps_in(encode(List.filled(1000, early).join([]), packing))
+  found = steps_in(encode(packing, List.filled(1000, early).join([])))
   expect found.size == 1000
   for step in found {
     expect_tilts(step, [16.0, 0.0, -60.0, 0.0], tolerance: 1.0)
@@ -203,7 +182,7 @@ test "a foot that rocks just after it lands isn't taken as flat there" {
 
 test "the flat angle counts a turn that comes back" {
   rocking = marked(steady(1, 0, 0, 0) + steady(20, 0, 2000, 0) + steady(20, 0, -2000, 0), [0], [40])
-  [step] = steps_in(encode(rocking, within(0.001, 0.001)))[..] else {
+  [step] = steps_in(encode(within(0.001, 0.001), rocking))[..] else {
     panic("there should be one step")
   }
 
@@ -216,8 +195,7 @@ test "the flat angle counts a turn that comes back" {
 // Records the same strides at any rate, and reports on them with no span given.
 fn expect_strides(count: Size, part: Size, limits: Settings, tolerance: F64) {
   samples_per_second = 10.0 * F64(part)
-  packets =
-    encode(List.filled(count, stride(part)).join([]), Settings { ..limits, samples_per_second })
+  packets = encode(Settings { ..limits, samples_per_second }, strides(count, part))
   found = steps_in(packets, ReportSettings { samples_per_second })
   expect found.size == count
   for step in found { expect_tilts(step, [20.0, 0.0, -60.0, 0.0], tolerance) }
@@ -231,7 +209,7 @@ test "at 100 samples a second, steps have angles unless they're given too long a
   expect_strides(3, 10, within(0.5, 0.1), tolerance: 1.0)
 
   packing = Settings { ..within(0.5, 0.1), samples_per_second: 100.0 }
-  packets = encode(stride(10) + stride(10) + stride(10), packing)
+  packets = encode(packing, strides(3, 10))
   found = steps_in(packets, ReportSettings { samples_per_second: 100.0, span: 40 })
   expect found.map(step => step.angles) == [none, none, none]
 }
@@ -240,7 +218,7 @@ test "at a low rate, every step in a minute of racewalking has angles" {
   rate = each(100, 104)
 
   // A slower sensor misses most of the readings, and has each marker on its next sample.
-  var shoe = racewalk.Walk.new(1), inputs = List<Input>(), marker: Contact? = none
+  var shoe = Walk.new(1), inputs = List<Input>(), marker: Contact? = none
   for millisecond in 0..60_000 {
     (reading, contact) = shoe.next()
     marker = contact else marker
@@ -249,11 +227,11 @@ test "at a low rate, every step in a minute of racewalking has angles" {
 
   packing = Settings {
     ..within(0.5, 0.1),
-    degrees_per_second_per_count: racewalk.degrees_per_second_per_count,
+    degrees_per_second_per_count: walk.degrees_per_second_per_count,
     samples_per_second: F64(rate),
   }
 
-  found = steps_in(encode(inputs, packing), ReportSettings { samples_per_second: F64(rate) })
+  found = steps_in(encode(packing, inputs), ReportSettings { samples_per_second: F64(rate) })
   expect found.size == 95 and found.all(step => step.angles is not none)
 }
 
@@ -269,12 +247,12 @@ test "the same strides have the same angles at any sample rate" (part: Part, is_
 // README.md gives this limit.
 test "a foot that turns by less than twice the limit in a span can look still" {
   var coder = Encoder.new(within(2.0, 0.5)), packets = List<List<u8>>()
-  for number, (reading, contact) in stride() {
+  for number, (reading, contact) in strides(1) {
     coder.push(reading, contact, bytes => packets.push(bytes))
     if number is 160 | 599 { coder.flush(bytes => packets.push(bytes)) }
   }
 
-  step = steps_in(packets, ReportSettings { ..usual, span: 10 })[0]
+  step = steps_in(packets, ReportSettings { ..default_report, span: 10 })[0]
   expect_tilts(step, [13.0, 0.0, -68.0, 0.0], tolerance: 0.5)
   expect step.angles is some(angles) and angles.flat_degrees < 1e-9
 }
@@ -282,7 +260,7 @@ test "a foot that turns by less than twice the limit in a span can look still" {
 // Checks that a still foot's step has angles if it lasts this many samples, and not one fewer.
 fn expect_default_span(samples_per_second: F64, span: Size) {
   inputs = marked(steady(600, 0, 0, 0), [0, 300], [span - 1, 300 + span])
-  found = steps_in(encode(inputs), ReportSettings { samples_per_second })
+  found = steps_in(encode(precise, inputs), ReportSettings { samples_per_second })
   expect found.map(step => step.angles is not none) == [false, true]
 }
 
@@ -310,14 +288,14 @@ test "the default span goes up at just the rate where 40 ms is half a sample mor
 }
 
 test "a packet that's lost or damaged while the foot is down costs that step" {
-  var packets = walk()
+  var packets = stride_packets()
   if each(true, false) { _ = packets.remove(8) } else { packets[8][each(0, 12, 29)] ^= 4 }
   expect outline(findings_in(packets))
     == ["99 to 399, contact 0.3", "gap 800 to 899", "1299 to 1599, contact 0.3"]
 }
 
 test "a packet that's lost between two steps costs the stride time" {
-  expect outline(findings_in(walk()[..5] + walk()[6..])) == [
+  expect outline(findings_in(stride_packets()[..5] + stride_packets()[6..])) == [
     "99 to 399, contact 0.3",
     "gap 500 to 599",
     "699 to 999, contact 0.3",
@@ -326,14 +304,17 @@ test "a packet that's lost between two steps costs the stride time" {
 }
 
 test "there's no gap before the first packet or after the last" {
-  expect outline(findings_in(walk()[1..]))
+  expect outline(findings_in(stride_packets()[1..]))
     == ["699 to 999, contact 0.3", "1299 to 1599, contact 0.3, stride 0.6"]
-  expect outline(findings_in(walk()[..15]))
+  expect outline(findings_in(stride_packets()[..15]))
     == ["99 to 399, contact 0.3", "699 to 999, contact 0.3, stride 0.6"]
 }
 
 // What a report gives, and what stops it.
-fn outcome_of(bytes: [u8], settings: ReportSettings = usual) -> (List<Finding>, BadRecording?) {
+fn outcome_of(
+  bytes: [u8],
+  settings: ReportSettings = default_report,
+) -> (List<Finding>, BadRecording?) {
   var findings = List<Finding>()
   gyropack.report_steps(
     bytes,
@@ -346,10 +327,10 @@ fn outcome_of(bytes: [u8], settings: ReportSettings = usual) -> (List<Finding>, 
   (findings, none)
 }
 
-fn other_shoe() -> List<List<u8>> { encode(steady(1800, 1000, 0, 0)) }
+fn other_shoe() -> List<List<u8>> { encode(precise, steady(1800, 1000, 0, 0)) }
 
 test "a packet that goes back, or is another shoe's, stops the report after the steps before it" {
-  packets = walk()
+  packets = stride_packets()
   (before, stray, after, problem) = each<(Size, List<u8>, Size, BadRecording)>(
     (5, packets[0], 5, :out_of_sequence(176, 500, 0)),
     (8, other_shoe()[8], 9, :angle_jump(284)),
@@ -360,7 +341,7 @@ test "a packet that goes back, or is another shoe's, stops the report after the 
 }
 
 test "a failure's offset counts damage and repeats" {
-  packets = walk()
+  packets = stride_packets()
   before = concat(["junk", packets[0], packets[1], packets[1], packets[2][..20]])
   expect outcome_of(before + packets[0]).1 == :out_of_sequence(before.size, 200, 0)
   expect outcome_of(before + other_shoe()[2]).1 == :angle_jump(before.size)
@@ -368,7 +349,7 @@ test "a failure's offset counts damage and repeats" {
 
 // README.md gives this limit.
 test "another shoe's packet gets past the report just after a gap" {
-  expect outline(findings_in(walk()[..7] + other_shoe()[8..]))
+  expect outline(findings_in(stride_packets()[..7] + other_shoe()[8..]))
     == ["99 to 399, contact 0.3", "gap 700 to 799"]
 }
 
@@ -378,9 +359,9 @@ test "a sample rate has to be finite and above 0, even with no bytes" {
 }
 
 test "a span has to be from 2 to 250, even with no bytes" {
-  expect findings_in([], ReportSettings { ..usual, span: each(2, 250) }).is_empty()
+  expect findings_in([], ReportSettings { ..default_report, span: each(2, 250) }).is_empty()
   span = each(Int.min_value(), 0, 1, 251, Int.max_value())
-  expect findings_in([], ReportSettings { ..usual, span }) fails BadReportSetting.span
+  expect findings_in([], ReportSettings { ..default_report, span }) fails BadReportSetting.span
 }
 
 test "a direction has to be finite and not zero, even with no bytes" {
@@ -388,11 +369,14 @@ test "a direction has to be finite and not zero, even with no bytes" {
   bad[each(0..3)] = each(F64.nan(), F64.infinity(), -F64.infinity())
   for vector in [bad, [0.0, 0.0, 0.0], [-0.0, 0.0, -0.0]] {
     expect findings_in([], ReportSettings {
-      ..usual,
+      ..default_report,
       forward: vector,
     }) fails BadReportSetting.forward
 
-    expect findings_in([], ReportSettings { ..usual, up: vector }) fails BadReportSetting.up
+    expect findings_in([], ReportSettings {
+      ..default_report,
+      up: vector,
+    }) fails BadReportSetting.up
   }
 }
 
@@ -402,7 +386,7 @@ fn leaning(degrees: F64) -> [F64; 3] {
 
 test "forward has to be at least 10° from up and from down, even with no bytes" {
   for forward in [[1.0, 0.0, 5.0], leaning(10.0), leaning(170.0), leaning(-10.0)] {
-    expect findings_in([], ReportSettings { ..usual, forward }).is_empty()
+    expect findings_in([], ReportSettings { ..default_report, forward }).is_empty()
   }
 
   for forward in [
@@ -412,16 +396,18 @@ test "forward has to be at least 10° from up and from down, even with no bytes"
     leaning(170.0 + 1e-12),
   ] {
     expect findings_in([], ReportSettings {
-      ..usual,
+      ..default_report,
       forward,
     }) fails BadReportSetting.forward_along_up
   }
 }
 
 test "a bad setting is refused before any step, and says what's wrong" {
-  gyropack.report_steps(walk().join([]), ReportSettings { ..usual, span: 1 }, _ => {
-    panic("nothing should be reported")
-  }) catch BadReportSetting(problem) {
+  gyropack.report_steps(
+    stride_packets().join([]),
+    ReportSettings { ..default_report, span: 1 },
+    _ => { panic("nothing should be reported") },
+  ) catch BadReportSetting(problem) {
     expect "{problem}" == "span has to be from 2 to 250"
     return
   }
@@ -432,9 +418,9 @@ test "a bad setting is refused before any step, and says what's wrong" {
 data Busy {}
 
 test "a visitor's failure stops the report, and reaches the caller" {
-  (last, received) = (each(1..=4), (walk()[..5] + walk()[6..]).join([]))
+  (last, received) = (each(1..=4), (stride_packets()[..5] + stride_packets()[6..]).join([]))
   var visits = 0
-  expect gyropack.report_steps(received, usual, _ => {
+  expect gyropack.report_steps(received, default_report, _ => {
     visits += 1
     if visits == last { fail Busy {} }
   }) fails Busy {}
@@ -548,8 +534,8 @@ fn drawn_order(edit rng: random.Rng, count: Size) -> List<Int> {
 test "whatever the movement and the link, the report agrees with a plain one" (seed: u64) {
   var rng = random.new(seed)
   settings = drawn_settings(edit rng, [2.5, 4.0, 1000.0][rng.below(3)], 2 + rng.below(5))
-  packing = Settings { ..recorded, samples_per_second: 100.0, packet_samples: 1 + rng.below(12) }
-  packets = encode(drawn_inputs(edit rng, 300, 1 + rng.below(8)), packing)
+  packing = Settings { ..precise, samples_per_second: 100.0, packet_samples: 1 + rng.below(12) }
+  packets = encode(packing, drawn_inputs(edit rng, 300, 1 + rng.below(8)))
 
   var received = List<u8>(), samples = List<Sample>(), problem: BadRecording? = none, last = -1
   for index in drawn_order(edit rng, packets.size) {
@@ -594,7 +580,7 @@ fn expect_near_original(inputs: [Input], packing: Settings, settings: ReportSett
   }
 
   allowed = packing.limit_degrees + packing.contact_limit_degrees
-  found = steps_in(encode(inputs, packing), settings)
+  found = steps_in(encode(packing, inputs), settings)
   for step in found {
     angles = step.angles else continue
 
@@ -623,7 +609,7 @@ test "whatever the movement, the angles are within the limits of the original re
   var rng = random.new(seed)
   (a, b) = ([0.001, 0.5, 10.0][rng.below(3)], [0.001, 0.5, 10.0][rng.below(3)])
   packing = Settings {
-    ..recorded,
+    ..precise,
     samples_per_second: [100.0, 1000.0][rng.below(2)],
     limit_degrees: max(a, b),
     contact_limit_degrees: min(a, b),
@@ -661,6 +647,6 @@ test "a shoe that's on its side or upside down is within the smallest limits" {
   (x, y) = each<(i16, i16)>((9000, 0), (-9000, 0), (0, 18_000), (0, -18_000))
   contact = marked(steady(60, 0, 0, 0) + steady(100, x, y, 0), [0], [159])
   inputs = List.filled(20, steady(7, 3000, -5000, 7000) + contact).join([])
-  packing = Settings { ..recorded, limit_degrees: 0.001, contact_limit_degrees: 0.001 }
-  expect expect_near_original(inputs, packing, ReportSettings { ..usual, span: 40 }) == 20
+  packing = Settings { ..precise, limit_degrees: 0.001, contact_limit_degrees: 0.001 }
+  expect expect_near_original(inputs, packing, ReportSettings { ..default_report, span: 40 }) == 20
 }

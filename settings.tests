@@ -1,6 +1,6 @@
 import ./exact
 
-const usual = Settings {
+const valid = Settings {
   degrees_per_second_per_count: 2000.0 / 32768.0,
   samples_per_second: 1000.0,
   limit_degrees: 0.5,
@@ -10,57 +10,57 @@ const usual = Settings {
 test "each bad setting is named" {
   bad = each(0.0, -1.0, F64.infinity(), 0.0 / 0.0)
   expect Tuning.of_settings(Settings {
-    ..usual,
+    ..valid,
     degrees_per_second_per_count: bad,
   }) fails :sensitivity
 
-  expect Tuning.of_settings(Settings { ..usual, samples_per_second: bad }) fails :sample_rate
-  expect Tuning.of_settings(Settings { ..usual, limit_degrees: bad }) fails :limit
-  expect Tuning.of_settings(Settings { ..usual, contact_limit_degrees: bad }) fails :contact_limit
+  expect Tuning.of_settings(Settings { ..valid, samples_per_second: bad }) fails :sample_rate
+  expect Tuning.of_settings(Settings { ..valid, limit_degrees: bad }) fails :limit
+  expect Tuning.of_settings(Settings { ..valid, contact_limit_degrees: bad }) fails :contact_limit
 }
 
 test "a setting just past its range is refused" {
-  expect Tuning.of_settings(Settings { ..usual, samples_per_second: 44.4 }) fails :turns_too_large
-  expect Tuning.of_settings(Settings { ..usual, limit_degrees: each(0.00099, 10.01) }) fails :limit
-  expect Tuning.of_settings(Settings { ..usual, packet_size: each(63, 4097) }) fails :packet_size
+  expect Tuning.of_settings(Settings { ..valid, samples_per_second: 44.4 }) fails :turns_too_large
+  expect Tuning.of_settings(Settings { ..valid, limit_degrees: each(0.00099, 10.01) }) fails :limit
+  expect Tuning.of_settings(Settings { ..valid, packet_size: each(63, 4097) }) fails :packet_size
   expect Tuning.of_settings(Settings {
-    ..usual,
+    ..valid,
     packet_samples: each(0, 65_536),
   }) fails :packet_samples
 }
 
 test "a setting at the end of its range is accepted" {
-  expect Tuning.of_settings(Settings { ..usual, samples_per_second: 44.45 }) succeeds
+  expect Tuning.of_settings(Settings { ..valid, samples_per_second: 44.45 }) succeeds
   limit = each(0.001, 10.0)
   expect Tuning.of_settings(Settings {
-    ..usual,
+    ..valid,
     limit_degrees: limit,
     contact_limit_degrees: limit,
   }) succeeds
 
-  expect Tuning.of_settings(Settings { ..usual, packet_size: each(64, 4096) }) succeeds
-  expect Tuning.of_settings(Settings { ..usual, packet_samples: each(1, 65_535) }) succeeds
+  expect Tuning.of_settings(Settings { ..valid, packet_size: each(64, 4096) }) succeeds
+  expect Tuning.of_settings(Settings { ..valid, packet_samples: each(1, 65_535) }) succeeds
 }
 
 test "the contact limit can't be the looser one, or start before the lookahead does" {
   expect Tuning.of_settings(Settings {
-    ..usual,
+    ..valid,
     contact_limit_degrees: each(0.00099, 0.51),
   }) fails :contact_limit
 
   expect Tuning.of_settings(Settings {
-    ..usual,
+    ..valid,
     samples_before_contact: each(-1, 256),
   }) fails :samples_before_contact
 
   expect Tuning.of_settings(Settings {
-    ..usual,
+    ..valid,
     samples_after_contact: -1,
   }) fails :samples_after_contact
 }
 
 test "a full-scale reading may turn exactly 45 degrees, and no more" {
-  most = Settings { ..usual, degrees_per_second_per_count: 45.0 / 32768.0, samples_per_second: 1.0 }
+  most = Settings { ..valid, degrees_per_second_per_count: 45.0 / 32768.0, samples_per_second: 1.0 }
   expect Tuning.of_settings(most) succeeds
 
   slower = Settings { ..most, samples_per_second: 1.0 - F64.epsilon() }
@@ -69,8 +69,8 @@ test "a full-scale reading may turn exactly 45 degrees, and no more" {
 
 // A larger packet wouldn't fit in one Bluetooth LE notification.
 test "the defaults are the ones that README.md gives" {
-  expect (usual.samples_before_contact, usual.samples_after_contact) == (20, 40)
-  expect (usual.packet_size, usual.packet_samples) == (244, 4096)
+  expect (valid.samples_before_contact, valid.samples_after_contact) == (20, 40)
+  expect (valid.packet_size, valid.packet_samples) == (244, 4096)
 }
 
 test "no settings cause a panic" (settings: Settings) {
@@ -79,7 +79,7 @@ test "no settings cause a panic" (settings: Settings) {
 
 fn expect_exact_angles(sensitivity: F64, rate: F64, counts: i16) {
   settings = Settings {
-    ..usual,
+    ..valid,
     degrees_per_second_per_count: sensitivity,
     samples_per_second: rate,
   }

@@ -4,7 +4,7 @@ const tight = rotation.one / 115_000
 
 const tilted = Turn { x: 300_000_000, y: -500_000_000, z: 100_000_000 }.rotation()
 
-fn steady(start: Orientation, turn: Turn, chord: Int) -> Lookahead {
+fn turning(start: Orientation, turn: Turn, chord: Int) -> Lookahead {
   var ahead = Lookahead.new(), original = start
   for _ in 0..lookahead.capacity {
     original = original.then(turn.rotation())
@@ -26,7 +26,7 @@ fn samples_kept(start: Orientation, change: Change, ahead: Lookahead) -> Int {
 }
 
 test "one coarse change follows a steady turn, and makes up for earlier error" {
-  ahead = steady(tilted, Turn { x: 1_000_000, y: -700_000, z: 31_415 }, loose)
+  ahead = turning(tilted, Turn { x: 1_000_000, y: -700_000, z: 31_415 }, loose)
   astray = tilted.then(Turn { x: 0, y: 3_000_000, z: -3_000_000 }.rotation())
   change = choose_change(astray, turn.still, ahead)
   expect samples_kept(astray, change, ahead) == lookahead.capacity
@@ -35,8 +35,8 @@ test "one coarse change follows a steady turn, and makes up for earlier error" {
 
 test "a tighter limit gets a finer change" {
   steady_turn = Turn { x: 1_234_567, y: -765_432, z: 31_415 }
-  rough = choose_change(tilted, turn.still, steady(tilted, steady_turn, loose))
-  fine = choose_change(tilted, turn.still, steady(tilted, steady_turn, tight))
+  rough = choose_change(tilted, turn.still, turning(tilted, steady_turn, loose))
+  fine = choose_change(tilted, turn.still, turning(tilted, steady_turn, tight))
   expect fine.coarseness <= rough.coarseness - 7
 }
 

@@ -1,13 +1,8 @@
 import codec
+import ./helpers/packets { sealed }
 import ./turn { Turn }
 
 const upright = Checkpoint { w: 1 << 30, x: 0, y: 0, z: 0 }
-
-fn Draft.bytes(self) -> List<u8> {
-  var bytes = List<u8>()
-  _ = @seal(packet => bytes.extend(packet))
-  bytes
-}
 
 test "a packet, worked by hand" {
   var draft = Draft.new(64, 0x01_0203_0405, Checkpoint { w: 0, x: -1 << 30, y: 1, z: 2 })
@@ -18,7 +13,7 @@ test "a packet, worked by hand" {
   // In the order that they're written, the entries' bits are 1000 1 0100 1010 1100 1000 for the
   // change, and 1010 00100 for the landing.
   header = "d1" + "2200" + "0504030201" + "0500" + "00000000" + "000000c0" + "01000000" + "02000000"
-  bytes = draft.bytes()
+  bytes = sealed(draft)
   expect codec.hex(bytes[..26]) == header
   expect bytes[26..30] == [0b0101_0001, 0b0110_1010, 0b1010_0010, 0b0000_1000]
   expect bytes[30..] == crc.crc32(0, bytes[..30]).le_bytes()
@@ -28,16 +23,16 @@ test "the longest entry fits in the smallest packet, and one that doesn't fit le
   longest = Change { coarseness: 30, x: i32.min_value(), y: i32.min_value(), z: i32.min_value() }
   var draft = Draft.new(64, 0, upright)
   expect draft.add(:takeoff, longest)
-  before = draft.bytes()
+  before = sealed(draft)
   expect before.size == overhead + 26  // The entry has 4 + 5 + 10 + 3 * 62 bits.
   expect not draft.add(:takeoff, Change { ..longest, coarseness: 3 })
-  expect draft.bytes() == before and draft.coarseness == 30
+  expect sealed(draft) == before and draft.coarseness == 30
 }
 
 test "a packet is full when its count of samples is" {
   var draft = Draft.new(64, 0, upright)
   for _ in 0..65_535 { expect draft.add(none, none) }
-  expect not draft.add(none, none) and draft.bytes().size == overhead
+  expect not draft.add(none, none) and sealed(draft).size == overhead
 }
 
 test "one checkpoint after another stays close, and keeps its length" (turn: Turn) {

@@ -1,5 +1,4 @@
 import codec
-import crc
 import random
 import sha256
 import sim
@@ -7,6 +6,10 @@ import tasks
 import ./demo/walk { Walk }
 import ./helpers/movements {
   Input, Stretch, Stretches, inputs_of, marked, shaking, steady, strides, unmarked,
+}
+import ./helpers/packets { from_hex, resealed }
+import ./helpers/readers {
+  Stopped, decode_all, decode_outcome, findings_in, outline, runs_of, salvage_all,
 }
 import ./helpers/recordings {
   Choices, Limit, Rate, common_sensor, encode, in_tenths, in_tenths_by_hundreds,
@@ -224,12 +227,6 @@ fn push_one_more(coder: Encoder) {
   })
 }
 
-fn decode_all(bytes: [u8]) -> List<Sample> {
-  var samples = List<Sample>()
-  decode(bytes, sample => samples.push(sample))
-  samples
-}
-
 test "decoding can start at any packet, and gives the same samples" {
   packets = encode(common_sensor, shaking(200))
   whole = decode_all(packets.join([]))
@@ -246,7 +243,7 @@ test "a stored recording still decodes to the same samples" {
     "d12d0000000000001e0000000040000000000000000000000000111aa234ad860b0ac25a2fe6674a01cac3b416"
   second =
     "d12f001e000000001e005c299f3f2c24d6042b6505034cc907fc13029c400f9891124646d02953d5e56a004138a560"
-  samples = decode_all(codec.from_hex(first + second) else panic("the hex is mistyped"))
+  samples = decode_all(from_hex([first, second]))
   expect samples.size == 60 and samples.count(sample => sample.contact is not none) == 2
   expect samples[20].contact == :landing and samples[45].contact == :takeoff
   expect samples[30].turn == Turn { x: 0, y: 0, z: 0 }
@@ -281,12 +278,6 @@ test "damage costs only the packet that it's in" (place: u16, flip: u8, is_dropp
   while at >= packets[hit].size { (at, hit) = (at - packets[hit].size, hit + 1) }
 
   expect salvage_all(bytes) == whole.filter(sample => sample.number / 10 != hit)
-}
-
-fn salvage_all(bytes: [u8]) -> List<Sample> {
-  var saved = List<Sample>()
-  for checked in Packet.salvage(bytes) { saved.append(checked.samples().list()) }
-  saved
 }
 
 const lookalikes = find_lookalikes()
@@ -415,23 +406,17 @@ test "whatever a link does, decode stops at just the first fault" (tries: [Tries
     (at, next) = (at + lookalikes[found].size, found + 1)
   }
 
-  var visited = List<Sample>()
+  (visited, problem) = decode_outcome(received)
   if stray is some(found) {
     wanted = expected[expected.size - 1].number + 1
-    problem = BadRecording.out_of_sequence(at, wanted, Packet.read(lookalikes[found]).first_sample)
-    expect problem_with(received, edit visited) == problem
+    expect problem == :out_of_sequence(at, wanted, Packet.read(lookalikes[found]).first_sample)
   } else if at < received.size {
-    expect problem_with(received, edit visited) is some(:damaged(place, _)) and place == at
+    expect problem is some(:damaged(place, _)) and place == at
   } else {
-    expect problem_with(received, edit visited) is none
+    expect problem is none
   }
 
   expect visited == expected
-}
-
-fn problem_with(bytes: [u8], edit visited: List<Sample>) -> BadRecording? {
-  decode(bytes, sample => visited.push(sample)) catch problem { return problem }
-  none
 }
 
 test "a visitor's failure stops the decoding, and reaches the caller" {
@@ -439,8 +424,8 @@ test "a visitor's failure stops the decoding, and reaches the caller" {
   var visits = 0
   expect decode(received, _ => {
     visits += 1
-    if visits == last { fail Busy {} }
-  }) fails Busy {}
+    if visits == last { fail Stopped {} }
+  }) fails Stopped {}
 
   expect visits == last
 }
@@ -483,15 +468,7 @@ test "a repeat hides no loss or damage, and only the packet just before can be r
     (a + b + flipped + c, :damaged(74, :bad_checksum), 200),
   )
 
-  var visited = List<Sample>()
-  expect problem_with(received, edit visited) == problem
-  expect visited == decode_all(a + b + c)[..count]
-}
-
-fn with_checksum_mended(take bytes: List<u8>) -> List<u8> {
-  end = bytes.size - 4
-  bytes.store_le32(end, crc.crc32(0, bytes[..end]))
-  bytes
+  expect decode_outcome(received) == (decode_all(a + b + c)[..count].list(), problem)
 }
 
 test "a packet that differs from the one before in any bit isn't taken for a repeat" {
@@ -499,7 +476,7 @@ test "a packet that differs from the one before in any bit isn't taken for a rep
   for bit in 0..8 * (b.size - 4) {
     var other = copy b
     other[bit / 8] ^= u8(1) << (bit % 8)
-    expect decode_all(b + with_checksum_mended(other)) fails BadRecording(_)
+    expect decode_all(b + resealed(other)) fails BadRecording(_)
   }
 }
 
@@ -507,8 +484,7 @@ test "decode stops at another shoe's packet" {
   ([a, b, c], [_, y, z]) = (left_shoe(), right_shoe())
   (received, at, count) = each((a + y + c, 35, 100), (a + b + b + z, 113, 200))
 
-  var visited = List<Sample>()
-  problem = problem_with(received, edit visited) else panic("the packet was accepted")
+  (visited, some(problem)) = decode_outcome(received) else panic("the packet was accepted")
   expect "{problem}" == "at byte {at}, the foot angle doesn't follow on"
   expect visited == decode_all(a + b + c)[..count]
 }
@@ -518,8 +494,7 @@ test "decode stops at a shoe that's only a count faster" {
   mine = encode(settings, steady(200, 0, 1638, 0))[0]
   other = encode(settings, steady(200, 0, 1639, 0))[1]
 
-  var visited = List<Sample>()
-  problem = problem_with(mine + other, edit visited) else panic("the packet was accepted")
+  (visited, some(problem)) = decode_outcome(mine + other) else panic("the packet was accepted")
   expect "{problem}" == "at byte {mine.size}, the foot angle doesn't follow on"
   expect visited.size == 100 and visited == decode_all(mine)
 }
@@ -555,7 +530,7 @@ fn with_start(take bytes: List<u8>, start: plain.Quaternion) -> List<u8> {
     bytes.store_le32(10 + 4 * i, u32.wrap(rounded))
   }
 
-  with_checksum_mended(bytes)
+  resealed(bytes)
 }
 
 // Checks what decode makes of some good packets against the rules, in floating point.
@@ -582,9 +557,7 @@ fn expect_to_follow_on(arrivals: [List<u8>]) {
     at += bytes.size
   }
 
-  var visited = List<Sample>()
-  expect problem_with(arrivals.join([]), edit visited) == problem
-  expect visited == expected
+  expect decode_outcome(arrivals.join([])) == (expected, problem)
 }
 
 // A packet from one of two shoes, and how far on it is from the last to arrive.
@@ -707,23 +680,9 @@ fn Shoe.finish(edit self) -> List<(Int, Int)> {
   runs_of(@packets[before..])
 }
 
-fn runs_of(packets: [List<u8>]) -> List<(Int, Int)> {
-  packets.map(bytes => {
-    checked = Packet.read(bytes)
-    (checked.first_sample, checked.first_sample + checked.sample_count - 1)
-  })
-}
-
 fn Shoe.expect_to_have_sent(self, settings: Settings, inputs: [Input]) {
   expect_to_hold(@packets, settings, inputs)
   expect decode_all(@packets.join([])).size == inputs.size
-}
-
-fn findings_in(packets: [List<u8>]) -> List<Finding> {
-  var findings = List<Finding>()
-  options = ReportSettings { samples_per_second: 1000.0 }
-  report_steps(packets.join([]), options, finding => findings.push(finding))
-  findings
 }
 
 test "a flush at a takeoff lets that step be reported at once" {
@@ -739,16 +698,6 @@ test "a flush at a takeoff lets that step be reported at once" {
     and angles.at_takeoff.pitch.is_near(-60.0, 1.0)
 }
 
-fn outline_of(packets: [List<u8>]) -> List<Text> {
-  findings_in(packets).map(finding => match finding {
-    :step(Step { landing, takeoff, stride_seconds: some(seconds), .. }) => {
-      "{landing} to {takeoff}, stride {seconds}"
-    }
-    :step(step) => "{step.landing} to {step.takeoff}"
-    :gap(first, last) => "gap {first} to {last}"
-  })
-}
-
 test "a recording carries on after each flush" {
   var shoe = Shoe.new(in_tenths)
   for input in strides(3) {
@@ -759,10 +708,13 @@ test "a recording carries on after each flush" {
   _ = shoe.finish()
   expect runs_of(shoe.packets) == [(0, 399), (400, 999), (1000, 1599), (1600, 1799)]
   shoe.expect_to_have_sent(in_tenths, strides(3))
-  expect outline_of(shoe.packets)
-    == ["99 to 399", "699 to 999, stride 0.6", "1299 to 1599, stride 0.6"]
-  expect outline_of(shoe.packets[..1] + shoe.packets[2..])
-    == ["99 to 399", "gap 400 to 999", "1299 to 1599"]
+  expect outline(findings_in(shoe.packets)) == [
+    "99 to 399, contact 0.3",
+    "699 to 999, contact 0.3, stride 0.6",
+    "1299 to 1599, contact 0.3, stride 0.6",
+  ]
+  expect outline(findings_in(shoe.packets[..1] + shoe.packets[2..]))
+    == ["99 to 399, contact 0.3", "gap 400 to 999", "1299 to 1599, contact 0.3"]
 }
 
 test "a flush before the first sample changes nothing" {
@@ -1028,20 +980,16 @@ test "a packet that's spelled by another's markers isn't salvaged, and doesn't s
   expect_to_salvage(arrivals.join([]), sent)
 
   expected: List<Text> = [
-    "0 to 25",
-    "2611 to 2612",
-    "2674 to 2689",
-    "3327 to 3342",
-    "3344 to 3352, stride 0.017",
-    "3409 to 3486",
-    "4200 to 4500",
+    "0 to 25, contact 0.025",
+    "2611 to 2612, contact 0.001",
+    "2674 to 2689, contact 0.015",
+    "3327 to 3342, contact 0.015",
+    "3344 to 3352, contact 0.008, stride 0.017",
+    "3409 to 3486, contact 0.077",
+    "4200 to 4500, contact 0.3",
   ]
 
-  expect outline_of(arrivals) == expected[..5 + count]
-}
-
-fn from_hex(lines: [Str]) -> List<u8> {
-  codec.from_hex(lines.join("")) else panic("the hex is mistyped")
+  expect outline(findings_in(arrivals)) == expected[..5 + count]
 }
 
 // This was found by a search. A false packet starts among its markers, and is complete if any other
@@ -1074,7 +1022,7 @@ fn twin_packets() -> (List<u8>, List<u8>) {
 // A packet of a foot that keeps still, at the orientation in another's header.
 fn still_packet(first_sample: Int, sample_count: Int, other: [u8]) -> List<u8> {
   numbers = concat([u64(first_sample).le_bytes()[..5], u16(sample_count).le_bytes()])
-  with_checksum_mended(concat([[0xd1, 30, 0], numbers, other[10..26], [0, 0, 0, 0]]))
+  resealed(concat([[0xd1, 30, 0], numbers, other[10..26], [0, 0, 0, 0]]))
 }
 
 // A packet that this one follows on from, and whose last byte is the one that starts every packet.

@@ -1,13 +1,8 @@
 import ./format { Draft }
+import ./helpers/packets { resealed, sealed }
 import ./plain
 
 const tilted = Checkpoint { w: 1 << 29, x: -1 << 29, y: 1 << 29, z: 1 << 29 }
-
-fn sealed(draft: Draft) -> List<u8> {
-  var bytes = List<u8>()
-  _ = draft.seal(packet => bytes.extend(packet))
-  bytes
-}
 
 fn example() -> List<u8> {
   var draft = Draft.new(64, 1000, tilted)
@@ -17,18 +12,17 @@ fn example() -> List<u8> {
   sealed(draft)
 }
 
-// Mends the size and the checksum, so that a test gets past them to the checks that follow.
-fn resealed(take bytes: List<u8>) -> List<u8> {
+// A packet with the example's header, apart from its size, and with these bytes for its entries.
+fn with_entry_bytes(entries: [u8]) -> List<u8> {
+  var bytes = concat([example()[..26], entries, [0, 0, 0, 0]])
   bytes.store_le16(1, u16(bytes.size))
-  end = bytes.size - 4
-  bytes.store_le32(end, crc.crc32(0, bytes[..end]))
-  bytes
+  resealed(bytes)
 }
 
 fn with_entries(numbers: [(u32, bits.Order)]) -> List<u8> {
   var writer = bits.Writer.new(100)
   for (number, order) in numbers { expect writer.write(number, order) }
-  resealed(concat([example()[..26], writer.bytes(), [0, 0, 0, 0]]))
+  with_entry_bytes(writer.bytes())
 }
 
 type Step = hold(u8) | mark(Contact) | change(Change, Contact?)
@@ -130,7 +124,7 @@ test "an impossible entry is refused" {
 }
 
 test "any packet that's accepted can be decoded" (entries: List<u8>, sample_count: u8) {
-  var bytes = concat([example()[..26], entries.first_items(4000), [0, 0, 0, 0]])
+  var bytes = with_entry_bytes(entries.first_items(4000))
   bytes[8] = sample_count
   bytes = resealed(bytes)
   packet = Packet.read(bytes) catch :malformed { return }

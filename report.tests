@@ -2,6 +2,7 @@ import random
 import ./demo/walk { Walk }
 import ./gyropack { Contact, Encoder, FootAngles, Reading, Settings, Step }
 import ./helpers/movements { Input, marked, steady, strides }
+import ./helpers/readers { Stopped, default_report, findings_in, outline, report_outcome }
 import ./helpers/recordings { encode, in_tenths, in_tenths_by_hundreds }
 import ./plain
 
@@ -12,27 +13,8 @@ const precise = Settings {
   contact_limit_degrees: 0.01,
 }
 
-const default_report = ReportSettings { samples_per_second: 1000.0 }
-
 // Three strides, in 18 packets.
 fn stride_packets() -> List<List<u8>> { encode(precise, strides(3)) }
-
-fn findings_in(packets: [List<u8>], settings: ReportSettings = default_report) -> List<Finding> {
-  var findings = List<Finding>()
-  gyropack.report_steps(packets.join([]), settings, finding => findings.push(finding))
-  findings
-}
-
-// The findings' numbers and times.
-fn outline(findings: [Finding]) -> List<Text> {
-  findings.map(finding => match finding {
-    :step(step) => {
-      stride_time = if step.stride_seconds is some(seconds) { ", stride {seconds}" } else { "" }
-      "{step.landing} to {step.takeoff}, contact {step.contact_seconds}{stride_time}"
-    }
-    :gap(first, last) => "gap {first} to {last}"
-  })
-}
 
 test "each step has its numbers and times" {
   expect stride_packets().size == 18
@@ -310,23 +292,6 @@ test "there's no gap before the first packet or after the last" {
     == ["99 to 399, contact 0.3", "699 to 999, contact 0.3, stride 0.6"]
 }
 
-// What a report gives, and what stops it.
-fn outcome_of(
-  bytes: [u8],
-  settings: ReportSettings = default_report,
-) -> (List<Finding>, BadRecording?) {
-  var findings = List<Finding>()
-  gyropack.report_steps(
-    bytes,
-    settings,
-    finding => findings.push(finding),
-  ) catch BadRecording(problem) {
-    return (findings, problem)
-  }
-
-  (findings, none)
-}
-
 fn other_shoe() -> List<List<u8>> { encode(precise, steady(1800, 1000, 0, 0)) }
 
 test "a packet that goes back, or is another shoe's, stops the report after the steps before it" {
@@ -337,14 +302,14 @@ test "a packet that goes back, or is another shoe's, stops the report after the 
   )
 
   received = packets[..before].join([]) + stray + packets[after..].join([])
-  expect outcome_of(received) == (findings_in(packets)[..1].list(), problem)
+  expect report_outcome(received) == (findings_in(packets)[..1].list(), problem)
 }
 
 test "a failure's offset counts damage and repeats" {
   packets = stride_packets()
   before = concat(["junk", packets[0], packets[1], packets[1], packets[2][..20]])
-  expect outcome_of(before + packets[0]).1 == :out_of_sequence(before.size, 200, 0)
-  expect outcome_of(before + other_shoe()[2]).1 == :angle_jump(before.size)
+  expect report_outcome(before + packets[0]).1 == :out_of_sequence(before.size, 200, 0)
+  expect report_outcome(before + other_shoe()[2]).1 == :angle_jump(before.size)
 }
 
 // README.md gives this limit.
@@ -415,15 +380,13 @@ test "a bad setting is refused before any step, and says what's wrong" {
   panic("the span should be refused")
 }
 
-data Busy {}
-
 test "a visitor's failure stops the report, and reaches the caller" {
   (last, received) = (each(1..=4), (stride_packets()[..5] + stride_packets()[6..]).join([]))
   var visits = 0
   expect gyropack.report_steps(received, default_report, _ => {
     visits += 1
-    if visits == last { fail Busy {} }
-  }) fails Busy {}
+    if visits == last { fail Stopped {} }
+  }) fails Stopped {}
 
   expect visits == last
 }
@@ -556,7 +519,7 @@ test "whatever the movement and the link, the report agrees with a plain one" (s
     last = index
   }
 
-  var (findings, stopped_by) = outcome_of(received, settings)
+  var (findings, stopped_by) = report_outcome(received, settings)
   for edit finding in findings {
     if edit finding is :step(step) {
       down = samples.filter(sample => step.landing <= sample.number <= step.takeoff)

@@ -4,6 +4,7 @@ import sha256
 import sim
 import tasks
 import ./demo/walk { Walk }
+import ./helpers/link { Fate, Link, LinkDown }
 import ./helpers/movements {
   Input, Stretch, Stretches, inputs_of, marked, shaking, steady, strides, unmarked,
 }
@@ -179,31 +180,14 @@ test "standing still costs only headers" {
   expect packets.map(bytes => bytes.size) == [30, 30]
 }
 
-data Busy {}
-
 test "a send that fails can be tried again, and nothing is lost or repeated" {
   inputs = shaking(600)
-  var coder = Encoder.new(common_sensor), packets = List<List<u8>>(), calls = 0, next = 0
-  loop {
-    {
-      if inputs.get(next) is some((reading, contact)) {
-        coder.push(reading, contact, bytes => send_every_third(edit calls, edit packets, bytes))
-        next += 1
-      } else {
-        coder.finish(bytes => send_every_third(edit calls, edit packets, bytes))
-        break
-      }
-    } catch _ {}
-  }
+  packets = encode(common_sensor, inputs)
+  var link = Link { fates: packets.flat_map(_ => [Fate.lost, :lost, :delivered].list()) }
+  var coder = link.record(common_sensor, inputs)
 
-  coder.finish(bytes => packets.push(bytes))
-  expect packets == encode(common_sensor, inputs) and calls == 3 * packets.size
-}
-
-fn send_every_third(edit calls: Int, edit packets: List<List<u8>>, bytes: [u8]) {
-  calls += 1
-  if calls % 3 != 0 { fail Busy {} }
-  packets.push(bytes)
+  coder.finish(bytes => link.send(bytes))
+  expect link.arrived == packets and link.tried.size == 3 * packets.size
 }
 
 test "a push after the end panics, even if the end couldn't be sent" {
@@ -215,8 +199,8 @@ test "a push after the end panics, even if the end couldn't be sent" {
 
   expect push_one_more(coder) succeeds
 
-  is_busy = each(false, true)
-  coder.finish(_ => if is_busy { fail Busy {} }) catch _ {}
+  var link = Link { fates: [each(Fate.delivered, :lost)] }
+  coder.finish(bytes => link.send(bytes)) catch _ {}
   expect push_one_more(coder) fails tasks.StopReport { reason: :panic, .. }
 }
 
@@ -296,56 +280,29 @@ test "a packet that loses its last byte doesn't cost the next one" {
 
 test "a send that fails after its bytes have gone out doesn't repeat any samples" {
   inputs = shaking(300)
-  var coder = Encoder.new(common_sensor), received = List<u8>()
-  for (reading, contact) in inputs {
-    coder.push(reading, contact, bytes => send_unacknowledged(edit received, bytes)) catch _ {
-      coder.push(reading, contact, bytes => received.extend(bytes))
-    }
-  }
+  packets = encode(common_sensor, inputs)
+  var link = Link { fates: packets.flat_map(_ => [Fate.unacknowledged, :delivered].list()) }
+  _ = link.record(common_sensor, inputs)
+  expect link.arrived.size == 2 * packets.size
 
-  coder.finish(bytes => send_unacknowledged(edit received, bytes)) catch _ {
-    coder.finish(bytes => received.extend(bytes))
-  }
-
-  saved = salvage_all(received)
+  saved = salvage_all(link.arrived.join([]))
   expect saved.size == inputs.size
-  expect saved == decode_all(encode(common_sensor, inputs).join([]))
-}
-
-fn send_unacknowledged(edit received: List<u8>, bytes: [u8]) {
-  received.extend(bytes)
-  fail Busy {}
-}
-
-// Delivers every packet, but fails at the calls whose acknowledgement is lost.
-type Radio { is_lost: List<Bool>, calls: Size = 0, received: List<u8> = [] }
-
-fn Radio.send(edit self, bytes: [u8]) {
-  @received.extend(bytes)
-  @calls += 1
-  if @is_lost.get(@calls - 1) == true { fail Busy {} }
+  expect saved == decode_all(packets.join([]))
 }
 
 test "any recording decodes whole, however often its packets are sent again" (
   choices: Choices,
   stretches: Stretches,
-  is_lost: List<Bool>,
+  is_unacknowledged: List<Bool>,
 ) {
   (settings, inputs) = (choices.settings(), inputs_of(stretches))
-  var coder = Encoder.new(settings), radio = Radio { is_lost }
-  for (reading, contact) in inputs {
-    loop {
-      coder.push(reading, contact, bytes => radio.send(bytes)) catch _ { continue }
-      break
-    }
+  var link = Link {
+    fates: is_unacknowledged.map(is_so => if is_so { Fate.unacknowledged } else { :delivered }),
   }
 
-  loop {
-    coder.finish(bytes => radio.send(bytes)) catch _ { continue }
-    break
-  }
+  _ = link.record(settings, inputs)
 
-  samples = decode_all(radio.received)
+  samples = decode_all(link.arrived.join([]))
   expect samples.size == inputs.size
   expect samples == encode(settings, inputs).flat_map(bytes => Packet.read(bytes).samples().list())
 }
@@ -656,33 +613,50 @@ test "shaking that isn't flushed has the bytes that it always had" {
   expect codec.hex(sha256.sha256(bytes)[..8]) == digest
 }
 
-// An encoder, and the packets that it has sent.
-type Shoe { coder: Encoder, packets: List<List<u8>> = [] }
+// An encoder, and the link that it sends over.
+type Shoe { coder: Encoder, link: Link = Link {} }
 
 fn Shoe.new(settings: Settings) -> Shoe { Shoe { coder: Encoder.new(settings) } }
 
 // Each of these three returns the first and last sample of each packet that it sent.
 fn Shoe.push(edit self, inputs: [Input]) -> List<(Int, Int)> {
-  before = @packets.size
-  for (reading, contact) in inputs { @coder.push(reading, contact, bytes => @packets.push(bytes)) }
-  runs_of(@packets[before..])
+  before = @link.delivered.size
+  for (reading, contact) in inputs { @coder.push(reading, contact, bytes => @link.send(bytes)) }
+  runs_of(@link.delivered[before..])
 }
 
 fn Shoe.flush(edit self) -> List<(Int, Int)> {
-  before = @packets.size
-  @coder.flush(bytes => @packets.push(bytes))
-  runs_of(@packets[before..])
+  before = @link.delivered.size
+  @coder.flush(bytes => @link.send(bytes))
+  runs_of(@link.delivered[before..])
 }
 
 fn Shoe.finish(edit self) -> List<(Int, Int)> {
-  before = @packets.size
-  @coder.finish(bytes => @packets.push(bytes))
-  runs_of(@packets[before..])
+  before = @link.delivered.size
+  @coder.finish(bytes => @link.send(bytes))
+  runs_of(@link.delivered[before..])
+}
+
+// These two are for while the link is down. Each fails, and returns the one packet that it tried.
+fn Shoe.fail_to_flush(edit self) -> List<u8> {
+  before = @link.tried.size
+  @link.fates = [:lost]
+  expect @flush() fails LinkDown {}
+  expect @link.tried.size == before + 1
+  @link.tried[before]
+}
+
+fn Shoe.fail_to_push(edit self, input: Input) -> List<u8> {
+  before = @link.tried.size
+  @link.fates = [:lost]
+  expect @push([input]) fails LinkDown {}
+  expect @link.tried.size == before + 1
+  @link.tried[before]
 }
 
 fn Shoe.expect_to_have_sent(self, settings: Settings, inputs: [Input]) {
-  expect_to_hold(@packets, settings, inputs)
-  expect decode_all(@packets.join([])).size == inputs.size
+  expect_to_hold(@link.delivered, settings, inputs)
+  expect decode_all(@link.arrived.join([])).size == inputs.size
 }
 
 test "a flush at a takeoff lets that step be reported at once" {
@@ -691,7 +665,7 @@ test "a flush at a takeoff lets that step be reported at once" {
   expect shoe.flush() == [(0, 399)]
   shoe.expect_to_have_sent(in_tenths, strides(3)[..400])
 
-  [:step(step)] = findings_in(shoe.packets)[..] else panic("there should be one step")
+  [:step(step)] = findings_in(shoe.link.delivered)[..] else panic("there should be one step")
   expect (step.landing, step.takeoff) == (99, 399)
   expect step.angles is some(angles)
     and angles.at_landing.pitch.is_near(20.0, 1.0)
@@ -706,14 +680,14 @@ test "a recording carries on after each flush" {
   }
 
   _ = shoe.finish()
-  expect runs_of(shoe.packets) == [(0, 399), (400, 999), (1000, 1599), (1600, 1799)]
+  expect runs_of(shoe.link.delivered) == [(0, 399), (400, 999), (1000, 1599), (1600, 1799)]
   shoe.expect_to_have_sent(in_tenths, strides(3))
-  expect outline(findings_in(shoe.packets)) == [
+  expect outline(findings_in(shoe.link.delivered)) == [
     "99 to 399, contact 0.3",
     "699 to 999, contact 0.3, stride 0.6",
     "1299 to 1599, contact 0.3, stride 0.6",
   ]
-  expect outline(findings_in(shoe.packets[..1] + shoe.packets[2..]))
+  expect outline(findings_in(shoe.link.delivered[..1] + shoe.link.delivered[2..]))
     == ["99 to 399, contact 0.3", "gap 400 to 999", "1299 to 1599, contact 0.3"]
 }
 
@@ -723,7 +697,7 @@ test "a flush before the first sample changes nothing" {
   expect shoe.flush() == []
   _ = shoe.push(strides(3))
   _ = shoe.finish()
-  expect shoe.packets == encode(settings, strides(3))
+  expect shoe.link.delivered == encode(settings, strides(3))
 }
 
 test "after a flush, there's nothing left to flush or to finish" {
@@ -744,24 +718,20 @@ test "a flush ends only its last packet early" {
   shoe.expect_to_have_sent(in_tenths_by_hundreds, strides(3)[..400])
 }
 
-fn send_only(count: Size, edit tried: List<List<u8>>, bytes: [u8]) {
-  tried.push(bytes)
-  if tried.size > count { fail Busy {} }
-}
-
 test "a flush carries on with the packet that a flush or a finish couldn't send" {
-  var shoe = Shoe.new(in_tenths_by_hundreds), tried = List<List<u8>>()
+  var shoe = Shoe.new(in_tenths_by_hundreds)
   _ = shoe.push(strides(3)[..250])
+  shoe.link.fates = [:delivered, :lost]
   if each(true, false) {
-    expect shoe.coder.flush(bytes => send_only(1, edit tried, bytes)) fails Busy {}
+    expect shoe.flush() fails LinkDown {}
   } else {
-    expect shoe.coder.finish(bytes => send_only(1, edit tried, bytes)) fails Busy {}
+    expect shoe.finish() fails LinkDown {}
   }
 
-  expect runs_of(tried) == [(0, 99), (100, 199)]
+  expect runs_of(shoe.link.tried) == [(0, 99), (100, 199)]
   expect shoe.flush() == [(100, 199), (200, 249)]
-  expect shoe.packets[0] == tried[1]
-  expect_to_hold(tried[..1] + shoe.packets, in_tenths_by_hundreds, strides(3)[..250])
+  expect shoe.link.delivered[1] == shoe.link.tried[1]
+  shoe.expect_to_have_sent(in_tenths_by_hundreds, strides(3)[..250])
 }
 
 // If the packet grew, a reader who had got it after all would fail at the longer one.
@@ -771,23 +741,8 @@ test "a push adds nothing to the packet that a flush couldn't send" {
   failed = shoe.fail_to_flush()
   expect shoe.push(strides(3)[400..401]) == []
   expect shoe.finish() == [(0, 399), (400, 400)]
-  expect shoe.packets[0] == failed
+  expect shoe.link.delivered[0] == failed
   shoe.expect_to_have_sent(in_tenths, strides(3)[..401])
-}
-
-// These two are for while the link is down. Each fails, and returns the one packet that it tried.
-fn Shoe.fail_to_flush(edit self) -> List<u8> {
-  var tried = List<List<u8>>()
-  expect @coder.flush(bytes => send_only(0, edit tried, bytes)) fails Busy {}
-  expect tried.size == 1
-  tried[0]
-}
-
-fn Shoe.fail_to_push(edit self, input: Input) -> List<u8> {
-  var tried = List<List<u8>>()
-  expect @coder.push(input.0, input.1, bytes => send_only(0, edit tried, bytes)) fails Busy {}
-  expect tried.size == 1
-  tried[0]
 }
 
 test "after a failed flush, pushes send nothing until 256 samples are waiting" {
@@ -800,7 +755,7 @@ test "after a failed flush, pushes send nothing until 256 samples are waiting" {
   expect shoe.push(inputs[400..656]) == []
   expect shoe.fail_to_push(inputs[656]) == failed
   expect shoe.push(inputs[656..657]) == [(0, 399)]
-  expect shoe.packets == [failed]
+  expect shoe.link.delivered == [failed]
 
   _ = shoe.push(inputs[657..])
   _ = shoe.finish()
@@ -813,7 +768,7 @@ test "a flush sends the packet that failed, and then the samples that were pushe
   failed = shoe.fail_to_flush()
   expect shoe.push(strides(3)[400..450]) == []
   expect shoe.flush() == [(0, 399), (400, 449)]
-  expect shoe.packets[0] == failed
+  expect shoe.link.delivered[0] == failed
   shoe.expect_to_have_sent(in_tenths, strides(3)[..450])
 }
 
@@ -854,7 +809,7 @@ test "a flush gives the contact limit to just the samples that a later marker co
   _ = shoe.push(inputs[400..])
   _ = shoe.finish()
   shoe.expect_to_have_sent(settings, inputs)
-  expect tight_samples(shoe.packets, settings, inputs)
+  expect tight_samples(shoe.link.delivered, settings, inputs)
     == List.filled_by(before + 1, i => 400 - before + i)
 }
 
@@ -862,39 +817,10 @@ test "a flush after a finish that failed gives the bytes that finishing again wo
   inputs = shaking(200)
   var shoe = Shoe.new(common_sensor)
   _ = shoe.push(inputs)
-  expect shoe.coder.finish(_ => fail Busy {}) fails Busy {}
+  shoe.link.fates = [:lost]
+  expect shoe.finish() fails LinkDown {}
   _ = shoe.flush()
-  expect shoe.packets == encode(common_sensor, inputs) and shoe.coder.is_finished
-}
-
-// What becomes of one try at sending a packet.
-type Fate = delivered | lost | unacknowledged
-
-// It delivers every packet once it has run out of fates.
-type Link {
-  fates: List<Fate>,
-  calls: Size = 0,
-  received: List<List<u8>> = [],
-  last_failed: List<u8>? = none,
-}
-
-fn Link.send(edit self, bytes: [u8]) {
-  if @last_failed.take() is some(failed) { expect bytes == failed }
-
-  fate = @fates.get(@calls) else :delivered
-  @calls += 1
-  if fate != :lost { @received.push(bytes) }
-  if fate != :delivered {
-    @last_failed = copy bytes
-    fail Busy {}
-  }
-}
-
-fn Link.expect_to_have(self, settings: Settings, inputs: [Input]) {
-  var packets = copy @received
-  packets.dedup()
-  expect_to_hold(packets, settings, inputs)
-  expect decode_all(@received.join([])).size == inputs.size
+  expect shoe.link.delivered == encode(common_sensor, inputs) and shoe.coder.is_finished
 }
 
 // A stretch is shaken, so that packets also fill up by their size, and it stops if a push fails.
@@ -908,18 +834,18 @@ test "whenever it's flushed, and whatever sends fail, a recording keeps every pr
   fates: List<Fate>,
 ) {
   settings = choices.settings()
-  var coder = Encoder.new(settings), link = Link { fates }, inputs = List<Input>()
+  var shoe = Shoe { coder: Encoder.new(settings), link: Link { fates } }, inputs = List<Input>()
   var rng = random.new(1)
   for action in actions {
     match action {
       :push(stretch, shake) => {
         for (reading, contact) in inputs_of([stretch]) {
           shaken = Reading { ..reading, x: reading.x ^ i16(rng.below(128 * Int(shake) + 1)) }
-          coder.push(shaken, contact, bytes => {
+          shoe.coder.push(shaken, contact, bytes => {
             // A push sends only if it needs room, with 256 samples waiting beyond the packet.
             checked = Packet.read(bytes)
             expect inputs.size == checked.first_sample + checked.sample_count + 256
-            link.send(bytes)
+            shoe.link.send(bytes)
           }) catch _ {
             break
           }
@@ -928,19 +854,19 @@ test "whenever it's flushed, and whatever sends fail, a recording keeps every pr
         }
       }
       :flush => {
-        coder.flush(bytes => link.send(bytes)) catch _ { continue }
-        link.expect_to_have(settings, inputs)
+        _ = shoe.flush() catch _ { continue }
+        shoe.expect_to_have_sent(settings, inputs)
       }
     }
   }
 
-  coder.finish(bytes => link.send(bytes)) catch _ {}
+  _ = shoe.finish() catch _ {}
   loop {
-    coder.flush(bytes => link.send(bytes)) catch _ { continue }
+    _ = shoe.flush() catch _ { continue }
     break
   }
 
-  link.expect_to_have(settings, inputs)
+  shoe.expect_to_have_sent(settings, inputs)
 }
 
 // A flush's tighter limits change the steering, so a sample that didn't fit might fit now.
@@ -949,11 +875,11 @@ test "a flush starts with the packet that a push couldn't send, and adds nothing
   var foot = Walk.new(1), coder = Encoder.new(settings)
   for _ in 0..30_000 {
     (reading, _) = foot.next()
-    var tried = List<List<u8>>()
-    coder.push(reading, none, bytes => send_only(0, edit tried, bytes)) catch _ {
+    var link = Link { fates: [:lost, :lost] }
+    coder.push(reading, none, bytes => link.send(bytes)) catch _ {
       var spare = copy coder
-      expect spare.flush(bytes => send_only(0, edit tried, bytes)) fails Busy {}
-      expect tried[1] == tried[0]
+      expect spare.flush(bytes => link.send(bytes)) fails LinkDown {}
+      expect link.tried[1] == link.tried[0]
       coder.push(reading, none, _ => {})
     }
   }

@@ -1,8 +1,8 @@
-// Settings to record with, and a recording whose sends all succeed.
+// Settings to record with, and recordings whose sends all succeed.
 
 import ../format
 import ../gyropack { Encoder, Settings }
-import ./movements { Input }
+import ./movements { Input, marked, steady }
 
 // A sensor whose range is 2,000° a second.
 pub const common_sensor = Settings {
@@ -10,6 +10,12 @@ pub const common_sensor = Settings {
   samples_per_second: 1000.0,
   limit_degrees: 0.5,
   contact_limit_degrees: 0.05,
+}
+
+pub const common_by_hundreds = Settings {
+  ..common_sensor,
+  contact_limit_degrees: 0.1,
+  packet_samples: 100,
 }
 
 // A count is a tenth of a degree a second, which gives a stride round angles.
@@ -66,3 +72,14 @@ pub fn encode(settings: Settings, inputs: [Input]) -> List<List<u8>> {
   coder.finish(bytes => packets.push(bytes))
   packets
 }
+
+// For 300 inputs.
+pub fn three_packets(inputs: [Input]) -> [List<u8>; 3] {
+  [a, b, c] = encode(common_by_hundreds, inputs)[..] else panic("there should be three packets")
+  [a, b, c]
+}
+
+// These two have the same sample numbers, and turn about different axes.
+pub fn left_shoe() -> [List<u8>; 3] { three_packets(marked(steady(300, 0, 1638, 0), [150], [250])) }
+
+pub fn right_shoe() -> [List<u8>; 3] { three_packets(steady(300, 1638, 0, 0)) }

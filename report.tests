@@ -1,3 +1,5 @@
+// Tests what `report_steps` finds and measures, and where it fails.
+
 import random
 import ./demo/walk { Walk }
 import ./gyropack { Contact, Encoder, FootAngles, Reading, Settings, Step }
@@ -13,8 +15,43 @@ const precise = Settings {
   contact_limit_degrees: 0.01,
 }
 
+fn within(limit_degrees: F64, contact_limit_degrees: F64) -> Settings {
+  Settings { ..in_tenths, limit_degrees, contact_limit_degrees }
+}
+
 // Three strides, in 18 packets.
 fn stride_packets() -> List<List<u8>> { encode(precise, strides(3)) }
+
+// A still foot, whose markers don't alternate.
+fn shuffle() -> List<List<u8>> {
+  landings = [100, 150, 700, 1000, 1100, 3200, 5300]
+  encode(precise, marked(steady(5400, 0, 0, 0), landings, [10, 400, 450, 739, 1040, 3100, 5201]))
+}
+
+fn other_shoe() -> List<List<u8>> { encode(precise, steady(1800, 1000, 0, 0)) }
+
+fn steps_in(packets: [List<u8>], settings: ReportSettings = default_report) -> List<Step> {
+  findings_in(packets, settings).map(finding => {
+    :step(step) = finding else panic("no samples should be missing")
+    step
+  })
+}
+
+// `expected` has the pitch and roll at the landing, and then at the takeoff.
+fn expect_tilts(step: Step, expected: [F64; 4], tolerance: F64 = 0.03) {
+  FootAngles { at_landing, at_takeoff, .. } = step.angles else panic("the step has no angles")
+  for i, degrees in [at_landing.pitch, at_landing.roll, at_takeoff.pitch, at_takeoff.roll] {
+    expect degrees.is_near(expected[i], tolerance)
+  }
+}
+
+fn biased_stride() -> List<Input> {
+  strides(1).map(((reading, contact)) => {
+    (Reading { x: reading.x + 3, y: reading.y + 3, z: reading.z + 3 }, contact)
+  })
+}
+
+// ## Steps and their times
 
 test "each step has its numbers and times" {
   expect stride_packets().size == 18
@@ -31,18 +68,6 @@ test "each step has its numbers and times" {
   ]
 }
 
-test "packets that were sent twice change nothing, and no packets have no steps" {
-  expect findings_in(stride_packets().flat_map(bytes => [bytes, bytes].list()))
-    == findings_in(stride_packets())
-  expect findings_in([]).is_empty()
-}
-
-// A still foot, whose markers don't alternate.
-fn shuffle() -> List<List<u8>> {
-  landings = [100, 150, 700, 1000, 1100, 3200, 5300]
-  encode(precise, marked(steady(5400, 0, 0, 0), landings, [10, 400, 450, 739, 1040, 3100, 5201]))
-}
-
 test "a stray marker makes no step, and breaks the stride" {
   expect outline(findings_in(shuffle())) == [
     "150 to 400, contact 0.25",
@@ -53,12 +78,7 @@ test "a stray marker makes no step, and breaks the stride" {
   ]
 }
 
-fn steps_in(packets: [List<u8>], settings: ReportSettings = default_report) -> List<Step> {
-  findings_in(packets, settings).map(finding => {
-    :step(step) = finding else panic("no samples should be missing")
-    step
-  })
-}
+// ## The flat sample
 
 test "the flat sample is where the foot was still" {
   step = steps_in(stride_packets())[each(0..3)]
@@ -90,13 +110,45 @@ test "the stillest span can be the first or the last, and an odd span is rounded
     and angles.flat_degrees.is_near(0.1 * F64(span), 0.02)
 }
 
-// `expected` has the pitch and roll at the landing, and then at the takeoff.
-fn expect_tilts(step: Step, expected: [F64; 4], tolerance: F64 = 0.03) {
-  FootAngles { at_landing, at_takeoff, .. } = step.angles else panic("the step has no angles")
-  for i, degrees in [at_landing.pitch, at_landing.roll, at_takeoff.pitch, at_takeoff.roll] {
-    expect degrees.is_near(expected[i], tolerance)
+test "a foot that rocks just after it lands isn't taken as flat there" {
+  var early = biased_stride()
+  (early[79].1, early[99].1) = (:landing, none)
+
+  packing = each(within(0.5, 0.1), within(0.001, 0.001))
+  found = steps_in(encode(packing, List.filled(1000, early).join([])))
+  expect found.size == 1000
+  for step in found {
+    expect_tilts(step, [16.0, 0.0, -60.0, 0.0], tolerance: 1.0)
+    expect step.angles is some(angles) and 130 <= angles.flat_sample - step.landing <= 210
   }
 }
+
+test "the flat angle counts a turn that comes back" {
+  rocking = marked(steady(1, 0, 0, 0) + steady(20, 0, 2000, 0) + steady(20, 0, -2000, 0), [0], [40])
+  [step] = steps_in(encode(within(0.001, 0.001), rocking))[..] else {
+    panic("there should be one step")
+  }
+
+  expect_tilts(step, [4.0, 0.0, 4.0, 0.0], tolerance: 0.01)
+  expect step.angles is some(angles)
+    and angles.flat_sample == 20
+    and angles.flat_degrees.is_near(8.0, 0.1)
+}
+
+// README.md gives this limit.
+test "a foot that turns by less than twice the limit in a span can look still" {
+  var coder = Encoder.new(within(2.0, 0.5)), packets = List<List<u8>>()
+  for number, (reading, contact) in strides(1) {
+    coder.push(reading, contact, bytes => packets.push(bytes))
+    if number is 160 | 599 { coder.flush(bytes => packets.push(bytes)) }
+  }
+
+  step = steps_in(packets, ReportSettings { ..default_report, span: 10 })[0]
+  expect_tilts(step, [13.0, 0.0, -68.0, 0.0], tolerance: 0.5)
+  expect step.angles is some(angles) and angles.flat_degrees < 1e-9
+}
+
+// ## Pitch and roll
 
 test "a stride lands with the toe up, and takes off with it down" {
   expect_tilts(steps_in(stride_packets())[each(0..3)], [20.0, 0.0, -60.0, 0.0])
@@ -133,46 +185,13 @@ test "a foot can roll, and pitch past the vertical" {
 
 test "a still foot has angles of 0" { expect_tilts(steps_in(shuffle())[each(0, 2, 3)], [0.0; 4]) }
 
-fn within(limit_degrees: F64, contact_limit_degrees: F64) -> Settings {
-  Settings { ..in_tenths, limit_degrees, contact_limit_degrees }
-}
-
-fn biased_stride() -> List<Input> {
-  strides(1).map(((reading, contact)) => {
-    (Reading { x: reading.x + 3, y: reading.y + 3, z: reading.z + 3 }, contact)
-  })
-}
-
 test "the sensor's bias doesn't build up from step to step" {
   found = steps_in(encode(within(0.5, 0.1), List.filled(1000, biased_stride()).join([])))
   expect found.size == 1000
   for step in found { expect_tilts(step, [20.0, 0.0, -60.0, 0.0], tolerance: 1.0) }
 }
 
-test "a foot that rocks just after it lands isn't taken as flat there" {
-  var early = biased_stride()
-  (early[79].1, early[99].1) = (:landing, none)
-
-  packing = each(within(0.5, 0.1), within(0.001, 0.001))
-  found = steps_in(encode(packing, List.filled(1000, early).join([])))
-  expect found.size == 1000
-  for step in found {
-    expect_tilts(step, [16.0, 0.0, -60.0, 0.0], tolerance: 1.0)
-    expect step.angles is some(angles) and 130 <= angles.flat_sample - step.landing <= 210
-  }
-}
-
-test "the flat angle counts a turn that comes back" {
-  rocking = marked(steady(1, 0, 0, 0) + steady(20, 0, 2000, 0) + steady(20, 0, -2000, 0), [0], [40])
-  [step] = steps_in(encode(within(0.001, 0.001), rocking))[..] else {
-    panic("there should be one step")
-  }
-
-  expect_tilts(step, [4.0, 0.0, 4.0, 0.0], tolerance: 0.01)
-  expect step.angles is some(angles)
-    and angles.flat_sample == 20
-    and angles.flat_degrees.is_near(8.0, 0.1)
-}
+// ## Sample rates, and the default span
 
 // Records the same strides at any rate, and reports on them with no span given.
 fn expect_strides(count: Size, part: Size, limits: Settings, tolerance: F64) {
@@ -226,19 +245,6 @@ test "the same strides have the same angles at any sample rate" (part: Part, is_
   expect_strides(10, part, within(limit, contact_limit), tolerance: 3.0 * limit + contact_limit)
 }
 
-// README.md gives this limit.
-test "a foot that turns by less than twice the limit in a span can look still" {
-  var coder = Encoder.new(within(2.0, 0.5)), packets = List<List<u8>>()
-  for number, (reading, contact) in strides(1) {
-    coder.push(reading, contact, bytes => packets.push(bytes))
-    if number is 160 | 599 { coder.flush(bytes => packets.push(bytes)) }
-  }
-
-  step = steps_in(packets, ReportSettings { ..default_report, span: 10 })[0]
-  expect_tilts(step, [13.0, 0.0, -68.0, 0.0], tolerance: 0.5)
-  expect step.angles is some(angles) and angles.flat_degrees < 1e-9
-}
-
 // Checks that a still foot's step has angles if it lasts this many samples, and not one fewer.
 fn expect_default_span(samples_per_second: F64, span: Size) {
   inputs = marked(steady(600, 0, 0, 0), [0, 300], [span - 1, 300 + span])
@@ -269,6 +275,14 @@ test "the default span goes up at just the rate where 40 ms is half a sample mor
   }
 }
 
+// ## Gaps, damage and packets that are out of place
+
+test "packets that were sent twice change nothing, and no packets have no steps" {
+  expect findings_in(stride_packets().flat_map(bytes => [bytes, bytes].list()))
+    == findings_in(stride_packets())
+  expect findings_in([]).is_empty()
+}
+
 test "a packet that's lost or damaged while the foot is down costs that step" {
   var packets = stride_packets()
   if each(true, false) { _ = packets.remove(8) } else { packets[8][each(0, 12, 29)] ^= 4 }
@@ -291,8 +305,6 @@ test "there's no gap before the first packet or after the last" {
   expect outline(findings_in(stride_packets()[..15]))
     == ["99 to 399, contact 0.3", "699 to 999, contact 0.3, stride 0.6"]
 }
-
-fn other_shoe() -> List<List<u8>> { encode(precise, steady(1800, 1000, 0, 0)) }
 
 test "a packet that goes back, or is another shoe's, stops the report after the steps before it" {
   packets = stride_packets()
@@ -317,6 +329,19 @@ test "another shoe's packet gets past the report just after a gap" {
   expect outline(findings_in(stride_packets()[..7] + other_shoe()[8..]))
     == ["99 to 399, contact 0.3", "gap 700 to 799"]
 }
+
+test "a visitor's failure stops the report, and reaches the caller" {
+  (last, received) = (each(1..=4), (stride_packets()[..5] + stride_packets()[6..]).join([]))
+  var visits = 0
+  expect gyropack.report_steps(received, default_report, _ => {
+    visits += 1
+    if visits == last { fail Stopped {} }
+  }) fails Stopped {}
+
+  expect visits == last
+}
+
+// ## Settings that are refused
 
 test "a sample rate has to be finite and above 0, even with no bytes" {
   samples_per_second = each(0.0, -1.0, F64.infinity(), F64.nan())
@@ -380,16 +405,7 @@ test "a bad setting is refused before any step, and says what's wrong" {
   panic("the span should be refused")
 }
 
-test "a visitor's failure stops the report, and reaches the caller" {
-  (last, received) = (each(1..=4), (stride_packets()[..5] + stride_packets()[6..]).join([]))
-  var visits = 0
-  expect gyropack.report_steps(received, default_report, _ => {
-    visits += 1
-    if visits == last { fail Stopped {} }
-  }) fails Stopped {}
-
-  expect visits == last
-}
+// ## Against a plain report
 
 // Whether these are the indexes of a step's landing and takeoff, among the samples that arrived.
 fn is_step(samples: [Sample], from: Int, to: Int) -> Bool {
@@ -531,6 +547,8 @@ test "whatever the movement and the link, the report agrees with a plain one" (s
   expect findings == plain_findings(samples, settings.samples_per_second)
   expect stopped_by == problem
 }
+
+// ## Against the original readings
 
 // Checks each step's angles against the readings as they add up in floating point. Returns how many
 // steps had any.

@@ -1,7 +1,7 @@
 // Judges packets against the readings, as those add up in floating point.
 
 import ../gyropack { Packet, Reading, Settings }
-import ./movements { Input, marked }
+import ./movements { Input }
 import ../plain
 
 // Checks that the packets keep to their sizes, and have every sample in order, with its marker and

@@ -3,11 +3,12 @@
 import ./gyropack { BadRecording, Packet, Reading, Sample, Settings }
 import ./helpers/damage { Arrival, Tries, lookalikes, received_after }
 import ./helpers/link { Fate, Link }
-import ./helpers/movements { Stretches, inputs_of, shaking, steady }
-import ./helpers/packets { resealed }
+import ./helpers/movements { Stretches, inputs_of, shaking, steady, strides }
+import ./helpers/packets { resealed, with_bad_checksum }
 import ./helpers/readers { Stopped, decode_all, decode_outcome }
 import ./helpers/recordings {
-  Choices, Limit, common_by_hundreds, common_sensor, encode, left_shoe, right_shoe, three_packets,
+  Choices, Limit, common_by_hundreds, common_sensor, encode, in_tenths_by_hundreds, left_shoe,
+  right_shoe, three_packets,
 }
 import ./plain
 
@@ -33,6 +34,21 @@ test "a packet that's lost, out of order or damaged is reported" {
 
   problem = BadRecording.damaged(7, :bad_checksum)
   expect "{problem}" == "at byte 7, the packet's checksum is wrong"
+}
+
+test "a failure's text says where it is, and what's wrong" {
+  packets = encode(in_tenths_by_hundreds, strides(3))
+  (received, text) = each<(List<u8>, Str)>(
+    (
+      packets[0] + packets[2],
+      "the packet at byte 36 starts with sample 200, where 100 was expected",
+    ),
+    (packets[0] + packets[1][..packets[1].size - 1], "at byte 36, the packet is cut short"),
+    (copy "junk".bytes, "at byte 0, these bytes don't start a packet"),
+  )
+
+  (_, some(problem)) = decode_outcome(received) else panic("the bytes were accepted")
+  expect "{problem}" == text
 }
 
 test "whatever a link does, decode stops at just the first fault" (tries: [Tries; 4], whole: u8) {
@@ -98,14 +114,11 @@ test "decode passes over a packet that was sent again" {
 
 test "a repeat hides no loss or damage, and only the packet just before can be repeated" {
   ([a, b, c], [_, y, _]) = (left_shoe(), right_shoe())
-  var flipped = copy b
-  flipped[b.size - 1] ^= 1
-
   (received, problem, count) = each<(List<u8>, BadRecording, Size)>(
     (a + a + c, :out_of_sequence(70, 100, 200), 100),
     (a + b + a + c, :out_of_sequence(74, 200, 0), 200),
     (a + b + y + c, :out_of_sequence(74, 200, 100), 200),
-    (a + b + flipped + c, :damaged(74, :bad_checksum), 200),
+    (a + b + with_bad_checksum(b) + c, :damaged(74, :bad_checksum), 200),
   )
 
   expect decode_outcome(received) == (decode_all(a + b + c)[..count].list(), problem)

@@ -3,7 +3,7 @@
 import random
 import ./demo/walk { Walk }
 import ./gyropack { Encoder, Packet, Reading, Settings }
-import ./helpers/limits { expect_to_hold, tight_samples }
+import ./helpers/limits { errors_of, expect_to_hold, tight_samples }
 import ./helpers/link { Fate, Link, LinkDown }
 import ./helpers/movements { Input, Stretch, inputs_of, marked, shaking, steady, strides, unmarked }
 import ./helpers/readers { decode_all, findings_in, outline, runs_of }
@@ -148,6 +148,20 @@ test "a flush gives the contact limit to just the samples that a later marker co
   shoe.expect_to_have_sent(settings, inputs)
   expect tight_samples(shoe.link.delivered, settings, inputs)
     == List.filled_by(before + 1, i => 400 - before + i)
+}
+
+test "the samples keep that limit even if the flush fails" {
+  settings = Settings { ..in_tenths_by_hundreds, contact_limit_degrees: 0.001 }
+  inputs = unmarked(strides(1))
+  var shoe = Shoe.new(settings)
+  _ = shoe.push(inputs[..450])
+  expect runs_of([shoe.fail_to_flush()]) == [(100, 199)]
+  _ = shoe.push(inputs[450..])
+  _ = shoe.finish()
+  shoe.expect_to_have_sent(settings, inputs)
+
+  expect errors_of(shoe.link.delivered, settings, inputs)[430..450].all(error => error <= 0.001)
+  expect errors_of(encode(settings, inputs), settings, inputs)[430..450].all(error => error > 0.1)
 }
 
 // ## Sends that fail

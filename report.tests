@@ -4,7 +4,10 @@ import random
 import ./demo/walk { Walk }
 import ./gyropack { Contact, Encoder, FootAngles, Reading, Settings, Step }
 import ./helpers/movements { Input, marked, steady, strides }
-import ./helpers/readers { Stopped, default_report, findings_in, outline, report_outcome }
+import ./helpers/packets { with_bad_checksum }
+import ./helpers/readers {
+  Stopped, decode_outcome, default_report, findings_in, outline, report_outcome, runs_of,
+}
 import ./helpers/recordings { encode, in_tenths, in_tenths_by_hundreds }
 import ./plain
 
@@ -306,6 +309,41 @@ test "there's no gap before the first packet or after the last" {
     == ["99 to 399, contact 0.3", "699 to 999, contact 0.3, stride 0.6"]
 }
 
+// README.md gives this limit.
+test "damage to the first packet shows in decoding, and not in the report" {
+  var packets = encode(in_tenths_by_hundreds, strides(3))
+  packets[0] = with_bad_checksum(packets[0])
+  expect outline(findings_in(packets))
+    == ["699 to 999, contact 0.3", "1299 to 1599, contact 0.3, stride 0.6"]
+  expect decode_outcome(packets.join([])).1 == :damaged(0, :bad_checksum)
+}
+
+test "damage to the last packet shows in decoding, and not in the report" {
+  var packets = encode(in_tenths_by_hundreds, strides(3))[..16].list()
+  packets[15] = with_bad_checksum(packets[15])
+  expect outline(findings_in(packets))
+    == ["99 to 399, contact 0.3", "699 to 999, contact 0.3, stride 0.6"]
+
+  (visited, problem) = decode_outcome(packets.join([]))
+  expect visited.size == 1500 and problem == :damaged(525, :bad_checksum)
+}
+
+// README.md gives this limit.
+test "a late packet stops the report, unless the packets are sorted first" {
+  var packets = encode(in_tenths_by_hundreds, strides(3))
+  packets.swap(8, 9)
+  (findings, problem) = report_outcome(packets.join([]))
+  expect outline(findings) == ["99 to 399, contact 0.3", "gap 800 to 899"]
+  expect problem == :out_of_sequence(325, 1000, 800)
+
+  sorted = packets.sorted_by(bytes => runs_of([bytes])[0].0)
+  expect outline(findings_in(sorted)) == [
+    "99 to 399, contact 0.3",
+    "699 to 999, contact 0.3, stride 0.6",
+    "1299 to 1599, contact 0.3, stride 0.6",
+  ]
+}
+
 test "a packet that goes back, or is another shoe's, stops the report after the steps before it" {
   packets = stride_packets()
   (before, stray, after, problem) = each<(Size, List<u8>, Size, BadRecording)>(
@@ -390,6 +428,27 @@ test "forward has to be at least 10° from up and from down, even with no bytes"
       forward,
     }) fails BadReportSetting.forward_along_up
   }
+}
+
+test "of several settings that are wrong, the first is named" {
+  var settings = ReportSettings {
+    samples_per_second: 0.0,
+    forward: [0.0; 3],
+    up: [0.0; 3],
+    span: 1,
+  }
+
+  expect findings_in([], settings) fails BadReportSetting.sample_rate
+  settings.samples_per_second = 1000.0
+  expect findings_in([], settings) fails BadReportSetting.forward
+  settings.forward = [0.0, 0.0, 1.0]
+  expect findings_in([], settings) fails BadReportSetting.up
+  settings.up = [0.0, 0.0, 2.0]
+  expect findings_in([], settings) fails BadReportSetting.forward_along_up
+  settings.forward = [1.0, 0.0, 0.0]
+  expect findings_in([], settings) fails BadReportSetting.span
+  settings.span = none
+  expect findings_in([], settings).is_empty()
 }
 
 test "a bad setting is refused before any step, and says what's wrong" {

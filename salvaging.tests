@@ -4,10 +4,12 @@ import ./format
 import ./gyropack { Packet, Settings }
 import ./helpers/damage { Tries, lookalikes, received_after }
 import ./helpers/link { Fate, Link }
-import ./helpers/movements { marked, shaking, steady }
-import ./helpers/packets { from_hex, resealed }
+import ./helpers/movements { marked, shaking, steady, strides }
+import ./helpers/packets { from_hex, resealed, with_bad_checksum }
 import ./helpers/readers { decode_all, findings_in, outline, runs_of, salvage_all }
-import ./helpers/recordings { common_sensor, encode, in_tenths, left_shoe, right_shoe }
+import ./helpers/recordings {
+  common_sensor, encode, in_tenths, in_tenths_by_hundreds, left_shoe, right_shoe,
+}
 
 fn expect_to_salvage(received: [u8], packets: [List<u8>]) {
   expect Packet.salvage(received).list() == packets.map(bytes => Packet.read(bytes))
@@ -50,6 +52,20 @@ test "a send that fails after its bytes have gone out doesn't repeat any samples
   saved = salvage_all(link.arrived.join([]))
   expect saved.size == inputs.size
   expect saved == decode_all(packets.join([]))
+}
+
+test "a packet is a repeat only if no other good one came between the two" {
+  packets = encode(in_tenths_by_hundreds, strides(3))
+  (a, b) = (packets[0], packets[1])
+  expect_to_salvage(a + b + a, [a, b, a])
+  expect_to_salvage(a + with_bad_checksum(b) + a, [a])
+}
+
+test "packets that arrive out of order are given in that order" {
+  var packets = encode(in_tenths_by_hundreds, strides(3))
+  packets.swap(8, 9)
+  expect packets.size == 18 and runs_of(packets[8..10]) == [(900, 999), (800, 899)]
+  expect_to_salvage(packets.join([]), packets)
 }
 
 // README.md gives this limit.

@@ -31,19 +31,24 @@ pub fn expect_to_hold(packets: [List<u8>], settings: Settings, inputs: [Input]) 
   expect number == inputs.size
 }
 
-// The numbers of the samples that are within 0.001 degrees.
-pub fn tight_samples(packets: [List<u8>], settings: Settings, inputs: [Input]) -> List<Int> {
-  var original = plain.unrotated, tight = List<Int>()
+// How many degrees each sample of a whole recording is from the original.
+pub fn errors_of(packets: [List<u8>], settings: Settings, inputs: [Input]) -> List<F64> {
+  var original = plain.unrotated, errors = List<F64>()
   for bytes in packets {
     for sample in Packet.read(bytes).samples() {
+      expect sample.number == errors.size
       original = plain.turned(original, degrees_of(settings, inputs[sample.number].0))
-      if plain.degrees_between(sample.orientation.quaternion(), original) <= 0.001 {
-        tight.push(sample.number)
-      }
+      errors.push(plain.degrees_between(sample.orientation.quaternion(), original))
     }
   }
 
-  tight
+  errors
+}
+
+// The numbers of the samples that are within 0.001 degrees.
+pub fn tight_samples(packets: [List<u8>], settings: Settings, inputs: [Input]) -> List<Int> {
+  errors = errors_of(packets, settings, inputs)
+  List.filled_by(errors.size, number => number).filter(number => errors[number] <= 0.001)
 }
 
 fn degrees_of(settings: Settings, reading: Reading) -> [F64; 3] {

@@ -17,6 +17,12 @@ pub fn resealed(take bytes: List<u8>) -> List<u8> {
   bytes
 }
 
+// Flips a bit in the checksum.
+pub fn with_bad_checksum(take bytes: List<u8>) -> List<u8> {
+  bytes[bytes.size - 1] ^= 1
+  bytes
+}
+
 pub fn from_hex(lines: [Str]) -> List<u8> {
   codec.from_hex(lines.join("")) else panic("the hex is mistyped")
 }

@@ -121,21 +121,3 @@ proof fn log_reads_back(
     log_reads_back(entries, first_sample, first.after(), log[1..], end)
   }
 }
-
-// No packet that's still to come starts before this.
-internal spec fn Salvage.passed(self) -> Int {
-  if @latest is none { 0 } else { @offset + 1 }
-}
-
-internal spec fn Salvage.moved_to(self, offset: Size, found: Packet) -> Salvage {
-  if packet_at(@bytes, offset) == found {
-    Salvage { bytes: @bytes, latest: found, offset }
-  } else {
-    self
-  }
-}
-
-// Where the latest packet ends.
-internal spec fn Salvage.end(self) -> Int {
-  if @latest is some(good) { @offset + good.size } else { 0 }
-}

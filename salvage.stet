@@ -14,13 +14,7 @@ pub fn Packet.find(bytes: [u8]) -> Size? {
   claim never allocates
   claim terminates
 
-  for at, byte in bytes {
-    if byte != format.version { continue }
-    _ = Packet.read(bytes[at..]) catch _ { continue }
-    return at
-  }
-
-  none
+  first_ending_after(bytes, 0, 0)?.0
 }
 
 // The good packets in bytes that may be damaged, which are found one at a time as a `for` asks for
@@ -85,6 +79,16 @@ pub Salvage is Iterator {
 }
 
 // Returns the next packet to take, which may be a repeat, and where it starts.
+//
+// A good packet can start inside the latest one for two reasons. It may be a false one, which the
+// latest's bytes spell. Or it may be real, if the latest lost its end and the bytes that came next
+// happened to be the same. So the first of these wins:
+//
+// 1. The packet at the latest's end, if it's a repeat or has the next numbers. That's the one that
+//    `decode` would take.
+// 2. The packet at the latest's end with any other numbers, as after a loss, unless the latest may
+//    have lost its last byte. Then that packet could be a false one, inside the real one.
+// 3. The first packet that goes past the latest's end. One that lies wholly inside is false.
 internal fn Salvage.upcoming(self) -> (Size, Packet)? {
   claim if result is some((at, found)) {
     @passed() <= at and packet_at(@bytes, at) == found and at + found.size > @end()
@@ -99,20 +103,24 @@ internal fn Salvage.upcoming(self) -> (Size, Packet)? {
 
   before = @latest else return first_ending_after(@bytes, 0, 0)
   end = @offset + before.size
-
-  // A packet that has lost its last byte is still good if the next one starts with the same byte.
-  // Then a false one could start at its end, and only the numbers can tell the two apart.
-  if packet_at(@bytes, end) is some(next)
-      and (next.is_expected_after(before) or packet_at(@bytes, end - 1) is none) {
-    return (end, next)
+  if packet_at(@bytes, end) is some(next) {
+    if next.is_expected_after(before) { return (end, next) }
+    if not may_have_lost_last_byte(@bytes, end) { return (end, next) }
   }
 
-  // If it did lose its end, by one byte or more, the next one starts inside it.
   first_ending_after(@bytes, @offset + 1, end)
 }
 
 fn Packet.is_expected_after(self, before: Packet) -> Bool {
   self == before or @first_sample == before.first_sample + before.sample_count
+}
+
+// One packet in 256 ends with the byte that starts every packet, so it's still good if it loses
+// that byte and another packet follows. That other packet then starts one byte before its `end`.
+fn may_have_lost_last_byte(bytes: [u8], end: Size) -> Bool {
+  require end > 0
+
+  packet_at(bytes, end - 1) is not none
 }
 
 // Returns the first good packet, starting at `from` or later, that goes past `end`.
@@ -126,6 +134,7 @@ fn first_ending_after(bytes: [u8], from: Size, end: Size) -> (Size, Packet)? {
   }
 
   for at in from..bytes.size {
+    if bytes[at] != format.version { continue }  // This is only for speed.
     if packet_at(bytes, at) is some(found) and at + found.size > end { return (at, found) }
   }
 

@@ -2,7 +2,7 @@
 
 import ./format { Sample, SampleNumber }
 import ./packet { Damaged, Packet }
-import ./rotation
+import ./rotation { Orientation }
 
 // Each case has the offset of the packet that stopped the decoding, which counts any repeats.
 pub type BadRecording =
@@ -19,6 +19,21 @@ BadRecording is Shown {
       }
       :angle_jump(at) => "at byte {at}, the foot angle doesn't follow on"
     }
+  }
+}
+
+// Whether samples may be missing between two packets. That's all that a report allows and `decode`
+// doesn't.
+internal type Gaps = refused | allowed
+
+// Checks the packet at byte `at` against the one before it, whose last orientation was `end`. After
+// a gap, there's no angle for it to follow on from.
+internal fn check_follows_on(next: Packet, at: Size, before: Packet, end: Orientation, gaps: Gaps)
+    fails BadRecording {
+  match next.numbering_after(before) {
+    :follows_on => if not next.starts_at(end) { fail :angle_jump(at) }
+    :skips_ahead if gaps == :allowed => {}
+    :skips_ahead | :goes_back => fail :out_of_sequence(at, before.next_sample(), next.first_sample)
   }
 }
 
@@ -83,14 +98,7 @@ internal inline fn decode<E>(bytes: [u8], edit history: History, visit: fn(Sampl
 
     checked = Packet.read(bytes[at..]) catch problem { fail BadRecording.damaged(at, problem) }
     if previous != checked {
-      if previous is some(before) {
-        expected = before.first_sample + before.sample_count
-        if checked.first_sample != expected {
-          fail BadRecording.out_of_sequence(at, expected, checked.first_sample)
-        }
-
-        if not checked.starts_at(end) { fail BadRecording.angle_jump(at) }
-      }
+      if previous is some(before) { check_follows_on(checked, at, before, end, :refused) }
 
       for sample in checked.samples() {
         spec left = _rest.remaining()

@@ -97,6 +97,20 @@ fn check_entries(bytes: [u8], sample_count: SampleCount) fails Damaged {
   }
 }
 
+// ## How one packet follows another
+
+// The number that the next packet should start with.
+internal fn Packet.next_sample(self) -> Int { @first_sample + @sample_count }
+
+internal type Numbering = goes_back | follows_on | skips_ahead
+
+// How this packet's numbers stand to those of the one before it. Decoding, salvaging and reports
+// all go by this.
+internal fn Packet.numbering_after(self, before: Packet) -> Numbering {
+  if @first_sample == before.next_sample() { return :follows_on }
+  if @first_sample < before.next_sample() { :goes_back } else { :skips_ahead }
+}
+
 // The chord for 0.0001 degrees, less enough to allow for lengths that are a little under 1.
 internal const max_jump = 1_006_113_800_000
 

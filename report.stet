@@ -4,6 +4,7 @@ import ./decoder { BadRecording }
 import ./format { Sample }
 import ./mounting { Direction, Mounting }
 import ./packet { Packet }
+import ./rotation
 import ./settings as settings_file
 import ./steps { Finder, Finding, Gauge }
 
@@ -89,25 +90,20 @@ internal inline fn report<E>(
     history.accepted.size < all.size and not is_in_order(all[..history.accepted.size + 1])
   }
 
-  var finder = Finder.new(gauge), packets = Packet.salvage(bytes), latest: Sample? = none
+  var finder = Finder.new(gauge), packets = Packet.salvage(bytes)
+  var previous: Packet? = none, end = rotation.unrotated
   while packets.next() is some(good) {
     invariant history.accepted + packets.remaining() == all and is_in_order(history.accepted)
     invariant finder.seen == samples_of(history.accepted) and identical(finder.gauge, gauge)
     invariant steps.is_report_of(history.visited, finder.seen, gauge)
-    invariant latest == finder.seen.last()
-    invariant latest
-      == if history.accepted.last() is some(before) { before.contents().last() } else { none }
+    invariant previous == history.accepted.last()
+    invariant finder.seen.last()
+      == if previous is some(before) { before.contents().last() } else { none }
+    invariant if previous is some(before) { end == before.end() }
     decreases packets.bytes.size - packets.passed()
 
-    if latest is some(end) {
-      (at, expected) = (packets.offset, end.number + 1)
-      if good.first_sample < expected {
-        fail BadRecording.out_of_sequence(at, expected, good.first_sample)
-      }
-
-      if good.first_sample == expected and not good.starts_at(end.orientation) {
-        fail BadRecording.angle_jump(at)
-      }
+    if previous is some(before) {
+      decoder.check_follows_on(good, packets.offset, before, end, :allowed)
     }
 
     for sample in good.samples() {
@@ -116,8 +112,10 @@ internal inline fn report<E>(
       invariant finder.seen + left == samples_of(history.accepted) + good.contents()
       invariant left.size <= good.sample_count
         and left == good.contents()[good.sample_count - left.size..]
-      invariant (latest?.number else -1) < good.first_sample + good.sample_count - left.size
-      invariant latest == finder.seen.last() and identical(finder.gauge, gauge)
+      invariant (finder.seen.last()?.number else -1)
+        < good.first_sample + good.sample_count - left.size
+      invariant (left.last()?.orientation else end) == good.end()
+      invariant identical(finder.gauge, gauge)
       invariant steps.is_report_of(history.visited, finder.seen, gauge)
 
       if finder.add(sample) is some(finding) {
@@ -125,9 +123,10 @@ internal inline fn report<E>(
         history.visited = proof_only(history.visited + [finding])
       }
 
-      latest = sample
+      end = sample.orientation
     }
 
     history.accepted = proof_only(history.accepted + [good])
+    previous = good
   }
 }

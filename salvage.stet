@@ -104,15 +104,11 @@ internal fn Salvage.upcoming(self) -> (Size, Packet)? {
   before = @latest else return first_ending_after(@bytes, 0, 0)
   end = @offset + before.size
   if packet_at(@bytes, end) is some(next) {
-    if next.is_expected_after(before) { return (end, next) }
+    if next == before or next.numbering_after(before) == :follows_on { return (end, next) }
     if not may_have_lost_last_byte(@bytes, end) { return (end, next) }
   }
 
   first_ending_after(@bytes, @offset + 1, end)
-}
-
-fn Packet.is_expected_after(self, before: Packet) -> Bool {
-  self == before or @first_sample == before.first_sample + before.sample_count
 }
 
 // One packet in 256 ends with the byte that starts every packet, so it's still good if it loses

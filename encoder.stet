@@ -23,11 +23,6 @@ inline fn Reading.rotation(self, tuning: Tuning) -> Orientation {
   Orientation.of_turn(tuning.half_angle(@x), tuning.half_angle(@y), tuning.half_angle(@z))
 }
 
-spec fn Reading.added_to(self, sum: Orientation, tuning: Tuning) -> Orientation {
-  opaque
-  if sum.slack() <= rotation.max_slack { sum.then(@rotation(tuning)) } else { sum }
-}
-
 // How far the newest packet has got. It's closed as soon as `send` is given it, and takes no more
 // samples, since a send can fail after its bytes have gone out.
 type Stage = filling | closed | sent
@@ -69,63 +64,6 @@ pub type Encoder {
   claim covers_windows(@tight_samples_left, @tuning, @pushed)
   claim @stream.draft.end.number + @ahead.size == @sample_count
   claim @original.slack() <= slack_after(@stream.draft.sample_count + @ahead.size)
-
-// A sample that was pushed, and what the readings had added up to by then.
-pub spec data Pushed { reading: Reading, contact: Contact?, original: Orientation }
-
-spec fn is_near_marker(tuning: Tuning, pushed: [Pushed], number: Int) -> Bool {
-  any marked in 0..pushed.size {
-    pushed[marked].contact is not none
-      and -tuning.samples_before_contact <= number - marked <= tuning.samples_after_contact
-  }
-}
-
-// The chord that a sample has to come within.
-spec fn limit_of(tuning: Tuning, pushed: [Pushed], number: Int) -> Int {
-  opaque
-  chord = if is_near_marker(tuning, pushed, number) { tuning.contact_chord } else { tuning.chord }
-  chord - settings.drift_per_sample * (number + 1)
-}
-
-// What a reader gets from a list of packets.
-internal spec fn received(packets: [List<u8>]) -> List<Sample> {
-  packets.flat_map(bytes => packet.samples_in(bytes) else [])
-}
-
-internal spec fn are_good_packets(packets: [List<u8>], tuning: Tuning) -> Bool {
-  opaque
-  every bytes in packets {
-    bytes.size <= tuning.packet_size
-      and packet.samples_in(bytes) is some(samples)
-      and 1 <= samples.size <= tuning.packet_samples
-  }
-}
-
-// Whether each packet follows on from the one before, as `decode` asks.
-internal spec fn are_joined(packets: [List<u8>]) -> Bool {
-  opaque
-  every at in 1..packets.size {
-    packet.packet_in(packets[at - 1]) is some(before)
-      and packet.packet_in(packets[at]) is some(next)
-      and next.follows(before)
-  }
-}
-
-// A reader starts from a rounded header, which takes it at most this far from the encoder's copy of
-// the decoded orientation. It's about 10^-7 degrees, and a ninth of what the settings hold back.
-const header_error = checkpoint_error + 3 * format.max_samples
-
-// Whether these are the first samples that were pushed, each with its marker and within its limit.
-internal spec fn are_faithful(samples: [Sample], tuning: Tuning, pushed: [Pushed]) -> Bool {
-  opaque
-  samples.size <= pushed.size and every number in 0..samples.size {
-    sample = samples[number]
-    limit = limit_of(tuning, pushed, number) + header_error
-    sample.number == number
-      and sample.contact == pushed[number].contact
-      and sample.orientation.is_near(limit, pushed[number].original)
-  }
-}
 
 pub fn Encoder.new(settings: Settings) -> Encoder fails BadSetting {
   claim if Tuning.of_settings(settings) returns checked { succeeds and result.tuning == checked }

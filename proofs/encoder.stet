@@ -1,6 +1,73 @@
-// Follows each sample from `push`, through the queue and into a packet.
+// Defines the words that the encoder's claims use, and follows each sample from `push`, through the
+// queue and into a packet.
 
 part of encoder
+
+// ## What a recording promises
+
+// A sample that was pushed, and what the readings had added up to by then.
+pub spec data Pushed { reading: Reading, contact: Contact?, original: Orientation }
+
+spec fn Reading.added_to(self, sum: Orientation, tuning: Tuning) -> Orientation {
+  opaque
+  if sum.slack() <= rotation.max_slack { sum.then(@rotation(tuning)) } else { sum }
+}
+
+spec fn is_near_marker(tuning: Tuning, pushed: [Pushed], number: Int) -> Bool {
+  any marked in 0..pushed.size {
+    pushed[marked].contact is not none
+      and -tuning.samples_before_contact <= number - marked <= tuning.samples_after_contact
+  }
+}
+
+// The chord that a sample has to come within.
+spec fn limit_of(tuning: Tuning, pushed: [Pushed], number: Int) -> Int {
+  opaque
+  chord = if is_near_marker(tuning, pushed, number) { tuning.contact_chord } else { tuning.chord }
+  chord - settings.drift_per_sample * (number + 1)
+}
+
+// A reader starts from a rounded header, which takes it at most this far from the encoder's copy of
+// the decoded orientation. It's about 10^-7 degrees, and a ninth of what the settings hold back.
+const header_error = checkpoint_error + 3 * format.max_samples
+
+// Whether these are the first samples that were pushed, each with its marker and within its limit.
+internal spec fn are_faithful(samples: [Sample], tuning: Tuning, pushed: [Pushed]) -> Bool {
+  opaque
+  samples.size <= pushed.size and every number in 0..samples.size {
+    sample = samples[number]
+    limit = limit_of(tuning, pushed, number) + header_error
+    sample.number == number
+      and sample.contact == pushed[number].contact
+      and sample.orientation.is_near(limit, pushed[number].original)
+  }
+}
+
+// What a reader gets from a list of packets.
+internal spec fn received(packets: [List<u8>]) -> List<Sample> {
+  packets.flat_map(bytes => packet.samples_in(bytes) else [])
+}
+
+internal spec fn are_good_packets(packets: [List<u8>], tuning: Tuning) -> Bool {
+  opaque
+  every bytes in packets {
+    bytes.size <= tuning.packet_size
+      and packet.samples_in(bytes) is some(samples)
+      and 1 <= samples.size <= tuning.packet_samples
+  }
+}
+
+// Whether each packet follows on from the one before, as `decode` asks.
+internal spec fn are_joined(packets: [List<u8>]) -> Bool {
+  opaque
+  every at in 1..packets.size {
+    packet.packet_in(packets[at - 1]) is some(before)
+      and packet.packet_in(packets[at]) is some(next)
+      and next.follows(before)
+  }
+}
+
+// ## What's true between two calls
 
 spec fn Encoder.coded(self) -> List<Sample> {
   received(@sent) + if @stage == :sent { [] } else { @stream.draft.samples() }
@@ -84,6 +151,27 @@ spec fn has_lost_oldest(before: Lookahead, after: Lookahead) -> Bool {
   after.size == before.size - 1
     and every index in 0..after.size { after.get(index) == before.get(index + 1) }
 }
+
+// Whether a packet with this header would follow on from the last that was sent.
+spec fn comes_next(first_sample: Int, checkpoint: Checkpoint, sent: [List<u8>]) -> Bool {
+  opaque
+  bytes = sent.last() else return true
+  packet.packet_in(bytes) is some(before)
+    and first_sample == before.first_sample + before.sample_count
+    and checkpoint.orientation().is_near(packet.max_jump, before.end())
+}
+
+// Whether the last packet that was sent is this one.
+spec fn is_last_of(draft: Draft, sent: [List<u8>]) -> Bool {
+  opaque
+  sent.last() is some(bytes)
+    and packet.packet_in(bytes) is some(sealed)
+    and sealed.first_sample == draft.first_sample
+    and sealed.sample_count == draft.sample_count
+    and sealed.end() == draft.end.orientation
+}
+
+// ## Lemmas
 
 proof fn queue_is_tightened(before: Lookahead, after: Lookahead, tuning: Tuning, pushed: [Pushed]) {
   tight = contact_limit_of(tuning, pushed.size - 1)
@@ -243,25 +331,6 @@ proof fn packet_is_received(sent: [List<u8>], bytes: [u8], draft: Draft, tuning:
   claim received(sent + [bytes]) == received(sent) + draft.samples()
 
   packet.reads_back(draft, bytes, bytes.size)
-}
-
-// Whether a packet with this header would follow on from the last that was sent.
-spec fn comes_next(first_sample: Int, checkpoint: Checkpoint, sent: [List<u8>]) -> Bool {
-  opaque
-  bytes = sent.last() else return true
-  packet.packet_in(bytes) is some(before)
-    and first_sample == before.first_sample + before.sample_count
-    and checkpoint.orientation().is_near(packet.max_jump, before.end())
-}
-
-// Whether the last packet that was sent is this one.
-spec fn is_last_of(draft: Draft, sent: [List<u8>]) -> Bool {
-  opaque
-  sent.last() is some(bytes)
-    and packet.packet_in(bytes) is some(sealed)
-    and sealed.first_sample == draft.first_sample
-    and sealed.sample_count == draft.sample_count
-    and sealed.end() == draft.end.orientation
 }
 
 proof fn packet_is_joined(sent: [List<u8>], bytes: [u8], draft: Draft) {

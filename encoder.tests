@@ -4,6 +4,7 @@ import tasks
 import ./exact
 import ./packet { Packet }
 import ./plain
+import ./turn { Turn }
 
 const by_tens = Settings {
   degrees_per_second_per_count: 0.07,
@@ -17,7 +18,11 @@ const by_tens = Settings {
 test "each new packet brings both orientations back to a length of 1" {
   var encoder = Encoder.new(by_tens)
   encoder.original.w += 1 << 30
-  encoder.stream.decoded.w -= 1 << 30
+  stream.set_decoded(edit encoder.stream, Orientation {
+    ..rotation.unrotated,
+    w: rotation.one - (1 << 30),
+  })
+
   for _ in 0..300 {
     encoder.push(Reading { x: 500, y: -70, z: 9 }, none, _ => {})
   }
@@ -48,7 +53,7 @@ test "the sum of the readings drifts by less than is allowed for" (
   })
 
   encoder.original = start.rotation()
-  encoder.stream.decoded = start.rotation()
+  stream.set_decoded(edit encoder.stream, start.rotation())
   for _ in 0..lookahead.capacity {
     encoder.push(Reading { x: 0, y: 0, z: 0 }, none, _ => {})
   }

@@ -27,10 +27,6 @@ spec fn limit_of(tuning: Tuning, pushed: [Pushed], number: Int) -> Int {
   chord - settings.drift_per_sample * (number + 1)
 }
 
-// A reader starts from a rounded header, which takes it at most this far from the encoder's copy of
-// the decoded orientation. It's about 10^-7 degrees, and a ninth of what the settings hold back.
-const header_error = checkpoint_error + 3 * format.max_samples
-
 // Whether these are the first samples that were pushed, each with its marker and within its limit.
 internal spec fn are_faithful(samples: [Sample], tuning: Tuning, pushed: [Pushed]) -> Bool {
   opaque
@@ -75,29 +71,6 @@ spec fn Encoder.coded(self) -> List<Sample> {
 
 // How many samples have been pushed, but not yet put in a packet.
 internal spec fn Encoder.waiting(self) -> Int { @pushed.size - @coded().size }
-
-// Each packet starts with orientations whose length has been brought back to 1.
-spec fn slack_after(steps: Int) -> Int { rotation.fresh_slack + steps * rotation.slack_per_step }
-
-spec fn is_same_packet(before: Draft, after: Draft) -> Bool {
-  after.first_sample == before.first_sample
-    and after.checkpoint == before.checkpoint
-    and after.size_limit() == before.size_limit()
-}
-
-// Whether `after` has one more sample, which has the target's marker and is close enough to it.
-spec fn has_added(before: Draft, after: Draft, target: Target) -> Bool {
-  after.sample_count == before.sample_count + 1
-    and after.samples().last() is some(sample)
-    and after.samples() == before.samples() + [sample]
-    and sample.number == before.end.number
-    and sample.contact == target.contact
-    and sample.orientation.is_near(target.chord + header_error, target.original)
-}
-
-spec fn was_full(before: Draft, after: Draft) -> Bool {
-  after.sample_count == before.sample_count > 0 and after.samples() == before.samples()
-}
 
 // Whether the queue has the newest samples, each with its own marker and a limit that's tight
 // enough.
@@ -234,30 +207,6 @@ proof fn queue_grows(
   }
 
   claim is_queue_of(after, tuning, pushed + [newest])
-}
-
-// The reader's orientation and the encoder's copy make the same turn.
-proof fn reader_follows(stream: Stream, next: Turn, target: Target) {
-  require stream.draft.sample_count < format.max_samples
-  require stream.decoded.then(next.rotation()).is_near(target.chord, target.original)
-
-  was_seen = stream.draft.end.orientation
-  seen = next.applied_to(was_seen)
-  decoded = stream.decoded.then(next.rotation())
-  apart = checkpoint_error + 3 * stream.draft.sample_count
-  claim seen.slack() <= was_seen.slack() + rotation.slack_per_step
-  claim seen.is_near(apart + 3, decoded)
-  claim seen.is_near(target.chord + header_error, target.original)
-
-  rotation.turn_keeps_chord(was_seen, apart, stream.decoded, next.rotation())
-  rotation.chords_add(
-    seen,
-    apart + 3,
-    decoded,
-    target.chord,
-    target.original,
-    target.chord + header_error,
-  )
 }
 
 proof fn coded_stay_faithful(coded: [Sample], tuning: Tuning, pushed: [Pushed], newest: Pushed) {

@@ -14,12 +14,7 @@ part proofs/encoder
 // The gyroscope's raw counts about its own three axes.
 pub data Reading { x: i16, y: i16, z: i16 }
 
-inline fn Reading.rotation(self, tuning: Tuning) -> Orientation {
-  claim result.slack() <= rotation.step_slack
-  claim never panics
-
-  Orientation.of_turn(tuning.half_angle(@x), tuning.half_angle(@y), tuning.half_angle(@z))
-}
+type PushCount = Int where 0 <= it <= format.max_recording
 
 // How far the newest packet has got. It's closed as soon as `send` is given it, and takes no more
 // samples, since a send can fail after its bytes have gone out.
@@ -29,7 +24,7 @@ pub type Encoder {
   internal readonly tuning: Tuning,
   original: Orientation = rotation.unrotated,
   ahead: Lookahead = Lookahead.new(),
-  sample_count: Int where 0 <= it <= format.max_recording = 0,
+  sample_count: PushCount = 0,
   tight_samples_left: Int = 0,
   stream: Stream,
   stage: Stage = :filling,
@@ -121,46 +116,6 @@ pub fn Encoder.push<E>(edit self, reading: Reading, contact: Contact?, send: fn(
   @queue(reading, contact)
 }
 
-inline fn Encoder.queue(edit self, reading: Reading, contact: Contact?) {
-  require @ahead.size < lookahead.capacity, @sample_count < format.max_recording
-  proved require not @is_finished
-
-  claim @pushed == old @pushed + [Pushed { reading, contact, original: @original }]
-  claim @original == reading.added_to(old @original, @tuning)
-  claim @tuning == old @tuning and @sent == old @sent and not @is_finished
-  claim @ahead.size > 0 and @ahead.get(@ahead.size - 1).contact == contact
-  claim if contact is not none {
-    every index in max(@ahead.size - 1 - @tuning.samples_before_contact, 0)..@ahead.size {
-      @ahead.get(index).chord == @tuning.contact_chord - settings.drift_per_sample * @sample_count
-    }
-  }
-
-  @original = @original.then(reading.rotation(@tuning))
-  @sample_count += 1
-
-  drift = settings.drift_per_sample * @sample_count
-  var chord = @tuning.contact_chord - drift
-  if contact is not none {
-    @ahead.limit_newest(@tuning.samples_before_contact, chord)
-    @tight_samples_left = @tuning.samples_after_contact
-  } else if @tight_samples_left > 0 {
-    @tight_samples_left -= 1
-  } else {
-    chord = @tuning.chord - drift
-  }
-
-  @ahead.push(Target { original: @original, chord, contact })
-
-  spec newest = Pushed { reading, contact, original: @original }
-  proof {
-    window_moves_on(old @tight_samples_left, @tight_samples_left, @tuning, @pushed, newest)
-    coded_stay_faithful((old self).coded(), @tuning, @pushed, newest)
-    queue_grows(old @ahead, @ahead, @tuning, @pushed, newest)
-  }
-
-  @pushed = proof_only(@pushed + [newest])
-}
-
 // Passes `send` the packets for every sample that hasn't been sent, and lets the recording go on.
 // If `send` fails, no sample is lost, and whichever call sends next starts with the same packet.
 // After `finish`, this is the same as finishing again.
@@ -175,8 +130,7 @@ pub fn Encoder.flush<E>(edit self, send: fn([u8]) fails E) fails E {
 
   // The next sample may have a marker, and by then it would be too late to tighten these.
   if not @is_finished {
-    drift = settings.drift_per_sample * @sample_count
-    @ahead.limit_newest(@tuning.samples_before_contact, @tuning.contact_chord - drift)
+    tighten_before_marker(edit @ahead, @tuning, @sample_count)
     proof queue_is_tightened(old @ahead, @ahead, @tuning, @pushed)
   }
 
@@ -206,6 +160,67 @@ pub fn Encoder.finish<E>(edit self, send: fn([u8]) fails E) fails E {
   @flush(send)
 }
 
+// ## Into the queue
+
+// Adds the reading to the original orientation, and queues that with the limit that it has so far.
+inline fn Encoder.queue(edit self, reading: Reading, contact: Contact?) {
+  require @ahead.size < lookahead.capacity, @sample_count < format.max_recording
+  proved require not @is_finished
+
+  claim @pushed == old @pushed + [Pushed { reading, contact, original: @original }]
+  claim @original == reading.added_to(old @original, @tuning)
+  claim @tuning == old @tuning and @sent == old @sent and not @is_finished
+  claim @ahead.size > 0 and @ahead.get(@ahead.size - 1).contact == contact
+  claim if contact is not none {
+    every index in max(@ahead.size - 1 - @tuning.samples_before_contact, 0)..@ahead.size {
+      @ahead.get(index).chord == @tuning.contact_chord - settings.drift_per_sample * @sample_count
+    }
+  }
+
+  @original = @original.then(reading.rotation(@tuning))
+  @sample_count += 1
+
+  is_near_contact = contact is not none or @tight_samples_left > 0
+  if contact is not none {
+    tighten_before_marker(edit @ahead, @tuning, @sample_count)
+    @tight_samples_left = @tuning.samples_after_contact
+  } else if is_near_contact {
+    @tight_samples_left -= 1
+  }
+
+  limit = if is_near_contact { @tuning.contact_chord } else { @tuning.chord }
+  @ahead.push(Target { original: @original, chord: less_drift(limit, @sample_count), contact })
+
+  spec newest = Pushed { reading, contact, original: @original }
+  proof {
+    window_moves_on(old @tight_samples_left, @tight_samples_left, @tuning, @pushed, newest)
+    coded_stay_faithful((old self).coded(), @tuning, @pushed, newest)
+    queue_grows(old @ahead, @ahead, @tuning, @pushed, newest)
+  }
+
+  @pushed = proof_only(@pushed + [newest])
+}
+
+inline fn Reading.rotation(self, tuning: Tuning) -> Orientation {
+  claim result.slack() <= rotation.step_slack
+  claim never panics
+
+  Orientation.of_turn(tuning.half_angle(@x), tuning.half_angle(@y), tuning.half_angle(@z))
+}
+
+// Gives the contact limit to the queued samples that a marker on the next one would reach.
+inline fn tighten_before_marker(edit ahead: Lookahead, tuning: Tuning, sample_count: PushCount) {
+  ahead.limit_newest(tuning.samples_before_contact, less_drift(tuning.contact_chord, sample_count))
+}
+
+// What's left of a limit, after allowing for the rounding in a sum of this many readings.
+inline fn less_drift(limit: settings.Chord, sample_count: PushCount) -> rotation.Component {
+  limit - settings.drift_per_sample * sample_count
+}
+
+// ## From the queue into packets
+
+// Codes the oldest sample. If the newest packet can't take it, that's sent and another is started.
 inline fn Encoder.code_oldest<E>(edit self, send: fn([u8]) fails E) fails E {
   require @ahead.size > 0
   proved require @is_finished or has_final_limit(@ahead, 0, @tuning, @sample_count)
@@ -219,7 +234,7 @@ inline fn Encoder.code_oldest<E>(edit self, send: fn([u8]) fails E) fails E {
   if @try_oldest() { return }
   @send_packet(send)
   @start_packet()
-  if not @try_oldest() { never }
+  if not @try_oldest() { never }  // A new packet is open, and has room for any one sample.
 }
 
 // Codes the oldest sample, or returns false if the packet is closed or has no room for it.

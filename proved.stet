@@ -14,75 +14,34 @@ import ./steps
 
 part proofs/proved
 
-data LinkDown {}
+// ## Recording
 
-// Stands in for a radio, which may fail.
-fn send(bytes: [u8], is_up: Bool) {
-  if not is_up or bytes.is_empty() { fail LinkDown {} }
-}
+pub data Input { reading: Reading, contact: Contact? }
 
-// The two calls that send every sample that's waiting.
+// How the link behaves during one call. It's either up throughout, or down once this many packets
+// have been kept in all.
+pub type Link = up | down_at(packets: Size)
+
+// One call of `push`. Before it come any number of flushes, each with its own link.
+pub data Push { flushes_before: List<Link>, input: Input, link: Link }
+
+// One of the two calls that send every sample that's waiting.
+pub data Try { call: Call, link: Link }
+
 pub type Call = flush | finish
-
-// Each input says whether the link is up for its `push`, and for each flush that comes before that.
-pub fn encode(
-  settings: Settings,
-  inputs: [(Reading, Contact?, Bool, List<Bool>)],
-  ends: [(Call, Bool)],
-) {
-  require inputs.size <= format.max_recording
-
-  claim never panics except [
-    steering.out_of_reach,
-    steering.finest_code_missed,
-    settings_file.chord_for,
-    settings_file.count_scale,
-    settings_file.digits_and_exponent,
-  ]
-  claim never allocates
-  claim terminates
-
-  var encoder = Encoder.new(settings)
-  for (reading, contact, is_up, flushes) in inputs {
-    for is_up_for_flush in flushes {
-      encoder.flush(bytes => send(bytes, is_up_for_flush)) catch _ {}
-    }
-
-    encoder.push(reading, contact, bytes => send(bytes, is_up)) catch _ {}
-  }
-
-  for (call, is_up) in ends {
-    match call {
-      :flush => encoder.flush(bytes => send(bytes, is_up)) catch _ {}
-      :finish => encoder.finish(bytes => send(bytes, is_up)) catch _ {}
-    }
-  }
-}
 
 // `accepted` has the inputs whose `push` succeeded.
 pub type Recording { encoder: Encoder, packets: List<List<u8>>, accepted: List<Input> }
 
-type Input = (Reading, Contact?)
-
-// The link goes down once it has carried this many packets in all, or never if this is none.
-type Cut = Size?
-
-// Records over a link that may be down at any sample, and keeps the bytes that it was really given.
-// Each input lists the flushes that come before its `push`. After them all come the calls in
-// `tries`, and then the `last` one.
-pub fn record(
-  settings: Settings,
-  inputs: [(Input, Bool, List<Cut>)],
-  tries: [(Call, Cut)],
-  last: Call,
-  is_up_at_end: Bool,
-) -> Recording {
-  require inputs.size <= format.max_recording
+// Makes a whole recording, and keeps the bytes that the link really carried. After the pushes come
+// any number of `tries` at sending the rest, and then the `last`, whose failure is passed on.
+pub fn record(settings: Settings, pushes: [Push], tries: [Try], last: Try) -> Recording {
+  require pushes.size <= format.max_recording
 
   // Nothing is refused but bad settings, and a push while the link is down.
-  claim if Encoder.new(settings) succeeds and is_up_at_end { succeeds }
-  claim if succeeds and every input in inputs { input.1 } {
-    result.accepted == inputs.map(input => input.0)
+  claim if Encoder.new(settings) succeeds and last.link == :up { succeeds }
+  claim if succeeds and every push in pushes { push.link == :up } {
+    result.accepted == pushes.map(push => push.input)
   }
 
   // Each packet can be read by itself, and keeps to the sizes that were asked for.
@@ -101,7 +60,7 @@ pub fn record(
   claim if succeeds {
     samples = coder.received(result.packets)
     samples.size == result.accepted.size and every number, sample in samples {
-      sample.number == number and sample.contact == result.accepted[number].1
+      sample.number == number and sample.contact == result.accepted[number].contact
     }
   }
 
@@ -112,81 +71,126 @@ pub fn record(
   }
 
   var encoder = Encoder.new(settings), packets = List<List<u8>>(), accepted = List<Input>()
-  for ((reading, contact), is_up, flushes) in inputs {
+  for push in pushes {
     invariant packets == encoder.sent and is_history_of(encoder.pushed, accepted)
 
-    for cut in flushes {
-      send_waiting(edit encoder, edit packets, :flush, cut) catch _ {}
+    for link in push.flushes_before {
+      send_waiting(edit encoder, edit packets, Try { call: :flush, link }) catch _ {}
     }
 
-    push_one(edit encoder, edit packets, (reading, contact), is_up) catch _ { continue }
-    accepted.push((reading, contact))
+    push_one(edit encoder, edit packets, push.input, push.link) catch _ { continue }
+    accepted.push(push.input)
   }
 
-  for (call, cut) in tries {
-    send_waiting(edit encoder, edit packets, call, cut) catch _ {}
+  for attempt in tries {
+    send_waiting(edit encoder, edit packets, attempt) catch _ {}
   }
 
-  send_waiting(edit encoder, edit packets, last, if is_up_at_end { none } else { 0 })
+  send_waiting(edit encoder, edit packets, last)
   Recording { encoder, packets, accepted }
 }
 
-fn push_one(edit encoder: Encoder, edit packets: List<List<u8>>, input: Input, is_up: Bool) {
+// The same calls, with no packet kept, never allocate and always end. They can panic only in the
+// encoder's two checks, or in converting the settings.
+pub fn encode(settings: Settings, pushes: [Push], tries: [Try]) {
+  require pushes.size <= format.max_recording
+
+  claim never panics except [
+    steering.out_of_reach,
+    steering.finest_code_missed,
+    settings_file.chord_for,
+    settings_file.count_scale,
+    settings_file.digits_and_exponent,
+  ]
+  claim never allocates
+  claim terminates
+
+  var encoder = Encoder.new(settings)
+  for push in pushes {
+    for link in push.flushes_before {
+      encoder.flush(_ => link.send(kept: 0)) catch _ {}
+    }
+
+    encoder.push(push.input.reading, push.input.contact, _ => push.link.send(kept: 0)) catch _ {}
+  }
+
+  for attempt in tries {
+    match attempt.call {
+      :flush => encoder.flush(_ => attempt.link.send(kept: 0)) catch _ {}
+      :finish => encoder.finish(_ => attempt.link.send(kept: 0)) catch _ {}
+    }
+  }
+}
+
+// A push needs the link only when it has no room, and one that fails records nothing.
+fn push_one(edit encoder: Encoder, edit packets: List<List<u8>>, input: Input, link: Link) {
   require not encoder.is_finished
   proved require packets == encoder.sent
 
   claim packets == encoder.sent and encoder.tuning == old encoder.tuning and not encoder.is_finished
-  claim if is_up { succeeds }
+  claim if link == :up { succeeds }
   claim if (old encoder).waiting() < 256 { succeeds and packets == old packets }
   claim if fails { encoder.pushed == old encoder.pushed }
   claim if succeeds {
     encoder.pushed.last() is some(newest)
       and encoder.pushed == old encoder.pushed + [newest]
-      and (newest.reading, newest.contact) == input
+      and is_record_of(newest, input)
   }
 
-  encoder.push(input.0, input.1, bytes => keep(edit packets, bytes, is_up))
+  encoder.push(input.reading, input.contact, bytes => keep(edit packets, bytes, link))
 }
 
 // What `flush` and `finish` claim of the packets that they note is true of the ones that arrive.
-fn send_waiting(edit encoder: Encoder, edit packets: List<List<u8>>, call: Call, cut: Cut) {
+fn send_waiting(edit encoder: Encoder, edit packets: List<List<u8>>, attempt: Try) {
   proved require packets == encoder.sent
 
   claim packets == encoder.sent and encoder.pushed == old encoder.pushed
   claim encoder.tuning == old encoder.tuning
-  claim encoder.is_finished == (old encoder.is_finished or call == :finish)
-  claim if cut is none { succeeds }
+  claim encoder.is_finished == (old encoder.is_finished or attempt.call == :finish)
+  claim if attempt.link == :up { succeeds }
   claim if succeeds {
     samples = coder.received(packets)
     samples.size == encoder.pushed.size
       and coder.are_faithful(samples, encoder.tuning, encoder.pushed)
   }
 
-  match call {
+  match attempt.call {
     :flush => encoder.flush(bytes => {
       // That holds between any two packets.
       invariant packets == encoder.sent
 
-      keep(edit packets, bytes, packets.size < (cut else Int.max_value()))
+      keep(edit packets, bytes, attempt.link)
     })
     :finish => encoder.finish(bytes => {
       // That holds between any two packets.
       invariant packets == encoder.sent
 
-      keep(edit packets, bytes, packets.size < (cut else Int.max_value()))
+      keep(edit packets, bytes, attempt.link)
     })
   }
 }
 
-spec fn is_history_of(pushed: [coder.Pushed], inputs: [Input]) -> Bool {
-  pushed.size == inputs.size
-    and every number, sample in pushed { (sample.reading, sample.contact) == inputs[number] }
+data LinkDown {}
+
+fn Link.send(self, kept: Size) {
+  if self is :down_at(packets) and kept >= packets { fail LinkDown {} }
 }
 
-fn keep(edit packets: List<List<u8>>, bytes: [u8], is_up: Bool) {
-  if not is_up { fail LinkDown {} }
+fn keep(edit packets: List<List<u8>>, bytes: [u8], link: Link) {
+  link.send(kept: packets.size)
   packets.push(bytes)
 }
+
+spec fn is_history_of(pushed: [coder.Pushed], inputs: [Input]) -> Bool {
+  pushed.size == inputs.size
+    and every number, sample in pushed { is_record_of(sample, inputs[number]) }
+}
+
+spec fn is_record_of(sample: coder.Pushed, input: Input) -> Bool {
+  sample.reading == input.reading and sample.contact == input.contact
+}
+
+// ## Decoding
 
 // The claims above speak of `samples_in`, and this shows that it's what a loop over a packet gets.
 pub fn read_all(bytes: [u8]) -> List<Sample> {
@@ -241,16 +245,16 @@ pub fn decode_all(bytes: [u8]) -> (List<Sample>, Bool) {
 // that `record` makes its claims about.
 pub proof fn resent_recording_decodes(
   settings: Settings,
-  inputs: [(Input, Bool, List<Cut>)],
-  tries: [(Call, Cut)],
-  last: Call,
+  pushes: [Push],
+  tries: [Try],
+  last: Try,
   arrivals: [List<u8>],
   bytes: [u8],
 ) {
-  require inputs.size <= format.max_recording
+  require pushes.size <= format.max_recording
   require bytes.size <= Size.max_items(), bytes == arrivals.flat_map(arrival => arrival)
 
-  claim if record(settings, inputs, tries, last, true) returns made
+  claim if record(settings, pushes, tries, last) returns made
       and arrivals.deduped() == made.packets {
     decode_all(bytes) == (coder.received(made.packets), true)
   } by {

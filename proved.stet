@@ -1,6 +1,8 @@
-// This file is only here for its proofs, and the package's users can't import it. A claim about a
-// function that takes a closure needs a call to be checked on, and these make those calls. `record`
-// follows a whole recording, from the readings to the bytes that a reader gets.
+// The package's main claims, about recording, decoding, salvaging and reports. Each function here
+// calls the real code as a user would, and claims what comes of that. A claim about several calls,
+// or about one that takes a closure, needs such a function to be checked on.
+//
+// This file is only here for its proofs, and the package's users can't import it.
 
 import ./decoder
 import ./encoder as coder
@@ -192,39 +194,19 @@ spec fn is_record_of(sample: coder.Pushed, input: Input) -> Bool {
 
 // ## Decoding
 
-// The claims above speak of `samples_in`, and this shows that it's what a loop over a packet gets.
-pub fn read_all(bytes: [u8]) -> List<Sample> {
-  claim if packet.samples_in(bytes) is some(samples) { succeeds and result == samples }
+pub data Decoded { samples: List<Sample>, has_succeeded: Bool }
 
-  var samples = List<Sample>()
-  checked = Packet.read(bytes)
-  for sample in checked.samples() {
-    invariant samples + _rest.remaining() == checked.contents()
-
-    samples.push(sample)
-  }
-
-  samples
-}
-
-pub fn decode(bytes: [u8]) {
-  claim never panics
-  claim never allocates
-  claim terminates
-
-  gyropack.decode(bytes, _ => {})
-}
-
-// The samples that the decoder notes are the ones that a caller really gets. It returns those, and
-// whether the decoding succeeded.
-pub fn decode_all(bytes: [u8]) -> (List<Sample>, Bool) {
+// Decodes any bytes, and keeps the samples that a caller really gets.
+pub fn decode_all(bytes: [u8]) -> Decoded {
   spec all = decoder.packets_in(bytes)
-  claim result.1 == (decoder.is_undamaged(bytes) and decoder.is_unbroken(all))
-  claim if result.1 { result.0 == decoder.once_each(all) }
+
+  // It succeeds just if every packet is good and follows on, and then gives each sample once.
+  claim result.has_succeeded == (decoder.is_undamaged(bytes) and decoder.is_unbroken(all))
+  claim if result.has_succeeded { result.samples == decoder.once_each(all) }
 
   // Even if it fails, nothing comes from a packet that doesn't follow on.
   claim any count in 0..=all.size {
-    decoder.is_unbroken(all[..count]) and result.0 == decoder.once_each(all[..count])
+    decoder.is_unbroken(all[..count]) and result.samples == decoder.once_each(all[..count])
   }
 
   var samples = List<Sample>(), history = decoder.History {}, has_succeeded = true
@@ -238,7 +220,7 @@ pub fn decode_all(bytes: [u8]) -> (List<Sample>, Bool) {
   }
 
   prove all[..history.accepted.size] == history.accepted
-  (samples, has_succeeded)
+  Decoded { samples, has_succeeded }
 }
 
 // `arrivals` has each of a recording's packets in order, once or more. They decode to the samples
@@ -256,19 +238,48 @@ pub proof fn resent_recording_decodes(
 
   claim if record(settings, pushes, tries, last) returns made
       and arrivals.deduped() == made.packets {
-    decode_all(bytes) == (coder.received(made.packets), true)
+    decode_all(bytes).has_succeeded and decode_all(bytes).samples == coder.received(made.packets)
   } by {
     each_arrival_is_read(arrivals, bytes)
     repeats_are_dropped(arrivals, decoder.packets_in(bytes))
   }
 }
 
-// What Salvage claims of each step holds for a whole loop.
+// No bytes can make decoding panic, allocate or go on forever.
+pub fn decode(bytes: [u8]) {
+  claim never panics
+  claim never allocates
+  claim terminates
+
+  gyropack.decode(bytes, _ => {})
+}
+
+// The claims on `record` speak of `samples_in`, and this shows that it's what a loop over a packet
+// gets.
+pub fn read_all(bytes: [u8]) -> List<Sample> {
+  claim if packet.samples_in(bytes) is some(samples) { succeeds and result == samples }
+
+  var samples = List<Sample>()
+  checked = Packet.read(bytes)
+  for sample in checked.samples() {
+    invariant samples + _rest.remaining() == checked.contents()
+
+    samples.push(sample)
+  }
+
+  samples
+}
+
+// ## Salvaging
+
+// Salvages any bytes, and keeps the packets that a loop really gets.
 pub fn salvage(bytes: [u8]) -> List<Packet> {
+  // Every good packet is given, unless it's spelled by one that is.
   claim every at in 0..bytes.size {
     if Packet.read(bytes[at..]) returns good { is_accounted_for(good, bytes, at, result) }
   }
 
+  // Nothing else is given.
   claim every given in result {
     any at in 0..bytes.size { Packet.read(bytes[at..]) returns good and given == good }
   }
@@ -299,25 +310,22 @@ spec fn is_accounted_for(good: Packet, bytes: [u8], at: Size, given: [Packet]) -
   given.has(good) or any outer in given { packet.is_spelled_by(outer, bytes, at) }
 }
 
-pub fn report_steps(bytes: [u8], settings: ReportSettings) {
-  claim never panics
-  claim never allocates
-  claim terminates
+// ## Reports
 
-  gyropack.report_steps(bytes, settings, _ => {})
-}
+pub data Reported { findings: List<Finding>, has_succeeded: Bool }
 
-// The findings that the report notes are the ones that a caller really gets. It returns those, and
-// whether the report succeeded.
-pub fn report_all(bytes: [u8], gauge: steps.Gauge) -> (List<Finding>, Bool) {
+// Reports on any bytes, and keeps the findings that a caller really gets.
+pub fn report_all(bytes: [u8], gauge: steps.Gauge) -> Reported {
   spec all = Packet.salvage(bytes).remaining()
-  claim result.1 == report.is_in_order(all)
 
-  // They're the whole report of the packets before the first that's out of place, if there is one.
+  // It succeeds just if each packet that's salvaged follows on, or comes after a gap.
+  claim result.has_succeeded == report.is_in_order(all)
+
+  // It gives the whole report of the packets before the first that's out of place, if there is one.
   claim any count in 0..=all.size {
     report.is_in_order(all[..count])
       and (count == all.size or not report.is_in_order(all[..count + 1]))
-      and steps.is_report_of(result.0, report.samples_of(all[..count]), gauge)
+      and steps.is_report_of(result.findings, report.samples_of(all[..count]), gauge)
   }
 
   var findings = List<Finding>(), history = report.History {}, has_succeeded = true
@@ -331,21 +339,36 @@ pub fn report_all(bytes: [u8], gauge: steps.Gauge) -> (List<Finding>, Bool) {
   }
 
   prove all[..history.accepted.size] == history.accepted
-  (findings, has_succeeded)
+  Reported { findings, has_succeeded }
 }
+
+// No bytes or settings can make a report panic, allocate or go on forever.
+pub fn report_steps(bytes: [u8], settings: ReportSettings) {
+  claim never panics
+  claim never allocates
+  claim terminates
+
+  gyropack.report_steps(bytes, settings, _ => {})
+}
+
+// ## How the three readers agree
 
 // Wherever decoding succeeds, salvaging gives just the same samples, and the report has no gap and
 // no failure.
 pub proof fn what_decodes_is_salvaged(bytes: [u8], gauge: steps.Gauge) {
-  require bytes.size <= Size.max_items(), decode_all(bytes).1
+  require bytes.size <= Size.max_items(), decode_all(bytes).has_succeeded
 
-  claim report.samples_of(salvage(bytes)) == decode_all(bytes).0
-  claim report_all(bytes, gauge).1
-  claim every finding in report_all(bytes, gauge).0 { finding is :step(_) }
+  claim report.samples_of(salvage(bytes)) == decode_all(bytes).samples
+  claim report_all(bytes, gauge).has_succeeded
+  claim every finding in report_all(bytes, gauge).findings { finding is :step(_) }
 
   all = decoder.packets_in(bytes)
   salvage_goes_by_sizes(Packet.salvage(bytes), [])
   each_follows_once(all)
   samples_follow_on(all.deduped())
-  steps.no_gap_is_made_up(report_all(bytes, gauge).0, report.samples_of(all.deduped()), gauge)
+  steps.no_gap_is_made_up(
+    report_all(bytes, gauge).findings,
+    report.samples_of(all.deduped()),
+    gauge,
+  )
 }

@@ -1,4 +1,5 @@
 // Takes the packets that arrived, some of them more than once, to what the decoder makes of them.
+// Then it shows that salvaging takes the same packets, wherever decoding succeeds.
 
 part of proved
 

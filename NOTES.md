@@ -20,8 +20,6 @@ There are none.
 These are the ones that neither SPEC.md nor README.md gives.
 
 ### Recording
-- The caller marks ground contact, as a landing or a takeoff. The package doesn't detect it from the gyroscope.
-- The contact limit holds from `samples_before_contact` samples before each marker to `samples_after_contact` after it.
 - A sample has at most one marker. Landings and takeoffs get the same window, and needn't alternate.
 - The original orientation is the sum of the readings, starting from no rotation. Each is a steady turn about the sensor's own axes for one sample, and the sensor's bias is left in.
 - Samples are numbered from 0, and sample 0's orientation already includes its own reading.

@@ -32,10 +32,10 @@ release_example() {
 }
 
 release_example 1
-test "$(out/main)" = "landed at sample 299, pitched 30°"
-
-release_example 2
 test "$(out/main)" = "$(block text 1)"
 
-release_example 3
+release_example 2
 test "$(out/main)" = "$(block text 2)"
+
+release_example 3
+test "$(out/main)" = "landed at sample 299, pitched 30°"
